@@ -1,6 +1,5 @@
 import random
-import ./samples { bowls }
-import ./stage { Beats }
+import ./samples { bowls, random_stage }
 
 expect wobbling(bowls(0, [(1, 15), (2, 14), (3, 1)])) == [3, 2]
 expect wobbling(bowls(0, [(1, 9), (2, 9), (3, 9), (4, 9), (5, 9), (6, 8)])) == [6, 1, 2, 3, 4]
@@ -48,9 +47,7 @@ fn can_be_saved(start: Int, deadlines: Map<Int, Int>) -> Bool {
 test "the search agrees with a beat-by-beat model" {
   var rng = random.new(1), savable = 0
   for _ in 0..300 {
-    plates =
-      List.filled_by(rng.between(2, 7), _ => (Pole(rng.below(12)), Beats(rng.between(4, 16))))
-    stage = bowls(rng.below(12), plates)
+    stage = random_stage(edit rng)
     deadlines = Map.of(wobbling(stage), pole => (Int(pole), Int(stage.beats_left(pole))))
     is_savable = can_be_saved(stage.performer, deadlines)
     expect (find(stage) is not none) == is_savable

@@ -1,0 +1,90 @@
+// Routes: which ones make a turn, and what happens when one is walked.
+import ./rescue { max_wobbling }
+import ./stage { Crockery, Plate, Pole, Stage, poles_where, visit_cost }
+
+// A player may walk any rescue that the server can.
+pub const max_respins = max_wobbling
+
+pub type Mistake = repeated_pole | too_many_respins | no_new_plate | several_new_plates | no_stops
+
+// A turn respins a few plates and starts one, unless every pole is taken. Whether it gets to them
+// in time is the player's own risk.
+pub fn mistake(stage: Stage, route: [Pole]) -> Mistake? {
+  starts = route.count(pole => stage.plates[pole] is none)
+  if route.is_empty() { return :no_stops }
+  if Set.of(route).size < route.size { return :repeated_pole }
+  if starts > 1 { return :several_new_plates }
+  if starts == 0 and stage.plates.any(plate => plate is none) { return :no_new_plate }
+  if route.size - starts > max_respins { return :too_many_respins }
+  none
+}
+
+// Beats count from the start of the route.
+pub data Event { beat: Int, pole: Pole, kind: Crockery, change: Change }
+pub type Change = respun(spare_beats: Int) | started | fell
+
+spec fn duration(from: Pole, route: [Pole]) -> Int {
+  claim result >= 0
+
+  last = route.last() else return 0
+  earlier = route[..route.size - 1]
+  duration(from, earlier) + visit_cost(earlier.last() else from, last)
+}
+
+// Walks the whole route, whatever falls, and returns what happened in order. It starts `new_plate`
+// where it stops at an empty pole.
+pub fn walk(edit stage: Stage, route: [Pole], new_plate: Crockery) -> List<Event> {
+  // A plate that the route passes over slows by every beat of it.
+  claim every pole: Pole {
+    if not route.has(pole) {
+      stage.beats_left(pole)
+        == max((old stage).beats_left(pole) - duration(old stage.performer, route), 0)
+    }
+  }
+
+  claim every pole: Pole {
+    if (old stage).has_fallen(pole) { stage.has_fallen(pole) }
+  }
+
+  var events = List<Event>(), beat = 0
+  for at, pole in route {
+    invariant stage.performer == (route[..at].last() else old stage.performer)
+    invariant beat == duration(old stage.performer, route[..at])
+    invariant every other: Pole {
+      if not route[..at].has(other) {
+        stage.beats_left(other) == max((old stage).beats_left(other) - beat, 0)
+      }
+    }
+
+    before = stage
+    stage.visit(pole)
+    events.append(falls(before, stage, beat))
+    cost = visit_cost(before.performer, pole)
+    beat += cost
+    match before.plates[pole] {
+      none => {
+        stage.plates[pole] = Plate.fresh(new_plate)
+        events.push(Event { beat, pole, kind: new_plate, change: :started })
+      }
+      some(plate) => if not stage.has_fallen(pole) {
+        events.push(Event {
+          beat,
+          pole,
+          kind: plate.kind,
+          change: :respun(plate.beats_left - cost),
+        })
+      }
+    }
+  }
+
+  events
+}
+
+// The plates that fell during a visit that began after `start_beat`, earliest first.
+fn falls(before: Stage, after: Stage, start_beat: Int) -> List<Event> {
+  fallen = poles_where(pole => after.has_fallen(pole) and not before.has_fallen(pole))
+  fallen.sorted_by(pole => before.beats_left(pole)).map(pole => {
+    plate = before.plates[pole] else panic("only a pole with a plate can lose one")
+    Event { beat: start_beat + plate.beats_left, pole, kind: plate.kind, change: :fell }
+  })
+}

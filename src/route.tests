@@ -1,0 +1,87 @@
+import random
+import ./samples { bowls, random_stage }
+
+test "a turn respins up to five plates and starts exactly one" {
+  stage = bowls(0, [(0, 9), (1, 9), (2, 9), (3, 9), (4, 9), (5, 9)])
+  expect mistake(stage, [6]) is none
+  expect mistake(stage, [0, 1, 6, 2, 3, 4]) is none
+  expect mistake(stage, [0, 1, 6, 2, 3, 4, 5]) == :too_many_respins
+  expect mistake(stage, []) == :no_stops
+  expect mistake(stage, [0, 1]) == :no_new_plate
+  expect mistake(stage, [6, 7]) == :several_new_plates
+  expect mistake(stage, [0, 6, 0]) == :repeated_pole
+}
+
+test "a full stage needs no new plate" {
+  stage = Stage { plates: [some(Plate.fresh(:platter)); 12], performer: 0 }
+  expect mistake(stage, [3]) is none
+  expect mistake(stage, []) == :no_stops
+}
+
+test "a new plate slows for the rest of the route" {
+  var stage = bowls(0, [(3, 5), (8, 4), (9, 3)])
+  expect walk(edit stage, [1, 3], :saucer) == [
+    Event { beat: 2, pole: 1, kind: :saucer, change: :started },
+    Event { beat: 3, pole: 9, kind: :bowl, change: :fell },
+    Event { beat: 4, pole: 8, kind: :bowl, change: :fell },
+    Event { beat: 5, pole: 3, kind: :bowl, change: :respun(0) },
+  ]
+  expect stage.beats_left(1) == 13
+}
+
+// A model that plays one beat at a time. Each beat is a step or a spin.
+fn walk_slowly(edit stage: Stage, route: [Pole], new_plate: Crockery) -> List<Event> {
+  var events = List<Event>(), beat = 0, done = 0
+  while route.get(done) is some(goal) {
+    beat += 1
+    is_spinning = stage.performer == goal
+    for pole in 0..12 {
+      edit plate = stage.plates[pole] else continue
+      if plate.beats_left == 0 or (is_spinning and pole == goal) { continue }
+      plate.beats_left -= 1
+      if plate.beats_left == 0 {
+        events.push(Event { beat, pole, kind: plate.kind, change: :fell })
+      }
+    }
+
+    if not is_spinning {
+      across = (goal % 4 - stage.performer % 4).sign()
+      stage.performer += if across != 0 { across } else { 4 * (goal - stage.performer).sign() }
+      continue
+    }
+
+    done += 1
+    plate = stage.plates[goal] else Plate.fresh(new_plate)
+    if plate.beats_left == 0 { continue }
+    change: Change = if stage.plates[goal] is none {
+      :started
+    } else {
+      :respun(plate.beats_left - 1)
+    }
+
+    events.push(Event { beat, pole: goal, kind: plate.kind, change })
+    stage.plates[goal] = Plate.fresh(plate.kind)
+  }
+
+  events
+}
+
+test "walking agrees with a beat-by-beat model" (seed: u32, route: List<Pole>, kind: Crockery) {
+  var rng = random.new(seed), stage = random_stage(edit rng)
+  var model = copy stage
+  expect walk(edit stage, route, kind) == walk_slowly(edit model, route, kind)
+  expect stage == model
+}
+
+test "a rescue respins each wobbling plate once, and a player may walk it" {
+  var rng = random.new(2)
+  for _ in 0..300 {
+    var stage = random_stage(edit rng)
+    found = rescue.find(stage) else continue
+    announced = rescue.wobbling(stage)
+    expect mistake(stage, found + [poles_where(pole => stage.plates[pole] is none)[0]]) is none
+
+    respins = walk_slowly(edit stage, found, :bowl).filter(event => event.change is :respun(_))
+    expect respins.map(event => event.pole).sorted() == announced.sorted()
+  }
+}
