@@ -1,0 +1,173 @@
+// A show is one game: whose turn it is, who loses each round, and what they owe.
+import random
+import ./rescue
+import ./route { Event, Mistake, mistake, walk }
+import ./stage { Crockery, Plate, Pole, Stage, pole_count, poles_where }
+
+pub const final_bill = 40  // The show ends once somebody owes this many dollars.
+
+pub data Player { name: Text, bill: Int = 0 }
+
+pub type Show {
+  pub readonly cast: List<Player>,
+  pub readonly turn: Size,
+  pub readonly stage: Stage,
+  pub readonly next_plate: Crockery,
+  rng: random.Rng,
+}
+  claim @turn < @cast.size
+
+// A player whose time runs out makes the move `freeze`.
+pub type Move = take_over(List<Pole>) | challenge | freeze
+
+pub type Refusal = not_your_turn | nothing_wobbles | bad_route(Mistake)
+
+pub type Outcome =
+  | handed_on(List<Event>)
+  | dropped(List<Event>)
+  | rescued(List<Event>)
+  | unsavable
+  | froze
+
+pub data Charge { loser: Text, plates: Size, dollars: Int }
+pub data Report { outcome: Outcome, charge: Charge? = none }
+
+pub fn Show.new(names: [Text], seed: Int) -> Show {
+  require names.size >= 2
+
+  var rng = random.new(seed)
+  stage = opening_stage(edit rng)
+  next_plate = draw_plate(edit rng)
+  Show { cast: names.map(name => Player { name }), turn: 0, stage, next_plate, rng }
+}
+
+// One plate of each kind, at full speed.
+fn opening_stage(edit rng: random.Rng) -> Stage {
+  var stage = Stage.bare(rng.below(pole_count))
+  for at, pole in rng.sample(poles_where(_ => true), Crockery.all.size) {
+    stage.plates[pole] = Plate.fresh(Crockery.all[at])
+  }
+
+  stage
+}
+
+fn draw_plate(edit rng: random.Rng) -> Crockery { Crockery.all[rng.below(Crockery.all.size)] }
+
+// The player whose turn it is.
+pub fn Show.holder(self) -> Text { @cast[@turn].name }
+
+// The player who handed the stage on, unless the round has just opened.
+pub fn Show.previous(self) -> Text { @cast[@previous_seat()].name }
+
+fn Show.previous_seat(self) -> Size {
+  if @turn == 0 { @cast.size - 1 } else { @turn - 1 }
+}
+
+pub fn Show.is_over(self) -> Bool {
+  @cast.size < 2 or @cast.any(player => player.bill >= final_bill)
+}
+
+pub fn Show.leaders(self) -> List<Text> {
+  @cast.filter(player => @cast.all(other => player.bill <= other.bill)).map(player => player.name)
+}
+
+// Between two moments, that seat's bill rose by the stage's worth, and no other bill changed.
+spec fn only_charges(before: Show, after: Show, loser: Int) -> Bool {
+  after.cast.size == before.cast.size and every seat, player in before.cast {
+    after.cast[seat].name == player.name
+      and after.cast[seat].bill
+        == player.bill + if seat == loser { before.stage.worth() } else { 0 }
+  }
+}
+
+pub fn Show.play(edit self, name: Str, move: Move) -> Report fails Refusal {
+  spec wobbling = rescue.wobbling(old @stage)
+  claim if name != (old @cast)[old @turn].name { fails }
+  claim if fails { identical(self, old self) }
+  claim if succeeds { @turn == (old @turn + 1) % @cast.size }
+
+  // The holder may challenge any wobbling stage, and pays if any route would save it. If none
+  // would, the player before them pays.
+  claim if move is :challenge and name == (old @cast)[old @turn].name and wobbling.size > 0 {
+    succeeds
+  }
+
+  claim if succeeds and move is :challenge {
+    if any route: [Pole] { rescue.saves(old @stage, route, wobbling) } {
+      only_charges(old self, self, old @turn)
+    } else {
+      only_charges(old self, self, (old @turn - 1).floor_mod(@cast.size))
+    }
+  }
+
+  // A player who takes over either hands on a stage with nothing broken, or pays.
+  claim if succeeds and move is :take_over(_) {
+    if result.outcome is :handed_on(_) {
+      @cast == old @cast and every pole: Pole { not @stage.has_fallen(pole) }
+    } else {
+      only_charges(old self, self, old @turn)
+    }
+  }
+
+  claim if succeeds and move is :freeze { only_charges(old self, self, old @turn) }
+
+  if name != @holder() { fail Refusal.not_your_turn }
+  report = match move {
+    :take_over(route) => @take_over(route)
+    :challenge => @challenge()
+    :freeze => @lose_round(@turn, :froze)
+  }
+
+  @turn = (@turn + 1) % @cast.size
+  report
+}
+
+fn Show.take_over(edit self, route: [Pole]) -> Report fails Refusal {
+  if mistake(@stage, route) is some(reason) { fail Refusal.bad_route(reason) }
+  var stage = @stage
+  events = walk(edit stage, route, @next_plate)
+  if not poles_where(pole => stage.has_fallen(pole)).is_empty() {
+    return @lose_round(@turn, :dropped(until_first_fall(events)))
+  }
+
+  @stage = stage
+  @next_plate = draw_plate(edit @rng)
+  Report { outcome: :handed_on(events) }
+}
+
+fn until_first_fall(events: [Event]) -> List<Event> {
+  fall = events.first_where(event => event.change is :fell) else panic("every fall is reported")
+  events.filter(event => event.beat <= fall.beat)
+}
+
+fn Show.challenge(edit self) -> Report fails Refusal {
+  if rescue.wobbling(@stage).is_empty() { fail Refusal.nothing_wobbles }
+  route = rescue.find(@stage) else return @lose_round(@previous_seat(), :unsavable)
+  var stage = copy @stage
+  @lose_round(@turn, :rescued(walk(edit stage, route, @next_plate)))
+}
+
+fn Show.lose_round(edit self, seat: Size, take outcome: Outcome) -> Report {
+  require seat < @cast.size
+  claim only_charges(old self, self, seat) and @turn == old @turn and result.outcome == outcome
+
+  plates = @stage.plates.count(plate => plate is not none)
+  charge = Charge { loser: @cast[seat].name, plates, dollars: @stage.worth() }
+  @cast[seat].bill += charge.dollars
+  @stage = opening_stage(edit @rng)
+  Report { outcome, charge }
+}
+
+// Takes a player out of the cast, if they're in it. Returns true if that calls off the round,
+// because they'd handed on a wobbling stage and nobody else should answer for it.
+pub fn Show.withdraw(edit self, name: Str) -> Bool {
+  require not @is_over()
+  claim every player in @cast { (old @cast).has(player) }
+
+  seat = @cast.find_where(player => player.name == name) else return false
+  is_called_off = seat == @previous_seat() and not rescue.wobbling(@stage).is_empty()
+  _ = @cast.remove(seat)
+  @turn = if seat < @turn { @turn - 1 } else { @turn % @cast.size }
+  if is_called_off { @stage = opening_stage(edit @rng) }
+  is_called_off
+}

@@ -1,0 +1,81 @@
+import ./samples { bowls }
+
+// It's ann's turn, and cat handed on the stage.
+fn show_on(stage: Stage) -> Show { Show { ..Show.new(["ann", "bob", "cat"], 1), stage } }
+
+fn Show.bills(self) -> List<Int> { @cast.map(player => player.bill) }
+
+test "an opening stage has three plates and can't be challenged" (seed: Int) {
+  var show = Show.new(["ann", "bob"], seed)
+  expect show.stage.plates.count(plate => plate is not none) == 3
+  expect show.play("ann", :challenge) fails :nothing_wobbles
+}
+
+test "a safe route hands the stage to the next player, for nothing" {
+  var show = show_on(bowls(0, [(1, 2), (3, 9)]))
+  expect show.play("ann", :take_over([1, 2])).outcome is :handed_on(_)
+  expect show.stage.beats_left(3) == 5 and show.stage.performer == 2
+  expect show.holder() == "bob" and show.bills() == [0, 0, 0]
+}
+
+test "a turn ends at the first fall, and costs the stage as it was inherited" {
+  var show = show_on(bowls(0, [(1, 2), (3, 9)]))
+  report = show.play("ann", :take_over([8, 1]))
+  expect report.outcome == :dropped([Event { beat: 2, pole: 1, kind: :bowl, change: :fell }])
+  expect report.charge == Charge { loser: "ann", plates: 2, dollars: 4 }
+  expect show.bills() == [4, 0, 0]
+}
+
+test "one beat decides who pays for a challenge" {
+  var savable = show_on(bowls(0, [(11, 6)])), doomed = show_on(bowls(0, [(11, 5)]))
+  expect savable.play("ann", :challenge).outcome
+    == :rescued([Event { beat: 6, pole: 11, kind: :bowl, change: :respun(0) }])
+  expect savable.bills() == [2, 0, 0]
+  expect doomed.play("ann", :challenge).outcome == :unsavable
+  expect doomed.bills() == [0, 0, 2]
+
+  // The round is settled, so it can't be challenged a second time.
+  expect doomed.play("bob", :challenge) fails :nothing_wobbles
+}
+
+test "a challenger pays even if an unannounced plate falls during the rescue" {
+  var show = show_on(bowls(0, [(0, 1), (1, 3), (2, 5), (3, 7), (7, 9), (8, 9)]))
+  :rescued(events) = show.play("ann", :challenge).outcome else panic("no rescue")
+  expect events.has(Event { beat: 9, pole: 8, kind: :bowl, change: :fell })
+  expect show.bills() == [12, 0, 0]
+}
+
+test "moves out of turn and bad routes are refused" {
+  var show = show_on(bowls(0, [(1, 2)]))
+  expect show.play(each("bob", "zed"), :challenge) fails :not_your_turn
+  expect show.play("ann", :take_over([1])) fails :bad_route(:no_new_plate)
+}
+
+test "the show ends when a bill reaches $40, and the lowest bills share the win" {
+  var show = show_on(bowls(0, [(1, 2), (2, 2)]))
+  while not show.is_over() { _ = show.play(show.holder(), :freeze) }
+  expect show.bills() == [40, 36, 36]
+  expect show.leaders() == ["bob", "cat"]
+}
+
+test "nobody answers for a stage that a leaver handed on" {
+  stage = bowls(0, [(11, 5)])
+  (leaver, holder, is_called_off) =
+    each(("ann", "bob", false), ("bob", "ann", false), ("cat", "ann", true), ("zed", "ann", false))
+  var show = show_on(stage)
+  expect show.withdraw(leaver) == is_called_off
+  expect show.holder() == holder
+  if is_called_off {
+    expect show.play(holder, :challenge) fails :nothing_wobbles
+  } else {
+    expect show.play(holder, :challenge).charge?.loser == "cat"
+  }
+}
+
+test "the holder keeps the turn when an earlier seat empties" {
+  var show = Show { ..show_on(bowls(0, [(11, 5)])), turn: 2 }
+  expect not show.withdraw("ann")
+  expect show.holder() == "cat" and show.previous() == "bob"
+  expect not show.withdraw("cat")
+  expect show.is_over() and show.leaders() == ["bob"]
+}
