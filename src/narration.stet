@@ -1,0 +1,112 @@
+// Everything that players read about a show. It's plain ASCII that fits in 80 columns.
+import ./rescue
+import ./route { Event, Mistake, max_respins }
+import ./show { Charge, Outcome, Refusal, Report, Show }
+import ./stage { Pole, Stage, columns, rows }
+
+const cell_width = 19
+
+pub fn letter(pole: Pole) -> Text { "{Char(u8(pole) + 'A')}" }
+
+fn letters(poles: [Pole]) -> Text { poles.map(pole => letter(pole)).join(" ") }
+
+// The stage, what's wobbling, and whose turn it is.
+pub fn scene(show: Show) -> Text {
+  stage = show.stage
+  """
+    {drawing(stage)}
+    {announcement(stage)}
+    Crockery at stake: ${stage.worth()}. Next to start: a {show.next_plate.name} ({show.next_plate.full_spin} beats).
+    Your plates now, {show.holder()}! You stand at {letter(stage.performer)}.
+    """
+}
+
+fn drawing(stage: Stage) -> Text {
+  wobbling = rescue.wobbling(stage)
+  rule = "+" + ("-".repeat(cell_width - 1) + "+").repeat(columns)
+  var lines: List<Text> = [rule]
+  for row in 0..rows {
+    cells = List.filled_by(columns, column => cell(stage, row * columns + column, wobbling))
+    lines.push(cells.join("") + "|")
+    lines.push(rule)
+  }
+
+  lines.join("\n")
+}
+
+fn cell(stage: Stage, pole: Pole, wobbling: [Pole]) -> Text {
+  var text = "| {letter(pole)}{if pole == stage.performer { "@" } else { " " }}"
+  if stage.plates[pole] is some(plate) {
+    mark = if wobbling.has(pole) { "~" } else { " " }
+    text.add(" {mark}{plate.beats_left}{mark} {plate.kind.name}")
+  }
+
+  text.pad_end(cell_width)
+}
+
+fn announcement(stage: Stage) -> Text {
+  plates = rescue.wobbling(stage).map(pole => "{letter(pole)} in {stage.beats_left(pole)}")
+  if plates.is_empty() { "Nothing is wobbling." } else { "Wobbling: {plates.join(", ")}." }
+}
+
+// What came of a move by `player`, who was handed the stage by `previous`.
+pub fn move(player: Str, previous: Str, report: Report) -> Text {
+  story = outcome(player, previous, report.outcome)
+  if report.charge is some(charge) { "{story}\n{invoice(charge)}" } else { story }
+}
+
+fn outcome(player: Str, previous: Str, ending: Outcome) -> Text {
+  challenge = "{player} challenges {previous}: \"Nobody could save those!\""
+  match ending {
+    :handed_on(events) | :dropped(events) => "{player} takes over.\n{commentary(events)}"
+    :rescued(events) => "{challenge}\nThe stage manager strolls on.\n{commentary(events)}\nEvery wobbling plate was reached in time."
+    :unsavable =>
+      "{challenge}\nThe stage manager tries every route, and none is quick enough. CRASH!"
+    :froze => "{player} freezes in the spotlight, and everything comes down. CRASH!"
+  }
+}
+
+fn commentary(events: [Event]) -> Text {
+  events.map(event => "  beat {"{event.beat}".pad_start(2)}: {remark(event)}").join("\n")
+}
+
+fn remark(event: Event) -> Text {
+  plate = "{event.kind.name} on {letter(event.pole)}"
+  match event.change {
+    :respun(0) => "catches the {plate} on its very last beat!"
+    :respun(spare) => "respins the {plate}, with {spare.with_noun("beat", "beats")} to spare"
+    :started => "starts a {plate}"
+    :fell => "CRASH goes the {plate}"
+  }
+}
+
+fn invoice(charge: Charge) -> Text {
+  "{charge.loser} is charged ${charge.dollars} for {charge.plates} pieces of crockery."
+}
+
+pub fn bills(show: Show) -> Text {
+  "Bills:" + show.cast.map(player => "\n  {"${player.bill}".pad_start(3)} {player.name}").join("")
+}
+
+pub fn curtain(show: Show) -> Text {
+  winners = show.leaders().map(name => "\nTake a bow, {name}: you win!").join("")
+  "The curtain falls.{winners}\nType `start` for another show."
+}
+
+pub fn refusal(reason: Refusal) -> Text {
+  match reason {
+    :not_your_turn => "It isn't your turn."
+    :nothing_wobbles => "Nothing is wobbling, so there's nothing to challenge."
+    :bad_route(mistake) => correction(mistake)
+  }
+}
+
+fn correction(mistake: Mistake) -> Text {
+  match mistake {
+    :no_stops => "Name the poles to visit, as in `go A F G`."
+    :repeated_pole => "A route can visit each pole only once."
+    :too_many_respins => "You can respin at most {max_respins} plates in a turn."
+    :no_new_plate => "Put one empty pole in your route, to start the next plate on."
+    :several_new_plates => "You have one plate to start, so visit only one empty pole."
+  }
+}

@@ -1,0 +1,39 @@
+import ./samples { bowls }
+import ./stage { Plate }
+
+test "the drawing marks the performer and the wobbling plates" {
+  var stage = bowls(5, [(0, 3), (5, 24)])
+  stage.plates[11] = Plate { kind: :platter, beats_left: 14 }
+  expect drawing(stage) == """
+    +------------------+------------------+------------------+------------------+
+    | A  ~3~ bowl      | B                | C                | D                |
+    +------------------+------------------+------------------+------------------+
+    | E                | F@  24  bowl     | G                | H                |
+    +------------------+------------------+------------------+------------------+
+    | I                | J                | K                | L  ~14~ platter  |
+    +------------------+------------------+------------------+------------------+
+    """
+}
+
+expect announcement(bowls(0, [(1, 15)])) == "Nothing is wobbling."
+
+expect announcement(bowls(0, [(1, 9), (2, 9), (3, 9), (4, 9), (5, 9), (6, 8)]))
+  == "Wobbling: G in 8, B in 9, C in 9, D in 9, E in 9."
+
+test "a rescue is shown beat by beat, and then charged for" {
+  events: List<Event> = [
+    Event { beat: 2, pole: 1, kind: :saucer, change: :respun(1) },
+    Event { beat: 4, pole: 8, kind: :platter, change: :fell },
+    Event { beat: 5, pole: 3, kind: :bowl, change: :respun(0) },
+  ]
+  charge = Charge { loser: "bob", plates: 3, dollars: 6 }
+  expect move("bob", "ann", Report { outcome: :rescued(events), charge }) == """
+    bob challenges ann: "Nobody could save those!"
+    The stage manager strolls on.
+      beat  2: respins the saucer on B, with 1 beat to spare
+      beat  4: CRASH goes the platter on I
+      beat  5: catches the bowl on D on its very last beat!
+    Every wobbling plate was reached in time.
+    bob is charged $6 for 3 pieces of crockery.
+    """
+}
