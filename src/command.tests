@@ -1,0 +1,13 @@
+expect parse("  JOIN Ann ") == :join("ann", "main")
+expect parse("join abcdefghijklmnop tent2") == :join("abcdefghijklmnop", "tent2")
+expect parse(" ") == :blank
+expect parse("dance") fails :unknown_command
+
+test "a name is short, and plain enough to show to others" {
+  name = each("", "abcdefghijklmnopq", "a\u{1b}[2J", "zoë", "ann big top", "ann t!")
+  expect parse("join {name}") fails :bad_name
+}
+
+test "no line makes the parser panic" (line: List<u8>) {
+  _ = parse(line) catch _ { return }
+}

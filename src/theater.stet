@@ -1,0 +1,52 @@
+// The rooms that all connections share. A room exists while somebody is in it, so the listener's
+// limit on connections also limits this state.
+import shared_state { SharedState, Table, Visitor }
+import tasks
+import ./command { Action }
+import ./room { JoinError, Outbox, Room }
+
+const output_added = tasks.Notify.new()
+
+pub shared port Theater = SharedState<State>
+pub type State { rooms: Table<Text, Room> = Table() }
+
+fn State.visit_tables(edit self, edit visitor: Visitor) { @rooms.visit(edit visitor) }
+
+pub fn new() -> SharedState<State> { shared_state.new(State {}, State.visit_tables) }
+
+// A place in a room, which is the only way to act under that name. It's given up however its
+// connection ends.
+pub unique type Member { room: Text, name: Text } cleanup leave(room, name)
+
+pub fn join(room: Str, name: Str) -> Member fails JoinError {
+  shared_state.change(Theater, (state, tx) => {
+    state.rooms.get_or_insert(room, Room.new()).join(name)
+    tx.wake_all(output_added.derive_from_text(room))
+  })
+
+  Member { room, name }
+}
+
+fn leave(room: Str, name: Str) { change_room(room, state => state.leave(name)) }
+
+// Changes a room, if it's still there, and wakes its members to send what they were told.
+fn change_room(name: Str, change: pure fn(edit Room)) {
+  shared_state.change(Theater, (state, tx) => {
+    edit room = state.rooms.get_to_edit(name) else return
+    change(edit room)
+    if room.is_empty() { state.rooms.remove(name) }
+    tx.wake_all(output_added.derive_from_text(name))
+  })
+}
+
+pub fn Member.act(self, action: Action) { change_room(@room, room => room.act(@name, action)) }
+
+pub fn Member.output_notify(self) -> tasks.Notify { output_added.derive_from_text(@room) }
+
+pub fn Member.has_output(self) -> Bool {
+  shared_state.read(Theater, state => state.rooms.at(@room).has_output(@name))
+}
+
+pub fn Member.take_output(self) -> Outbox {
+  shared_state.change(Theater, (state, _) => state.rooms.at_to_edit(@room).take_output(@name))
+}
