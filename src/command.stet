@@ -1,23 +1,29 @@
 // The lines that players type. Case doesn't matter.
+import ./stage { Pole }
 
 pub const max_name_size = 16
 const default_room = "main"
 
-pub type Command = join(name: Text, room: Text) | act(Action) | quit | blank
+pub type Command = join(name: Text, room: Text) | act(Action) | help | quit | blank
 
 // What a member can do in a room.
-pub type Action = | look
+pub type Action = look | start | go(List<Pole>) | challenge
 
-pub type Typo = unknown_command | bad_name
+pub type Typo = unknown_command | bad_name | bad_pole
 
 pub fn parse(line: [u8]) -> Command fails Typo {
   text = line.utf8_lossy().lower_ascii()
-  match text.words().list() {
+  words = text.words().list()
+  match words {
     [] => :blank
     ["join", name] => :join(parse_name(name), default_room)
     ["join", name, room] => :join(parse_name(name), parse_name(room))
     ["join", ..] => fail Typo.bad_name
     ["look"] => :act(:look)
+    ["start"] => :act(:start)
+    ["go", ..] => :act(:go(parse_route(words[1..].join(""))))
+    ["challenge"] => :act(:challenge)
+    ["help"] => :help
     ["quit"] => :quit
     else => fail Typo.unknown_command
   }
@@ -30,9 +36,14 @@ fn parse_name(word: Str) -> Text fails Typo {
   word
 }
 
+fn parse_route(letters: Str) -> List<Pole> fails Typo {
+  letters.bytes.map(letter => Pole.of(Int(letter) - Int('a')) else fail Typo.bad_pole)
+}
+
 pub fn Typo.hint(self) -> Text {
   match self {
     :unknown_command => "That isn't a command. Type `help` for the list."
+    :bad_pole => "The poles are A to L, as in `go A F G`."
     :bad_name =>
       "Type `join NAME` or `join NAME ROOM`, each of up to {max_name_size} letters or digits."
   }

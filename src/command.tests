@@ -2,6 +2,10 @@ expect parse("  JOIN Ann ") == :join("ann", "main")
 expect parse("join abcdefghijklmnop tent2") == :join("abcdefghijklmnop", "tent2")
 expect parse(" ") == :blank
 expect parse("dance") fails :unknown_command
+expect parse("go A f  L") == :act(:go([0, 5, 11]))
+expect parse("go afl") == :act(:go([0, 5, 11]))
+expect parse("go a m") fails :bad_pole
+expect parse("go 1") fails :bad_pole
 
 test "a name is short, and plain enough to show to others" {
   name = each("", "abcdefghijklmnopq", "a\u{1b}[2J", "zoë", "ann big top", "ann t!")

@@ -76,3 +76,64 @@ test "a shutdown doesn't wait for an idle player" with scenarios {
     expect elapsed_ms < 1000
   })
 }
+
+// ann opens a show, and this returns what she sees.
+fn start_show(names: [Str]) -> Text {
+  gather(names)
+  opening = send("ann", "start\n")
+  for name in names { _ = receive(name) }
+  opening
+}
+
+// The letter of an empty pole in the last stage that was drawn.
+fn empty_pole(screen: Str) -> Text {
+  cells = screen.split('|').map(cell => Text(cell.trim()))
+  cells.last_where(cell => cell.size == 1) else panic("no empty pole is drawn")
+}
+
+test "a turn is shown to everyone, and only the holder may take it" with scenarios {
+  with_server(() => {
+    pole = empty_pole(start_show(["ann", "bob"]))
+    expect send("cat", "join cat\n").contains("Your plates now, ann!")
+    expect send("cat", "go {pole}\n") == "It isn't your turn.\n"
+    expect send("bob", "go {pole}\n") == "cat arrives.\nIt isn't your turn.\n"
+    expect send("bob", "start\n") == "A show is already on.\n"
+    expect send("ann", "challenge\n").ends_with("there's nothing to challenge.\n")
+
+    turn = send("ann", "go {pole}\n")
+    expect turn.contains("ann takes over.") and turn.contains("Your plates now, bob!")
+    expect receive("cat") == turn
+    expect receive("bob").starts_with("{turn}> Type `go`")
+  })
+}
+
+test "players who start at once get one show" with scenarios {
+  with_server(() => {
+    names = ["ann", "bob", "cat"]
+    gather(names)
+    replies = simulate(only: [], () => tasks.map(names, name => send(name, "start\n")))
+    expect replies.all(reply => reply.count("The curtain rises") == 1)
+  })
+}
+
+test "a player who hangs up forfeits, and a watcher who does changes nothing" with scenarios {
+  with_server(() => {
+    _ = start_show(["ann", "bob", "cat"])
+    close("ann")
+    expect receive("bob").contains("Your plates now, bob!")
+    expect send("ann", "join ann\n").contains("Bills:\n   $0 bob\n   $0 cat\n+")
+    close("ann")
+    expect receive("bob") == "ann arrives.\nann leaves.\n"
+    close("cat")
+    expect receive("bob").contains("Take a bow, bob")
+    expect send("bob", "challenge\n").starts_with("No show is on.")
+  })
+}
+
+test "the rules can be read before joining, in 80 columns" with scenarios {
+  with_server(() => {
+    rules = send("ann", "help\n")
+    expect rules.contains("a saucer spins for 16 beats and costs $1")
+    expect rules.lines().all(line => line.size < 80)
+  })
+}

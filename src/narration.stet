@@ -1,14 +1,44 @@
-// Everything that players read about a show. It's plain ASCII that fits in 80 columns.
-import ./rescue
+// Everything that players read about a show. It's plain ASCII, for any client.
+import ./rescue { max_wobbling, wobble_beats }
 import ./route { Event, Mistake, max_respins }
-import ./show { Charge, Outcome, Refusal, Report, Show }
-import ./stage { Pole, Stage, columns, rows }
+import ./show { Charge, Outcome, Refusal, Report, Show, final_bill }
+import ./stage { Crockery, Pole, Stage, columns, rows }
 
 const cell_width = 19
 
-pub fn letter(pole: Pole) -> Text { "{Char(u8(pole) + 'A')}" }
+pub fn help() -> Text {
+  kinds = Crockery.all.map(
+    kind => "  a {kind.name} spins for {kind.full_spin} beats and costs ${kind.price}"
+  )
+  """
+    Hand on the stage just barely savable, and let someone else pay for it.
 
-fn letters(poles: [Pole]) -> Text { poles.map(pole => letter(pole)).join(" ") }
+    A plate's number is how many beats it has left. A step across or up or down
+    takes 1 beat, and so does a spin. So from A, spinning B takes 2 beats and
+    spinning F takes 3, which is just in time for a plate that shows 3. Every
+    plate slows on every beat, and a spin puts one back to full speed:
+    {kinds.join("\n")}
+    You stand at the @. Plates with {wobble_beats} beats or fewer are ~wobbling~, but only
+    the {max_wobbling} most urgent. On your turn, either:
+
+      go A F G    Take over. Visit these poles in order, respinning up to {max_respins}
+                  plates and starting a new one on exactly one empty pole.
+                  If any plate falls on the way, you lose the round.
+      challenge   Declare that nobody could reach all the wobbling plates in
+                  time. If some route does, you're shown it and lose the round.
+                  If none does, whoever handed you the stage loses.
+
+    The loser pays for all the crockery on the stage. When a bill reaches ${final_bill},
+    the smallest bill wins.
+
+      join NAME [ROOM]   enter a room
+      start              begin a show with everyone in the room
+      look               see the stage and the bills
+      quit               leave, and forfeit your place in the show
+    """
+}
+
+fn letter(pole: Pole) -> Text { "{Char(u8(pole) + 'A')}" }
 
 // The stage, what's wobbling, and whose turn it is.
 pub fn scene(show: Show) -> Text {
@@ -19,6 +49,12 @@ pub fn scene(show: Show) -> Text {
     Crockery at stake: ${stage.worth()}. Next to start: a {show.next_plate.name} ({show.next_plate.full_spin} beats).
     Your plates now, {show.holder()}! You stand at {letter(stage.performer)}.
     """
+}
+
+// What only the holder is told.
+pub fn prompt(stage: Stage) -> Text {
+  choice = if rescue.wobbling(stage).is_empty() { "" } else { ", or `challenge`" }
+  "> Type `go` and a route with one empty pole in it{choice}."
 }
 
 fn drawing(stage: Stage) -> Text {

@@ -1,5 +1,7 @@
-// A room: who is in it, and what each of them has yet to be sent.
+// A room: who is in it, the show that they're playing, and what each of them has yet to be sent.
 import ./command { Action }
+import ./narration
+import ./show { Move, Show }
 
 const max_members = 8
 pub const max_outbox_size = 16 << 10  // A member who falls further behind is disconnected.
@@ -7,7 +9,7 @@ pub const max_outbox_size = 16 << 10  // A member who falls further behind is di
 // If `is_last` is set, the connection ends once the text is sent.
 pub data Outbox { text: Text = "", is_last: Bool = false }
 
-pub type Room { outboxes: Map<Text, Outbox> = Map() }
+pub type Room { outboxes: Map<Text, Outbox> = Map(), show: Show? = none }
 
 pub type JoinError = name_taken | room_full
 
@@ -26,15 +28,65 @@ pub fn Room.join(edit self, name: Str) fails JoinError {
 pub fn Room.leave(edit self, name: Str) {
   @outboxes.retain((member, _) => member != name)
   @announce("{name} leaves.")
+  edit show = @show else return
+  if not show.cast.any(player => player.name == name) { return }
+  had_turn = show.holder() == name
+  is_called_off = show.withdraw(name)
+  has_scene_changed = had_turn or is_called_off or show.is_over()
+  if is_called_off { @announce("The round is called off.") }
+  if has_scene_changed { @next_scene() }
 }
 
 pub fn Room.act(edit self, name: Str, action: Action) {
   match action {
     :look => @tell(name, @view())
+    :start => @start(name)
+    :go(route) => @play(name, :take_over(route))
+    :challenge => @play(name, :challenge)
   }
 }
 
-fn Room.view(self) -> Text { "In this room: {@outboxes.keys().join(", ")}." }
+fn Room.view(self) -> Text {
+  members = "In this room: {@outboxes.keys().join(", ")}."
+  show = @show else return "{members}\nType `start` when everyone is here."
+  "{members}\nA show is on. Latecomers watch until the next.\n{narration.bills(show)}\n{narration.scene(show)}"
+}
+
+fn Room.start(edit self, name: Str) {
+  if @show is not none { return @tell(name, "A show is already on.") }
+  cast = @outboxes.keys()
+  if cast.size < 2 { return @tell(name, "A show needs two players.") }
+  @show = Show.new(cast, Random.below(Int.max_value()))
+  @announce("The curtain rises on {cast.join(", ")}.")
+  @next_scene()
+}
+
+fn Room.play(edit self, name: Str, move: Move) {
+  edit show = @show else return @tell(name, "No show is on. Type `start` to begin one.")
+  previous = show.previous()
+  report = show.play(name, move) catch reason { return @tell(name, narration.refusal(reason)) }
+  var story = "\n" + narration.move(name, previous, report)
+  if report.charge is not none {
+    story.add("\n{narration.bills(show)}")
+    if not show.is_over() { story.add("\n\nThe stage is swept for a new round.") }
+  }
+
+  @announce(story)
+  @next_scene()
+}
+
+// Begins the next turn, or ends the show.
+fn Room.next_scene(edit self) {
+  show = @show else panic("only a show has scenes")
+  if show.is_over() {
+    @announce("\n{narration.curtain(show)}")
+    @show = none
+    return
+  }
+
+  @announce("\n{narration.scene(show)}")
+  @tell(show.holder(), narration.prompt(show.stage))
+}
 
 fn Room.outbox(self, name: Str) -> edit Outbox {
   @outboxes.get(name) else panic("a member stays until their connection ends")

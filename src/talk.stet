@@ -3,6 +3,7 @@ import net
 import tasks
 import server/listener
 import ./command
+import ./narration
 import ./room { max_outbox_size }
 import ./theater { Member }
 
@@ -20,7 +21,7 @@ const how_to_join = "Type `join NAME`, or `join NAME ROOM` for a room of your ow
 const farewell = "Mind the crockery on your way out.\n"
 
 pub fn handle_connection(edit connection: listener.Connection) {
-  connection.send("YOUR PLATES NOW\n{how_to_join}")
+  connection.send("YOUR PLATES NOW\n{how_to_join}Type `help` for the rules.\n")
   member = admit(edit connection) else return
   connection.idle_timeout = forever  // A member may only watch. TCP keepalive drops a dead one.
   relay(edit connection, member)
@@ -52,6 +53,7 @@ fn admit(edit connection: listener.Connection) -> Member? {
         continue
       }
       :act(_) => connection.send(how_to_join)
+      :help => connection.send("{narration.help()}\n")
       :blank => {}
       :quit => {
         connection.send(farewell)
@@ -78,6 +80,7 @@ fn relay(edit connection: listener.Connection, member: Member) {
     match request {
       :join(_, _) => connection.send("You've already joined.\n")
       :act(action) => member.act(action)
+      :help => connection.send("{narration.help()}\n")
       :blank => {}
       :quit => return connection.send(farewell)
     }

@@ -30,7 +30,7 @@ pub fn join(room: Str, name: Str) -> Member fails JoinError {
 fn leave(room: Str, name: Str) { change_room(room, state => state.leave(name)) }
 
 // Changes a room, if it's still there, and wakes its members to send what they were told.
-fn change_room(name: Str, change: pure fn(edit Room)) {
+fn change_room(name: Str, change: fn(edit Room)) {
   shared_state.change(Theater, (state, tx) => {
     edit room = state.rooms.get_to_edit(name) else return
     change(edit room)
