@@ -1,6 +1,6 @@
 // These tests run the real main on a simulated network and clock.
 import tasks
-import server/scenarios { checkpoint, close, send_sigterm, write_bytes }
+import server/scenarios { checkpoint, close, send_sigterm, wait, write_bytes }
 
 fn with_server(scenario: fn()) {
   scenarios.run(main, settings: ["--listen", "127.0.0.1:8090"], scenario)
@@ -135,5 +135,32 @@ test "the rules can be read before joining, in 80 columns" with scenarios {
     rules = send("ann", "help\n")
     expect rules.contains("a saucer spins for 16 beats and costs $1")
     expect rules.lines().all(line => line.size < 80)
+  })
+}
+
+test "a player who stalls is warned, and loses the round after two minutes" with scenarios {
+  with_server(() => {
+    _ = start_show(["ann", "bob"])
+    wait(105s)
+    expect receive("ann") == "The audience is restless. You have 20 seconds.\n"
+    expect send("ann", "go\n").starts_with("Name the poles")  // A refused move buys no time.
+    expect receive("bob") == ""
+    wait(15s)
+    expect receive("bob").contains("ann is charged $6 for 3 pieces of crockery.")
+    expect send("ann", "go a\n").ends_with("It isn't your turn.\n")
+  })
+}
+
+test "each turn has a clock of its own, which stops with the show" with scenarios {
+  with_server(() => {
+    pole = empty_pole(start_show(["ann", "bob"]))
+    wait(110s)
+    expect send("ann", "go {pole}\n").contains("Your plates now, bob!")
+    wait(110s)
+    expect receive("ann") == ""
+    close("bob")
+    expect receive("ann").contains("Take a bow, ann")
+    wait(3m)
+    expect receive("ann") == ""
   })
 }

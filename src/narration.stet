@@ -1,7 +1,7 @@
 // Everything that players read about a show. It's plain ASCII, for any client.
 import ./rescue { max_wobbling, wobble_beats }
 import ./route { Event, Mistake, max_respins }
-import ./show { Charge, Outcome, Refusal, Report, Show, final_bill }
+import ./show { Charge, Outcome, Refusal, Report, Show, final_bill, turn_time }
 import ./stage { Crockery, Pole, Stage, columns, rows }
 
 const cell_width = 19
@@ -19,7 +19,7 @@ pub fn help() -> Text {
     plate slows on every beat, and a spin puts one back to full speed:
     {kinds.join("\n")}
     You stand at the @. Plates with {wobble_beats} beats or fewer are ~wobbling~, but only
-    the {max_wobbling} most urgent. On your turn, either:
+    the {max_wobbling} most urgent. On your turn, you have {turn_time.seconds()} seconds to do one of these:
 
       go A F G    Take over. Visit these poles in order, respinning up to {max_respins}
                   plates and starting a new one on exactly one empty pole.

@@ -1,15 +1,20 @@
 // A room: who is in it, the show that they're playing, and what each of them has yet to be sent.
 import ./command { Action }
 import ./narration
-import ./show { Move, Show }
+import ./show { Move, Show, turn_time }
 
+const warning_time = 20s
 const max_members = 8
 pub const max_outbox_size = 16 << 10  // A member who falls further behind is disconnected.
 
 // If `is_last` is set, the connection ends once the text is sent.
 pub data Outbox { text: Text = "", is_last: Bool = false }
 
-pub type Room { outboxes: Map<Text, Outbox> = Map(), show: Show? = none }
+pub type Room { outboxes: Map<Text, Outbox> = Map(), show: Show? = none, alarm: Alarm? = none }
+
+// What happens next in a show if nobody moves.
+data Alarm { at: MonotonicTime, cue: Cue }
+type Cue = hurry | freeze
 
 pub type JoinError = name_taken | room_full
 
@@ -78,14 +83,36 @@ fn Room.play(edit self, name: Str, move: Move) {
 // Begins the next turn, or ends the show.
 fn Room.next_scene(edit self) {
   show = @show else panic("only a show has scenes")
-  if show.is_over() {
-    @announce("\n{narration.curtain(show)}")
-    @show = none
-    return
-  }
-
+  if show.is_over() { return @end_show(narration.curtain(show)) }
   @announce("\n{narration.scene(show)}")
   @tell(show.holder(), narration.prompt(show.stage))
+  @set_alarm(turn_time - warning_time, :hurry)
+}
+
+pub fn Room.end_show(edit self, message: Str) {
+  @announce("\n{message}")
+  @show = none
+  @alarm = none
+}
+
+fn Room.set_alarm(edit self, delay: Duration, cue: Cue) {
+  @alarm = Alarm { at: Clock.monotonic() + delay, cue }
+}
+
+pub fn Room.is_due(self, now: MonotonicTime) -> Bool { @alarm is some(alarm) and alarm.at <= now }
+
+// Does nothing if a player has moved since the alarm came due.
+pub fn Room.ring_alarm(edit self) {
+  if not @is_due(Clock.monotonic()) { return }
+  alarm = @alarm else panic("a room that's due has an alarm")
+  show = @show else panic("an alarm ends with its show")
+  match alarm.cue {
+    :hurry => {
+      @tell(show.holder(), "The audience is restless. You have {warning_time.seconds()} seconds.")
+      @set_alarm(warning_time, :freeze)
+    }
+    :freeze => @play(show.holder(), :freeze)
+  }
 }
 
 fn Room.outbox(self, name: Str) -> edit Outbox {

@@ -5,6 +5,7 @@ import ./route { Event, Mistake, mistake, walk }
 import ./stage { Crockery, Plate, Pole, Stage, pole_count, poles_where }
 
 pub const final_bill = 40  // The show ends once somebody owes this many dollars.
+pub const turn_time = 2m
 
 pub data Player { name: Text, bill: Int = 0 }
 

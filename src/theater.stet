@@ -5,6 +5,7 @@ import tasks
 import ./command { Action }
 import ./room { JoinError, Outbox, Room }
 
+const clock_tick = 250ms
 const output_added = tasks.Notify.new()
 
 pub shared port Theater = SharedState<State>
@@ -49,4 +50,18 @@ pub fn Member.has_output(self) -> Bool {
 
 pub fn Member.take_output(self) -> Outbox {
   shared_state.change(Theater, (state, _) => state.rooms.at_to_edit(@room).take_output(@name))
+}
+
+// Rings each room's alarm as it comes due, until the server stops.
+pub fn keep_time() {
+  while tasks.sleep(clock_tick) is :woke {
+    now = Clock.monotonic()
+    due = shared_state.read(Theater, state => state.rooms.keys_where((_, room) => room.is_due(now)))
+    for name in due {
+      tasks.isolated(() => change_room(name, room => room.ring_alarm())) catch why {
+        Log.line("a show was stopped: {why}")
+        change_room(name, room => room.end_show("Something broke backstage, so the show is off."))
+      }
+    }
+  }
 }
