@@ -164,3 +164,15 @@ test "each turn has a clock of its own, which stops with the show" with scenario
     expect receive("ann") == ""
   })
 }
+
+test "a player who starts alone plays the understudy" with scenarios {
+  with_server(() => {
+    pole = empty_pole(start_show(["ann"]))
+    expect send("other", "join Wobbles\n").contains("In this room: ann, wobbles.")
+    expect send("ann", "go {pole}\n").contains("Your plates now, Wobbles!")
+    expect send("other", "challenge\n").ends_with("It isn't your turn.\n")
+    wait(3s)
+    reply = receive("ann")
+    expect reply.starts_with("\nWobbles ") and reply.contains("Your plates now, ann!")
+  })
+}

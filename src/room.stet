@@ -1,9 +1,12 @@
 // A room: who is in it, the show that they're playing, and what each of them has yet to be sent.
+import random
 import ./command { Action }
 import ./narration
 import ./show { Move, Show, turn_time }
+import ./understudy
 
 const warning_time = 20s
+const understudy_pause = 2s  // Time to read one turn before the next scrolls in.
 const max_members = 8
 pub const max_outbox_size = 16 << 10  // A member who falls further behind is disconnected.
 
@@ -14,7 +17,7 @@ pub type Room { outboxes: Map<Text, Outbox> = Map(), show: Show? = none, alarm: 
 
 // What happens next in a show if nobody moves.
 data Alarm { at: MonotonicTime, cue: Cue }
-type Cue = hurry | freeze
+type Cue = hurry | freeze | understudy_moves
 
 pub type JoinError = name_taken | room_full
 
@@ -53,18 +56,21 @@ pub fn Room.act(edit self, name: Str, action: Action) {
 
 fn Room.view(self) -> Text {
   members = "In this room: {@outboxes.keys().join(", ")}."
-  show = @show else return "{members}\nType `start` when everyone is here."
+  show = @show
+    else return "{members}\nType `start` when everyone is here. If you're alone, you'll play {understudy.name}."
   "{members}\nA show is on. Latecomers watch until the next.\n{narration.bills(show)}\n{narration.scene(show)}"
 }
 
 fn Room.start(edit self, name: Str) {
   if @show is not none { return @tell(name, "A show is already on.") }
-  cast = @outboxes.keys()
-  if cast.size < 2 { return @tell(name, "A show needs two players.") }
-  @show = Show.new(cast, Random.below(Int.max_value()))
+  var cast = @outboxes.keys()
+  if cast.size == 1 { cast.push(understudy.name) }
+  @show = Show.new(cast, fresh_seed())
   @announce("The curtain rises on {cast.join(", ")}.")
   @next_scene()
 }
+
+fn fresh_seed() -> Int { Random.below(Int.max_value()) }
 
 fn Room.play(edit self, name: Str, move: Move) {
   edit show = @show else return @tell(name, "No show is on. Type `start` to begin one.")
@@ -85,6 +91,7 @@ fn Room.next_scene(edit self) {
   show = @show else panic("only a show has scenes")
   if show.is_over() { return @end_show(narration.curtain(show)) }
   @announce("\n{narration.scene(show)}")
+  if show.holder() == understudy.name { return @set_alarm(understudy_pause, :understudy_moves) }
   @tell(show.holder(), narration.prompt(show.stage))
   @set_alarm(turn_time - warning_time, :hurry)
 }
@@ -112,6 +119,10 @@ pub fn Room.ring_alarm(edit self) {
       @set_alarm(warning_time, :freeze)
     }
     :freeze => @play(show.holder(), :freeze)
+    :understudy_moves => {
+      var rng = random.new(fresh_seed())
+      @play(understudy.name, understudy.choose_move(show.stage, show.next_plate, edit rng))
+    }
   }
 }
 
