@@ -95,9 +95,18 @@ fn outcome(player: Str, previous: Str, ending: Outcome) -> Text {
   challenge = "{player} challenges {previous}: \"Nobody could save those!\""
   match ending {
     :handed_on(events) | :dropped(events) => "{player} takes over.\n{commentary(events)}"
-    :rescued(events) => "{challenge}\nThe stage manager strolls on.\n{commentary(events)}\nEvery wobbling plate was reached in time."
-    :unsavable =>
-      "{challenge}\nThe stage manager tries every route, and none is quick enough. CRASH!"
+    :rescued(events) => """
+      {challenge}
+      The stage manager strolls on.
+      {commentary(events)}
+      Every wobbling plate was reached in time, so the challenge fails.
+      """
+    :unsavable(attempt) => """
+      {challenge}
+      The stage manager dashes for the most urgent plate.
+      {commentary(attempt)}
+      No other route reaches them all either, so the challenge succeeds.
+      """
     :froze => "{player} freezes in the spotlight, and everything comes down. CRASH!"
   }
 }

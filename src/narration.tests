@@ -33,7 +33,7 @@ test "a rescue is shown beat by beat, and then charged for" {
       beat  2: respins the saucer on B, with 1 beat to spare
       beat  4: CRASH goes the platter on I
       beat  5: catches the bowl on D on its very last beat!
-    Every wobbling plate was reached in time.
+    Every wobbling plate was reached in time, so the challenge fails.
     bob is charged $6 for 3 pieces of crockery.
     """
 }

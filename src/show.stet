@@ -27,7 +27,7 @@ pub type Outcome =
   | handed_on(List<Event>)
   | dropped(List<Event>)
   | rescued(List<Event>)
-  | unsavable
+  | unsavable(attempt: List<Event>)
   | froze
 
 pub data Charge { loser: Text, plates: Size, dollars: Int }
@@ -142,10 +142,16 @@ fn until_first_fall(events: [Event]) -> List<Event> {
 }
 
 fn Show.challenge(edit self) -> Report fails Refusal {
-  if rescue.wobbling(@stage).is_empty() { fail Refusal.nothing_wobbles }
-  route = rescue.find(@stage) else return @lose_round(@previous_seat(), :unsavable)
+  wobbling = rescue.wobbling(@stage)
+  if wobbling.is_empty() { fail Refusal.nothing_wobbles }
   var stage = copy @stage
-  @lose_round(@turn, :rescued(walk(edit stage, route, @next_plate)))
+  if rescue.find(@stage) is some(route) {
+    return @lose_round(@turn, :rescued(walk(edit stage, route, @next_plate)))
+  }
+
+  // Every route fails, so show the players how the obvious one does.
+  attempt = until_first_fall(walk(edit stage, wobbling, @next_plate))
+  @lose_round(@previous_seat(), :unsavable(attempt))
 }
 
 fn Show.lose_round(edit self, seat: Size, take outcome: Outcome) -> Report {

@@ -1,4 +1,4 @@
-import ./samples { bowls }
+import ./samples { bowls, random_stage }
 
 // It's ann's turn, and cat handed on the stage.
 fn show_on(stage: Stage) -> Show { Show { ..Show.new(["ann", "bob", "cat"], 1), stage } }
@@ -31,7 +31,8 @@ test "one beat decides who pays for a challenge" {
   expect savable.play("ann", :challenge).outcome
     == :rescued([Event { beat: 6, pole: 11, kind: :bowl, change: :respun(0) }])
   expect savable.bills() == [2, 0, 0]
-  expect doomed.play("ann", :challenge).outcome == :unsavable
+  expect doomed.play("ann", :challenge).outcome
+    == :unsavable([Event { beat: 5, pole: 11, kind: :bowl, change: :fell }])
   expect doomed.bills() == [0, 0, 2]
 
   // The round is settled, so it can't be challenged a second time.
@@ -78,4 +79,20 @@ test "the holder keeps the turn when an earlier seat empties" {
   expect show.holder() == "cat" and show.previous() == "bob"
   expect not show.withdraw("cat")
   expect show.is_over() and show.leaders() == ["bob"]
+}
+
+test "what's shown for a challenge bears out its verdict" (seed: u32) {
+  var rng = random.new(seed), show = show_on(random_stage(edit rng))
+  announced = rescue.wobbling(show.stage)
+  if announced.is_empty() { return }
+  match show.play("ann", :challenge).outcome {
+    :rescued(events) => {
+      respins = events.filter(event => event.change is :respun(_))
+      expect respins.map(event => event.pole).sorted() == announced.sorted()
+    }
+    :unsavable(attempt) => {
+      expect attempt.any(event => event.change is :fell and announced.has(event.pole))
+    }
+    else => panic("a challenge has no other outcome")
+  }
 }

@@ -24,7 +24,7 @@ test "whole shows end, in every kind of round, with bills that match the charges
         :handed_on(_) => "handed on"
         :dropped(_) => "dropped"
         :rescued(_) => "rescued"
-        :unsavable => "unsavable"
+        :unsavable(_) => "unsavable"
         :froze => "froze"
       })
 
