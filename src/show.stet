@@ -168,7 +168,7 @@ fn Show.lose_round(edit self, seat: Size, take outcome: Outcome) -> Report {
 // Takes a player out of the cast, if they're in it. Returns true if that calls off the round,
 // because they'd handed on a wobbling stage and nobody else should answer for it.
 pub fn Show.withdraw(edit self, name: Str) -> Bool {
-  require not @is_over()
+  require @cast.size >= 2
   claim every player in @cast { (old @cast).has(player) }
 
   seat = @cast.find_where(player => player.name == name) else return false
