@@ -72,7 +72,7 @@ pub fn Show.leaders(self) -> List<Text> {
   @cast.filter(player => @cast.all(other => player.bill <= other.bill)).map(player => player.name)
 }
 
-// Between two moments, that seat's bill rose by the stage's worth, and no other bill changed.
+// The loser's bill rose by the stage's worth, and no other bill changed.
 spec fn only_charges(before: Show, after: Show, loser: Int) -> Bool {
   after.cast.size == before.cast.size and every seat, player in before.cast {
     after.cast[seat].name == player.name
@@ -111,6 +111,16 @@ pub fn Show.play(edit self, name: Str, move: Move) -> Report fails Refusal {
   }
 
   claim if succeeds and move is :freeze { only_charges(old self, self, old @turn) }
+
+  // No bill goes down, and none goes up except by the charge that's announced.
+  claim every seat, player in old @cast {
+    @cast[seat].bill == player.bill
+      or (succeeds
+        and result.charge is some(charge)
+        and charge.loser == player.name
+        and charge.dollars > 0
+        and @cast[seat].bill == player.bill + charge.dollars)
+  }
 
   if name != @holder() { fail Refusal.not_your_turn }
   report = match move {
