@@ -16,3 +16,25 @@
 4. Every plate slows on every beat, and one that has fallen stays down.
 5. Only the loser of a round pays, once, and just what the crockery is worth.
 6. Nobody moves on my turn, and a move that's refused changes nothing.
+
+## Other rules that a player would notice
+- Beats pass only while a route is walked, and not while a player thinks.
+- A round opens with one fresh plate of each kind on random poles. Each new plate's kind is random,
+  and is shown before the turn.
+- A player starts from where the last one stopped.
+- Turns go round in the order of joining, and pass on after every move, even one that ends a round.
+- A route visits each pole once at most. On a stage with no empty pole, it only respins, at least once.
+- An illegal route is refused and can be typed again. A legal one that's too slow is played, up to
+  the first fall, and costs the stage as it was inherited, without the new plate.
+- A stage on which nothing wobbles can't be challenged.
+- When a challenge succeeds, the most-urgent-first route is shown failing.
+- A player is warned with 20 seconds left, and loses the round when the time runs out.
+- Players who tie for the smallest bill share the win.
+- Anyone who joins during a show watches until the next, and counts toward the room's eight.
+- Quitting or losing the connection forfeits the show, and the last player left wins it. If the
+  leaver had just handed on a wobbling stage, the round is called off and nobody pays. If it was
+  their turn, the next player inherits the stage.
+- Names and rooms are 1 to 16 ASCII letters or digits, and are put in lower case. The default room is
+  `main`. There are no passwords, so anyone who knows a room's name can join it. Nothing is saved.
+- A connection is closed for a line over 256 bytes, or for falling 16 KB behind in reading. Before it
+  joins, it's also closed for an unknown command or five minutes of silence.
