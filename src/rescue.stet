@@ -7,6 +7,7 @@ pub const max_wobbling = 5
 // The plates that are announced as wobbling, most urgent first. Ties go to the earlier pole.
 pub fn wobbling(stage: Stage) -> List<Pole> {
   claim result.size <= max_wobbling
+  claim every i, pole in result { not result[..i].has(pole) }
   claim every pole in result { 0 < stage.beats_left(pole) <= wobble_beats }
 
   // A slow plate is only left out if the list is full of plates that are at least as urgent.
@@ -53,7 +54,9 @@ pub fn find(stage: Stage) -> List<Pole>? {
   search(stage, wobbling(stage))
 }
 
+// Tries each order of the targets, and drops one as soon as it arrives too late.
 fn search(stage: Stage, targets: [Pole]) -> List<Pole>? {
+  claim terminates
   claim if result is some(route) { saves(stage, route, targets) }
   claim if result is some(route) {
     route.size <= targets.size and every pole in route { targets.has(pole) }
@@ -72,6 +75,8 @@ fn search(stage: Stage, targets: [Pole]) -> List<Pole>? {
     var next = copy stage
     next.visit(pole)
     others = targets.filter(other => other != pole)
+
+    // allow(deep-input): each level takes away one of at most `max_wobbling` targets.
     if next.beats_left(pole) > 0 and search(next, others) is some(rest) { return [pole] + rest }
   }
 
@@ -84,6 +89,7 @@ fn search(stage: Stage, targets: [Pole]) -> List<Pole>? {
       detour_never_helps(stage.performer, route, targets, pole, stage.beats_left(pole))
     }
 
+    // The loop ruled out every route that goes straight to a target, and a detour is no better.
     prove not saves(stage, without_detour(route, targets), targets)
   }
 

@@ -96,3 +96,14 @@ test "what's shown for a challenge bears out its verdict" (seed: u32) {
     else => panic("a challenge has no other outcome")
   }
 }
+
+test "the stage in README.md can be taken over, and survives a challenge" {
+  var stage = bowls(3, [(8, 18)])
+  stage.plates[1] = Plate { kind: :saucer, beats_left: 6 }
+  stage.plates[2] = Plate { kind: :saucer, beats_left: 4 }
+  stage.plates[3] = Plate.fresh(:platter)
+  var taken = show_on(stage), challenged = show_on(stage)
+  expect taken.play("ann", :take_over([2, 1, 0])).outcome is :handed_on(events)
+    and events.map(event => event.beat) == [2, 4, 6]
+  expect challenged.play("ann", :challenge).charge == Charge { loser: "ann", plates: 4, dollars: 7 }
+}
