@@ -44,15 +44,26 @@ fn can_be_saved(start: Int, deadlines: Map<Int, Int>) -> Bool {
   false
 }
 
+// On a crowded stage, some slow plate isn't announced.
+type Crowding = sparse | crowded | full
+
+fn crowding(stage: Stage) -> Crowding {
+  if stage.plates.all(plate => plate is not none) { return :full }
+  if poles_where(pole => 0 < stage.beats_left(pole) <= 14).size > 5 { :crowded } else { :sparse }
+}
+
 test "the search agrees with a beat-by-beat model" {
-  var rng = random.new(1), savable = 0
-  for _ in 0..300 {
+  var rng = random.new(1), tried = Map<(Crowding, Bool), Int>(), savable = 0
+  for _ in 0..600 {
     stage = random_stage(edit rng)
     deadlines = Map.of(wobbling(stage), pole => (Int(pole), Int(stage.beats_left(pole))))
     is_savable = can_be_saved(stage.performer, deadlines)
     expect (find(stage) is not none) == is_savable
     if is_savable { savable += 1 }
+    tried.increment((crowding(stage), is_savable))
   }
 
-  expect 50 <= savable <= 250  // Both verdicts were well tried.
+  // Both verdicts were well tried, on each sort of stage.
+  expect 100 <= savable <= 500
+  expect tried.size == 6 and tried.all((_, times) => times >= 10)
 }

@@ -79,7 +79,8 @@ test "a rescue respins each wobbling plate once, and a player may walk it" {
     var stage = random_stage(edit rng)
     found = rescue.find(stage) else continue
     announced = rescue.wobbling(stage)
-    expect mistake(stage, found + [poles_where(pole => stage.plates[pole] is none)[0]]) is none
+    empty = poles_where(pole => stage.plates[pole] is none)
+    expect mistake(stage, found + empty.first_items(1)) is none
 
     respins = walk_slowly(edit stage, found, :bowl).filter(event => event.change is :respun(_))
     expect respins.map(event => event.pole).sorted() == announced.sorted()
