@@ -27,9 +27,30 @@ pub data Stage { plates: [Plate?; pole_count], performer: Pole }
 
 pub fn Stage.bare(performer: Pole) -> Stage { Stage { plates: [none; pole_count], performer } }
 
+// Whether one pole is just left of or just above another.
+spec fn adjoins(pole: Pole, next: Pole) -> Bool {
+  (next == pole + 1 and next % columns != 0) or next == pole + columns
+}
+
+// Whether somebody can get between two poles in exactly that many steps.
+spec fn can_step(from: Pole, to: Pole, steps: Int) -> Bool {
+  decreases steps
+
+  if steps <= 0 { return steps == 0 and from == to }
+  any next: Pole {
+    (adjoins(from, next) or adjoins(next, from)) and can_step(next, to, steps - 1)
+  }
+}
+
 // A beat for each step along a row or a column, and one for the spin.
 pub fn visit_cost(from: Pole, to: Pole) -> Beats {
   (from % columns - to % columns).abs() + (from / columns - to / columns).abs() + 1
+}
+
+// A visit costs the fewest steps that get there, and one beat more.
+pub proof fn visit_takes_the_shortest_way(from: Pole, to: Pole, steps: Int) {
+  claim if can_step(from, to, steps) { steps + 1 >= visit_cost(from, to) }
+  claim can_step(from, to, visit_cost(from, to) - 1)
 }
 
 // An empty pole has no beats left, just like one whose plate has fallen.
@@ -40,7 +61,13 @@ pub fn Stage.has_fallen(self, pole: Pole) -> Bool {
 }
 
 // What all the crockery on the stage is worth, whether it's spinning or broken.
-pub fn Stage.worth(self) -> Int { @plates.sum(plate => Int(plate?.kind.price else 0)) }
+pub fn Stage.worth(self) -> Int {
+  claim result == @count_of(:saucer) + 2 * @count_of(:bowl) + 3 * @count_of(:platter)
+
+  @plates.sum(plate => Int(plate?.kind.price else 0))
+}
+
+spec fn Stage.count_of(self, kind: Crockery) -> Int { @plates.count(plate => plate?.kind == kind) }
 
 pub fn poles_where(matches: fn(Pole) -> Bool) -> List<Pole> {
   var poles = List<Pole>()
