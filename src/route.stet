@@ -23,7 +23,7 @@ pub fn mistake(stage: Stage, route: [Pole]) -> Mistake? {
 pub data Event { beat: Int, pole: Pole, kind: Crockery, change: Change }
 pub type Change = respun(spare_beats: Int) | started | fell
 
-spec fn duration(from: Pole, route: [Pole]) -> Int {
+pub spec fn duration(from: Pole, route: [Pole]) -> Int {
   claim result >= 0
 
   last = route.last() else return 0
@@ -31,9 +31,36 @@ spec fn duration(from: Pole, route: [Pole]) -> Int {
   duration(from, earlier) + visit_cost(earlier.last() else from, last)
 }
 
+// The beat on which the plate on a pole runs down, unless it's spun again after this route. Time
+// never moves that beat, and only a spin that comes by then does. For an empty pole it's 0.
+pub spec fn last_beat(stage: Stage, route: [Pole], new_plate: Crockery, pole: Pole) -> Int {
+  claim result >= 0
+
+  stop = route.last() else return stage.beats_left(pole)
+  earlier = route[..route.size - 1]
+  due = last_beat(stage, earlier, new_plate, pole)
+  beat = duration(stage.performer, route)
+  is_started = stage.plates[pole] is none and not earlier.has(pole)
+  kind = stage.plates[pole]?.kind else new_plate
+  if stop == pole and (is_started or beat <= due) { beat + kind.full_spin } else { due }
+}
+
+// Whether `after` is the stage that a route leaves. Each plate has slowed by every beat since it
+// was last spun, and the only new ones are on the empty poles that were visited.
+pub spec fn leaves(before: Stage, route: [Pole], new_plate: Crockery, after: Stage) -> Bool {
+  after.performer == (route.last() else before.performer) and every pole: Pole {
+    started: Crockery? = if route.has(pole) { new_plate } else { none }
+    spare = last_beat(before, route, new_plate, pole) - duration(before.performer, route)
+    after.plates[pole]?.kind == (before.plates[pole]?.kind else started)
+      and after.beats_left(pole) == max(spare, 0)
+  }
+}
+
 // Walks the whole route, whatever falls, and returns what happened in order. It starts `new_plate`
 // where it stops at an empty pole.
 pub fn walk(edit stage: Stage, route: [Pole], new_plate: Crockery) -> List<Event> {
+  claim leaves(old stage, route, new_plate, stage)
+
   // A plate that the route passes over slows by every beat of it.
   claim every pole: Pole {
     if not route.has(pole) {
@@ -48,7 +75,7 @@ pub fn walk(edit stage: Stage, route: [Pole], new_plate: Crockery) -> List<Event
 
   var events = List<Event>(), beat = 0
   for at, pole in route {
-    invariant stage.performer == (route[..at].last() else old stage.performer)
+    invariant leaves(old stage, route[..at], new_plate, stage)
     invariant beat == duration(old stage.performer, route[..at])
     invariant every other: Pole {
       if not route[..at].has(other) {
