@@ -9,7 +9,17 @@ pub type Mistake = repeated_pole | too_many_respins | no_new_plate | several_new
 
 // A turn respins a few plates and starts one, unless every pole is taken. Whether it gets to them
 // in time is the player's own risk.
+pub spec fn is_legal(stage: Stage, route: [Pole]) -> Bool {
+  has_room = any pole: Pole { stage.plates[pole] is none }
+  route.size > 0
+    and (every at, pole in route { not route[..at].has(pole) })
+    and route.count(pole => stage.plates[pole] is not none) <= 5
+    and route.count(pole => stage.plates[pole] is none) == if has_room { 1 } else { 0 }
+}
+
 pub fn mistake(stage: Stage, route: [Pole]) -> Mistake? {
+  claim (result is none) == is_legal(stage, route)
+
   starts = route.count(pole => stage.plates[pole] is none)
   if route.is_empty() { return :no_stops }
   if Set.of(route).size < route.size { return :repeated_pole }
@@ -53,6 +63,15 @@ pub spec fn leaves(before: Stage, route: [Pole], new_plate: Crockery, after: Sta
     spare = last_beat(before, route, new_plate, pole) - duration(before.performer, route)
     after.plates[pole]?.kind == (before.plates[pole]?.kind else started)
       and after.beats_left(pole) == max(spare, 0)
+  }
+}
+
+// Whether every plate, old or new, outlasts the route.
+pub spec fn is_safe(stage: Stage, route: [Pole], new_plate: Crockery) -> Bool {
+  every pole: Pole {
+    if stage.plates[pole] is not none or route.has(pole) {
+      last_beat(stage, route, new_plate, pole) > duration(stage.performer, route)
+    }
   }
 }
 

@@ -1,7 +1,7 @@
 // A show is one game: whose turn it is, who loses each round, and what they owe.
 import random
 import ./rescue
-import ./route { Event, Mistake, mistake, walk }
+import ./route { Event, Mistake, is_legal, is_safe, leaves, mistake, walk }
 import ./stage { Crockery, Plate, Pole, Stage, pole_count, poles_where }
 
 pub const final_bill = 40  // The show ends once somebody owes this many dollars.
@@ -98,6 +98,21 @@ pub fn Show.play(edit self, name: Str, move: Move) -> Report fails Refusal {
       only_charges(old self, self, old @turn)
     } else {
       only_charges(old self, self, (old @turn - 1).floor_mod(@cast.size))
+    }
+  }
+
+  // The holder may take any legal route. A safe one is free, and hands on the stage that it leaves.
+  claim if move is :take_over(route) and name == (old @cast)[old @turn].name {
+    succeeds == is_legal(old @stage, route)
+  }
+
+  claim if succeeds and move is :take_over(route) {
+    if is_safe(old @stage, route, old @next_plate) {
+      result.outcome is :handed_on(_)
+        and result.charge is none
+        and leaves(old @stage, route, old @next_plate, @stage)
+    } else {
+      result.outcome is :dropped(_)
     }
   }
 
