@@ -75,6 +75,27 @@ pub spec fn is_safe(stage: Stage, route: [Pole], new_plate: Crockery) -> Bool {
   }
 }
 
+// Whether an event takes place on this route, to that kind of plate and on that beat.
+pub spec fn happens(event: Event, stage: Stage, route: [Pole], new_plate: Crockery) -> Bool {
+  pole = event.pole
+  event.kind == (stage.plates[pole]?.kind else new_plate) and match event.change {
+    :fell => event.beat == last_beat(stage, route, new_plate, pole)
+      and 0 < event.beat <= duration(stage.performer, route)
+    :started => any at in 0..route.size {
+      route[at] == pole
+        and event.beat == duration(stage.performer, route[..at + 1])
+        and stage.plates[pole] is none
+        and not route[..at].has(pole)
+    }
+    :respun(spare_beats) => any at in 0..route.size {
+      route[at] == pole
+        and event.beat == duration(stage.performer, route[..at + 1])
+        and event.beat + spare_beats == last_beat(stage, route[..at], new_plate, pole)
+        and spare_beats >= 0
+    }
+  }
+}
+
 // Walks the whole route, whatever falls, and returns what happened in order. It starts `new_plate`
 // where it stops at an empty pole.
 pub fn walk(edit stage: Stage, route: [Pole], new_plate: Crockery) -> List<Event> {
@@ -92,6 +113,16 @@ pub fn walk(edit stage: Stage, route: [Pole], new_plate: Crockery) -> List<Event
     if (old stage).has_fallen(pole) { stage.has_fallen(pole) }
   }
 
+  // Nothing is reported that doesn't happen, and no fall goes unreported.
+  claim every event in result { happens(event, old stage, route, new_plate) }
+  claim every pole: Pole {
+    if stage.has_fallen(pole) and not (old stage).has_fallen(pole) {
+      any event in result { event.pole == pole and event.change is :fell }
+    }
+  }
+
+  claim every i in 1..result.size { result[i - 1].beat <= result[i].beat }
+
   var events = List<Event>(), beat = 0
   for at, pole in route {
     invariant leaves(old stage, route[..at], new_plate, stage)
@@ -102,9 +133,26 @@ pub fn walk(edit stage: Stage, route: [Pole], new_plate: Crockery) -> List<Event
       }
     }
 
+    invariant every event in events { happens(event, old stage, route[..at], new_plate) }
+    invariant every event in events { event.beat <= beat }
+    invariant every i in 1..events.size { events[i - 1].beat <= events[i].beat }
+    invariant every other: Pole {
+      if stage.has_fallen(other) and not (old stage).has_fallen(other) {
+        any event in events { event.pole == other and event.change is :fell }
+      }
+    }
+
+    prove every event in events { happens(event, old stage, route[..at + 1], new_plate) } by {
+      still_happens(event, old stage, route[..at + 1], new_plate)
+    }
+
     before = stage
     stage.visit(pole)
     events.append(falls(before, stage, beat))
+    prove every event in falls(before, stage, beat) {
+      happens(event, old stage, route[..at + 1], new_plate)
+    }
+
     cost = visit_cost(before.performer, pole)
     beat += cost
     match before.plates[pole] {
@@ -128,9 +176,36 @@ pub fn walk(edit stage: Stage, route: [Pole], new_plate: Crockery) -> List<Event
 
 // The plates that fell during a visit that began after `start_beat`, earliest first.
 fn falls(before: Stage, after: Stage, start_beat: Int) -> List<Event> {
+  claim every event in result {
+    event.change is :fell
+      and after.has_fallen(event.pole)
+      and not before.has_fallen(event.pole)
+      and before.plates[event.pole]?.kind == event.kind
+      and event.beat == start_beat + before.beats_left(event.pole)
+  }
+
+  claim every pole: Pole {
+    if after.has_fallen(pole) and not before.has_fallen(pole) {
+      any event in result { event.pole == pole }
+    }
+  }
+
+  claim every i in 1..result.size { result[i - 1].beat <= result[i].beat }
+
   fallen = poles_where(pole => after.has_fallen(pole) and not before.has_fallen(pole))
-  fallen.sorted_by(pole => before.beats_left(pole)).map(pole => {
+  in_order = fallen.sorted_by(pole => before.beats_left(pole))
+  prove every pole: Pole {
+    if after.has_fallen(pole) and not before.has_fallen(pole) { in_order.has(pole) }
+  }
+
+  in_order.map(pole => {
     plate = before.plates[pole] else panic("only a pole with a plate can lose one")
     Event { beat: start_beat + plate.beats_left, pole, kind: plate.kind, change: :fell }
   })
+}
+
+// A further stop doesn't change what has happened so far.
+proof fn still_happens(event: Event, stage: Stage, route: [Pole], new_plate: Crockery) {
+  require route.size > 0 and happens(event, stage, route[..route.size - 1], new_plate)
+  claim happens(event, stage, route, new_plate)
 }
