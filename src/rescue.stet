@@ -25,8 +25,8 @@ pub fn wobbling(stage: Stage) -> List<Pole> {
 }
 
 // Whether a route that starts at `from` has spun `pole` within that many beats.
-spec fn reaches(from: Pole, route: [Pole], pole: Pole, beats: Int) -> Bool {
-  claim if result { beats > 0 }
+pub spec fn reaches(from: Pole, route: [Pole], pole: Pole, beats: Int) -> Bool {
+  claim if result { beats > 0 and route.has(pole) }
 
   next = route.first() else return false
   spare = beats - visit_cost(from, next)
@@ -46,6 +46,10 @@ pub fn find(stage: Stage) -> List<Pole>? {
     route.size <= max_wobbling and every pole in route { wobbling(stage).has(pole) }
   }
 
+  claim if result is some(route) {
+    every at, pole in route { not route[..at].has(pole) }
+  }
+
   // This covers routes of any length, with any detours and repeats.
   claim if result is none {
     every route: [Pole] { not saves(stage, route, wobbling(stage)) }
@@ -60,6 +64,10 @@ fn search(stage: Stage, targets: [Pole]) -> List<Pole>? {
   claim if result is some(route) { saves(stage, route, targets) }
   claim if result is some(route) {
     route.size <= targets.size and every pole in route { targets.has(pole) }
+  }
+
+  claim if result is some(route) {
+    every at, pole in route { not route[..at].has(pole) }
   }
 
   claim if result is none {

@@ -1,5 +1,5 @@
 // Routes: which ones make a turn, and what happens when one is walked.
-import ./rescue { max_wobbling }
+import ./rescue { max_wobbling, reaches }
 import ./stage { Crockery, Plate, Pole, Stage, poles_where, visit_cost }
 
 // A player may walk any rescue that the server can.
@@ -96,6 +96,27 @@ pub spec fn happens(event: Event, stage: Stage, route: [Pole], new_plate: Crocke
   }
 }
 
+// Whether each stop is at a different plate, and in time for it.
+pub spec fn is_punctual(stage: Stage, route: [Pole]) -> Bool {
+  every at, pole in route {
+    not route[..at].has(pole)
+      and duration(stage.performer, route[..at + 1]) <= stage.beats_left(pole)
+  }
+}
+
+pub spec fn spins(events: [Event]) -> [Event] { events.filter(event => event.change is not :fell) }
+
+// Whether the events have just one spin for each stop, on the beat that the route takes to get
+// there.
+pub spec fn respins_along(events: [Event], stage: Stage, route: [Pole]) -> Bool {
+  spins(events).size == route.size and every at, spin in spins(events) {
+    spin.pole == route[at]
+      and spin.beat == duration(stage.performer, route[..at + 1])
+      and spin.change is :respun(spare_beats)
+      and spin.beat + spare_beats == stage.beats_left(spin.pole)
+  }
+}
+
 // Walks the whole route, whatever falls, and returns what happened in order. It starts `new_plate`
 // where it stops at an empty pole.
 pub fn walk(edit stage: Stage, route: [Pole], new_plate: Crockery) -> List<Event> {
@@ -123,6 +144,8 @@ pub fn walk(edit stage: Stage, route: [Pole], new_plate: Crockery) -> List<Event
 
   claim every i in 1..result.size { result[i - 1].beat <= result[i].beat }
 
+  claim if is_punctual(old stage, route) { respins_along(result, old stage, route) }
+
   var events = List<Event>(), beat = 0
   for at, pole in route {
     invariant leaves(old stage, route[..at], new_plate, stage)
@@ -134,6 +157,7 @@ pub fn walk(edit stage: Stage, route: [Pole], new_plate: Crockery) -> List<Event
     }
 
     invariant every event in events { happens(event, old stage, route[..at], new_plate) }
+    invariant if is_punctual(old stage, route) { respins_along(events, old stage, route[..at]) }
     invariant every event in events { event.beat <= beat }
     invariant every i in 1..events.size { events[i - 1].beat <= events[i].beat }
     invariant every other: Pole {
@@ -146,6 +170,7 @@ pub fn walk(edit stage: Stage, route: [Pole], new_plate: Crockery) -> List<Event
       still_happens(event, old stage, route[..at + 1], new_plate)
     }
 
+    spec earlier = events
     before = stage
     stage.visit(pole)
     events.append(falls(before, stage, beat))
@@ -153,6 +178,8 @@ pub fn walk(edit stage: Stage, route: [Pole], new_plate: Crockery) -> List<Event
       happens(event, old stage, route[..at + 1], new_plate)
     }
 
+    prove spins(falls(before, stage, beat)).size == 0
+    prove spins(events) == spins(earlier)
     cost = visit_cost(before.performer, pole)
     beat += cost
     match before.plates[pole] {
@@ -208,4 +235,27 @@ fn falls(before: Stage, after: Stage, start_beat: Int) -> List<Event> {
 proof fn still_happens(event: Event, stage: Stage, route: [Pole], new_plate: Crockery) {
   require route.size > 0 and happens(event, stage, route[..route.size - 1], new_plate)
   claim happens(event, stage, route, new_plate)
+}
+
+// The search counts beats down from the front of a route, and a walk counts them up. They agree.
+pub proof fn reaches_on_time(from: Pole, route: [Pole], at: Int, beats: Int) {
+  require 0 <= at < route.size and not route[..at].has(route[at])
+  claim reaches(from, route, route[at], beats) == (duration(from, route[..at + 1]) <= beats)
+
+  if at > 0 {
+    reaches_on_time(route[0], route[1..], at - 1, beats - visit_cost(from, route[0]))
+    first_leg(from, route[..at + 1])
+  }
+}
+
+proof fn first_leg(from: Pole, route: [Pole]) {
+  require route.size > 0
+  claim duration(from, route) == visit_cost(from, route[0]) + duration(route[0], route[1..])
+
+  if route.size > 1 { first_leg(from, route[..route.size - 1]) }
+}
+
+pub proof fn keeps_last_beat(stage: Stage, route: [Pole], new_plate: Crockery, pole: Pole) {
+  require not route.has(pole)
+  claim last_beat(stage, route, new_plate, pole) == stage.beats_left(pole)
 }

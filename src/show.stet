@@ -1,7 +1,10 @@
 // A show is one game: whose turn it is, who loses each round, and what they owe.
 import random
 import ./rescue
-import ./route { Event, Mistake, is_legal, is_safe, leaves, mistake, walk }
+import ./route {
+  Event, Mistake, duration, is_legal, is_punctual, is_safe, leaves, mistake, reaches_on_time,
+  respins_along, spins, walk,
+}
 import ./stage { Crockery, Plate, Pole, Stage, pole_count, poles_where }
 
 pub const final_bill = 40  // The show ends once somebody owes this many dollars.
@@ -81,6 +84,15 @@ spec fn only_charges(before: Show, after: Show, loser: Int) -> Bool {
   }
 }
 
+// Whether the spins that are shown make a route to just the wobbling plates, which gets to each in
+// time and on the beat that a player would.
+spec fn shows_rescue(events: [Event], stage: Stage) -> Bool {
+  route = spins(events).map(spin => spin.pole)
+  is_punctual(stage, route)
+    and respins_along(events, stage, route)
+    and every pole: Pole { route.has(pole) == rescue.wobbling(stage).has(pole) }
+}
+
 pub fn Show.play(edit self, name: Str, move: Move) -> Report fails Refusal {
   spec wobbling = rescue.wobbling(old @stage)
   claim if name != (old @cast)[old @turn].name { fails }
@@ -95,11 +107,14 @@ pub fn Show.play(edit self, name: Str, move: Move) -> Report fails Refusal {
 
   claim if succeeds and move is :challenge {
     if any route: [Pole] { rescue.saves(old @stage, route, wobbling) } {
-      only_charges(old self, self, old @turn)
+      only_charges(old self, self, old @turn) and result.outcome is :rescued(_)
     } else {
       only_charges(old self, self, (old @turn - 1).floor_mod(@cast.size))
+        and result.outcome is :unsavable(_)
     }
   }
+
+  claim if succeeds and result.outcome is :rescued(events) { shows_rescue(events, old @stage) }
 
   // The holder may take any legal route. A safe one is free, and hands on the stage that it leaves.
   claim if move is :take_over(route) and name == (old @cast)[old @turn].name {
@@ -171,7 +186,16 @@ fn Show.challenge(edit self) -> Report fails Refusal {
   if wobbling.is_empty() { fail Refusal.nothing_wobbles }
   var stage = copy @stage
   if rescue.find(@stage) is some(route) {
-    return @lose_round(@turn, :rescued(walk(edit stage, route, @next_plate)))
+    prove every at in 0..route.size {
+      duration(@stage.performer, route[..at + 1]) <= @stage.beats_left(route[at])
+    } by {
+      reaches_on_time(@stage.performer, route, at, @stage.beats_left(route[at]))
+    }
+
+    events = walk(edit stage, route, @next_plate)
+    prove spins(events).map(spin => spin.pole) == route
+    prove shows_rescue(events, @stage)
+    return @lose_round(@turn, :rescued(events))
   }
 
   // Every route fails, so show the players how the obvious one does.
