@@ -1,4 +1,6 @@
 // Routes: which ones make a turn, and what happens when one is walked.
+part proofs/route
+
 import ./rescue { max_wobbling, reaches }
 import ./stage { Crockery, Plate, Pole, Stage, poles_where, visit_cost }
 
@@ -229,33 +231,4 @@ fn falls(before: Stage, after: Stage, start_beat: Int) -> List<Event> {
     plate = before.plates[pole] else panic("only a pole with a plate can lose one")
     Event { beat: start_beat + plate.beats_left, pole, kind: plate.kind, change: :fell }
   })
-}
-
-// A further stop doesn't change what has happened so far.
-proof fn still_happens(event: Event, stage: Stage, route: [Pole], new_plate: Crockery) {
-  require route.size > 0 and happens(event, stage, route[..route.size - 1], new_plate)
-  claim happens(event, stage, route, new_plate)
-}
-
-// The search counts beats down from the front of a route, and a walk counts them up. They agree.
-pub proof fn reaches_on_time(from: Pole, route: [Pole], at: Int, beats: Int) {
-  require 0 <= at < route.size and not route[..at].has(route[at])
-  claim reaches(from, route, route[at], beats) == (duration(from, route[..at + 1]) <= beats)
-
-  if at > 0 {
-    reaches_on_time(route[0], route[1..], at - 1, beats - visit_cost(from, route[0]))
-    first_leg(from, route[..at + 1])
-  }
-}
-
-proof fn first_leg(from: Pole, route: [Pole]) {
-  require route.size > 0
-  claim duration(from, route) == visit_cost(from, route[0]) + duration(route[0], route[1..])
-
-  if route.size > 1 { first_leg(from, route[..route.size - 1]) }
-}
-
-pub proof fn keeps_last_beat(stage: Stage, route: [Pole], new_plate: Crockery, pole: Pole) {
-  require not route.has(pole)
-  claim last_beat(stage, route, new_plate, pole) == stage.beats_left(pole)
 }

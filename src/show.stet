@@ -1,9 +1,12 @@
 // A show is one game: whose turn it is, who loses each round, and what they owe.
+part proofs/show
+
 import random
 import ./rescue
 import ./route {
-  Event, Mistake, duration, is_legal, is_punctual, is_safe, leaves, mistake, reaches_on_time,
-  respins_along, spins, walk,
+  Event, Mistake, duration, happens, is_legal, is_punctual, is_safe, keeps_last_beat, last_beat,
+  late_spin_is_no_help, leaves, mistake, reaches_on_time, respins_along, spin_in_time_lasts, spins,
+  walk,
 }
 import ./stage { Crockery, Plate, Pole, Stage, pole_count, poles_where }
 
@@ -75,13 +78,18 @@ pub fn Show.leaders(self) -> List<Text> {
   @cast.filter(player => @cast.all(other => player.bill <= other.bill)).map(player => player.name)
 }
 
-// The loser's bill rose by the stage's worth, and no other bill changed.
-spec fn only_charges(before: Show, after: Show, loser: Int) -> Bool {
-  after.cast.size == before.cast.size and every seat, player in before.cast {
-    after.cast[seat].name == player.name
-      and after.cast[seat].bill
-        == player.bill + if seat == loser { before.stage.worth() } else { 0 }
-  }
+// The loser's bill rose by the stage's worth, the report says so, and no other bill changed.
+spec fn only_charges(before: Show, after: Show, report: Report, loser: Int) -> Bool {
+  report.charge is some(charge)
+    and before.cast.get(loser)?.name == charge.loser
+    and charge.dollars == before.stage.worth()
+    and charge.plates == before.stage.plates.count(plate => plate is not none)
+    and after.cast.size == before.cast.size
+    and every seat, player in before.cast {
+      after.cast[seat].name == player.name
+        and after.cast[seat].bill
+          == player.bill + if seat == loser { before.stage.worth() } else { 0 }
+    }
 }
 
 // Whether the spins that are shown make a route to just the wobbling plates, which gets to each in
@@ -91,6 +99,10 @@ spec fn shows_rescue(events: [Event], stage: Stage) -> Bool {
   is_punctual(stage, route)
     and respins_along(events, stage, route)
     and every pole: Pole { route.has(pole) == rescue.wobbling(stage).has(pole) }
+}
+
+spec fn shows_fall(events: [Event], poles: [Pole]) -> Bool {
+  any event in events { event.change is :fell and poles.has(event.pole) }
 }
 
 pub fn Show.play(edit self, name: Str, move: Move) -> Report fails Refusal {
@@ -107,14 +119,22 @@ pub fn Show.play(edit self, name: Str, move: Move) -> Report fails Refusal {
 
   claim if succeeds and move is :challenge {
     if any route: [Pole] { rescue.saves(old @stage, route, wobbling) } {
-      only_charges(old self, self, old @turn) and result.outcome is :rescued(_)
+      only_charges(old self, self, result, old @turn) and result.outcome is :rescued(_)
     } else {
-      only_charges(old self, self, (old @turn - 1).floor_mod(@cast.size))
+      only_charges(old self, self, result, (old @turn - 1).floor_mod(@cast.size))
         and result.outcome is :unsavable(_)
     }
   }
 
   claim if succeeds and result.outcome is :rescued(events) { shows_rescue(events, old @stage) }
+
+  // Players never see a wobbling plate fall in a rescue, and always see one fall in a failed
+  // attempt.
+  claim if succeeds and result.outcome is :rescued(events) { not shows_fall(events, wobbling) }
+  claim if succeeds and result.outcome is :unsavable(attempt) {
+    shows_fall(attempt, wobbling)
+      and every event in attempt { happens(event, old @stage, wobbling, old @next_plate) }
+  }
 
   // The holder may take any legal route. A safe one is free, and hands on the stage that it leaves.
   claim if move is :take_over(route) and name == (old @cast)[old @turn].name {
@@ -123,11 +143,14 @@ pub fn Show.play(edit self, name: Str, move: Move) -> Report fails Refusal {
 
   claim if succeeds and move is :take_over(route) {
     if is_safe(old @stage, route, old @next_plate) {
-      result.outcome is :handed_on(_)
+      result.outcome is :handed_on(events)
+        and (every event in events { happens(event, old @stage, route, old @next_plate) })
         and result.charge is none
         and leaves(old @stage, route, old @next_plate, @stage)
     } else {
-      result.outcome is :dropped(_)
+      result.outcome is :dropped(events)
+        and (every event in events { happens(event, old @stage, route, old @next_plate) })
+        and any event in events { event.change is :fell }
     }
   }
 
@@ -136,11 +159,13 @@ pub fn Show.play(edit self, name: Str, move: Move) -> Report fails Refusal {
     if result.outcome is :handed_on(_) {
       @cast == old @cast and every pole: Pole { not @stage.has_fallen(pole) }
     } else {
-      only_charges(old self, self, old @turn)
+      only_charges(old self, self, result, old @turn)
     }
   }
 
-  claim if succeeds and move is :freeze { only_charges(old self, self, old @turn) }
+  claim if succeeds and move is :freeze {
+    only_charges(old self, self, result, old @turn) and result.outcome is :froze
+  }
 
   // No bill goes down, and none goes up except by the charge that's announced.
   claim every seat, player in old @cast {
@@ -177,6 +202,13 @@ fn Show.take_over(edit self, route: [Pole]) -> Report fails Refusal {
 }
 
 fn until_first_fall(events: [Event]) -> List<Event> {
+  claim every event in result { events.has(event) }
+  claim any fall in result {
+    fall.change is :fell and every event in events {
+      if event.beat <= fall.beat { result.has(event) }
+    }
+  }
+
   fall = events.first_where(event => event.change is :fell) else panic("every fall is reported")
   events.filter(event => event.beat <= fall.beat)
 }
@@ -186,26 +218,22 @@ fn Show.challenge(edit self) -> Report fails Refusal {
   if wobbling.is_empty() { fail Refusal.nothing_wobbles }
   var stage = copy @stage
   if rescue.find(@stage) is some(route) {
-    prove every at in 0..route.size {
-      duration(@stage.performer, route[..at + 1]) <= @stage.beats_left(route[at])
-    } by {
-      reaches_on_time(@stage.performer, route, at, @stage.beats_left(route[at]))
-    }
-
     events = walk(edit stage, route, @next_plate)
-    prove spins(events).map(spin => spin.pole) == route
-    prove shows_rescue(events, @stage)
+    proof rescue_is_shown(@stage, route, @next_plate, events)
     return @lose_round(@turn, :rescued(events))
   }
 
   // Every route fails, so show the players how the obvious one does.
-  attempt = until_first_fall(walk(edit stage, wobbling, @next_plate))
-  @lose_round(@previous_seat(), :unsavable(attempt))
+  events = walk(edit stage, wobbling, @next_plate)
+  proof wobbling_plate_falls_first(@stage, @next_plate, stage, events)
+  @lose_round(@previous_seat(), :unsavable(until_first_fall(events)))
 }
 
 fn Show.lose_round(edit self, seat: Size, take outcome: Outcome) -> Report {
   require seat < @cast.size
-  claim only_charges(old self, self, seat) and @turn == old @turn and result.outcome == outcome
+  claim only_charges(old self, self, result, seat)
+    and @turn == old @turn
+    and result.outcome == outcome
 
   plates = @stage.plates.count(plate => plate is not none)
   charge = Charge { loser: @cast[seat].name, plates, dollars: @stage.worth() }
