@@ -21,8 +21,19 @@ pub type Show {
   pub readonly stage: Stage,
   pub readonly next_plate: Crockery,
   rng: random.Rng,
+  handed_on_by: ProofOnly<Text?> = proof_only(none),  // Whoever walked last in this round.
 }
   claim @turn < @cast.size
+  claim every pole: Pole { not @stage.has_fallen(pole) }
+
+  // Whoever has left, a wobbling stage came from the player who now sits before the holder.
+  claim if wobbles(@stage) {
+    @handed_on_by == @cast[(@turn - 1).floor_mod(@cast.size)].name
+  }
+
+spec fn wobbles(stage: Stage) -> Bool {
+  any pole: Pole { 0 < stage.beats_left(pole) <= rescue.wobble_beats }
+}
 
 // A player whose time runs out makes the move `freeze`.
 pub type Move = take_over(List<Pole>) | challenge | freeze
@@ -50,6 +61,10 @@ pub fn Show.new(names: [Text], seed: Int) -> Show {
 
 // One plate of each kind, at full speed.
 fn opening_stage(edit rng: random.Rng) -> Stage {
+  claim every pole: Pole {
+    if result.plates[pole] is some(plate) { plate == Plate.fresh(plate.kind) }
+  }
+
   var stage = Stage.bare(rng.below(pole_count))
   for at, pole in rng.sample(poles_where(_ => true), Crockery.all.size) {
     stage.plates[pole] = Plate.fresh(Crockery.all[at])
@@ -64,7 +79,13 @@ fn draw_plate(edit rng: random.Rng) -> Crockery { Crockery.all[rng.below(Crocker
 pub fn Show.holder(self) -> Text { @cast[@turn].name }
 
 // The player who handed the stage on, unless the round has just opened.
-pub fn Show.previous(self) -> Text { @cast[@previous_seat()].name }
+pub fn Show.previous(self) -> Text {
+  claim if wobbles(@stage) { @handed_on_by == result }
+
+  @cast[@previous_seat()].name
+}
+
+fn Show.next_seat(self) -> Size { (@turn + 1) % @cast.size }
 
 fn Show.previous_seat(self) -> Size {
   if @turn == 0 { @cast.size - 1 } else { @turn - 1 }
@@ -167,6 +188,15 @@ pub fn Show.play(edit self, name: Str, move: Move) -> Report fails Refusal {
     only_charges(old self, self, result, old @turn) and result.outcome is :froze
   }
 
+  // Nobody answers for a stage that somebody else handed on, and no round is paid for twice.
+  claim if succeeds and result.outcome is :handed_on(_) { @handed_on_by == name }
+  claim if succeeds and result.outcome is :unsavable(_) {
+    old @handed_on_by == result.charge?.loser
+  }
+
+  claim if succeeds and result.charge is not none { not wobbles(@stage) }
+  claim if move is :challenge and not wobbles(old @stage) { fails }
+
   // No bill goes down, and none goes up except by the charge that's announced.
   claim every seat, player in old @cast {
     @cast[seat].bill == player.bill
@@ -178,14 +208,11 @@ pub fn Show.play(edit self, name: Str, move: Move) -> Report fails Refusal {
   }
 
   if name != @holder() { fail Refusal.not_your_turn }
-  report = match move {
+  match move {
     :take_over(route) => @take_over(route)
     :challenge => @challenge()
     :freeze => @lose_round(@turn, :froze)
   }
-
-  @turn = (@turn + 1) % @cast.size
-  report
 }
 
 fn Show.take_over(edit self, route: [Pole]) -> Report fails Refusal {
@@ -196,7 +223,10 @@ fn Show.take_over(edit self, route: [Pole]) -> Report fails Refusal {
     return @lose_round(@turn, :dropped(until_first_fall(events)))
   }
 
+  walker: ProofOnly<Text?> = proof_only(@holder())
+  @turn = @next_seat()
   @stage = stage
+  @handed_on_by = walker
   @next_plate = draw_plate(edit @rng)
   Report { outcome: :handed_on(events) }
 }
@@ -232,13 +262,16 @@ fn Show.challenge(edit self) -> Report fails Refusal {
 fn Show.lose_round(edit self, seat: Size, take outcome: Outcome) -> Report {
   require seat < @cast.size
   claim only_charges(old self, self, result, seat)
-    and @turn == old @turn
+    and @turn == (old @turn + 1) % @cast.size
+    and not wobbles(@stage)
     and result.outcome == outcome
 
   plates = @stage.plates.count(plate => plate is not none)
   charge = Charge { loser: @cast[seat].name, plates, dollars: @stage.worth() }
   @cast[seat].bill += charge.dollars
   @stage = opening_stage(edit @rng)
+  @handed_on_by = proof_only(none)
+  @turn = @next_seat()
   Report { outcome, charge }
 }
 
@@ -252,6 +285,10 @@ pub fn Show.withdraw(edit self, name: Str) -> Bool {
   is_called_off = seat == @previous_seat() and not rescue.wobbling(@stage).is_empty()
   _ = @cast.remove(seat)
   @turn = if seat < @turn { @turn - 1 } else { @turn % @cast.size }
-  if is_called_off { @stage = opening_stage(edit @rng) }
+  if is_called_off {
+    @stage = opening_stage(edit @rng)
+    @handed_on_by = proof_only(none)
+  }
+
   is_called_off
 }

@@ -1,7 +1,9 @@
 import ./samples { bowls, random_stage }
 
 // It's ann's turn, and cat handed on the stage.
-fn show_on(stage: Stage) -> Show { Show { ..Show.new(["ann", "bob", "cat"], 1), stage } }
+fn show_on(stage: Stage) -> Show {
+  Show { ..Show.new(["ann", "bob", "cat"], 1), stage, handed_on_by: proof_only("cat") }
+}
 
 fn Show.bills(self) -> List<Int> { @cast.map(player => player.bill) }
 
@@ -74,7 +76,7 @@ test "nobody answers for a stage that a leaver handed on" {
 }
 
 test "the holder keeps the turn when an earlier seat empties" {
-  var show = Show { ..show_on(bowls(0, [(11, 5)])), turn: 2 }
+  var show = Show { ..show_on(bowls(0, [(11, 5)])), turn: 2, handed_on_by: proof_only("bob") }
   expect not show.withdraw("ann")
   expect show.holder() == "cat" and show.previous() == "bob"
   expect not show.withdraw("cat")
