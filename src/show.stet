@@ -24,6 +24,9 @@ pub type Show {
   handed_on_by: ProofOnly<Text?> = proof_only(none),  // Whoever walked last in this round.
 }
   claim @turn < @cast.size
+  claim every a, one in @cast {
+    every b, other in @cast { a == b or one.name != other.name }
+  }
   claim every pole: Pole { not @stage.has_fallen(pole) }
 
   // Whoever has left, a wobbling stage came from the player who now sits before the holder.
@@ -52,6 +55,9 @@ pub data Report { outcome: Outcome, charge: Charge? = none }
 
 pub fn Show.new(names: [Text], seed: Int) -> Show {
   require names.size >= 2
+  require every at, name in names { not names[..at].has(name) }
+  claim result.turn == 0 and not wobbles(result.stage)
+  claim result.cast == names.map(name => Player { name, bill: 0 })
 
   var rng = random.new(seed)
   stage = opening_stage(edit rng)
@@ -279,7 +285,24 @@ fn Show.lose_round(edit self, seat: Size, take outcome: Outcome) -> Report {
 // because they'd handed on a wobbling stage and nobody else should answer for it.
 pub fn Show.withdraw(edit self, name: Str) -> Bool {
   require @cast.size >= 2
+  spec holder = (old @cast)[old @turn].name
+  spec successor = (old @cast)[(old @turn + 1) % (old @cast).size].name
+
+  // Everyone else stays, in the same order and with the same bill.
+  claim @cast == (old @cast).filter(player => player.name != name)
   claim every player in @cast { (old @cast).has(player) }
+
+  // The turn only moves if it was the leaver's, and then to the next player.
+  claim @cast[@turn].name == if name == holder { successor } else { holder }
+
+  claim result == (wobbles(old @stage) and old @handed_on_by == name)
+  claim if result {
+    not wobbles(@stage)
+  } else {
+    @stage == old @stage and @handed_on_by == old @handed_on_by
+  }
+
+  claim @next_plate == old @next_plate
 
   seat = @cast.find_where(player => player.name == name) else return false
   is_called_off = seat == @previous_seat() and not rescue.wobbling(@stage).is_empty()

@@ -83,6 +83,41 @@ test "the holder keeps the turn when an earlier seat empties" {
   expect show.is_over() and show.leaders() == ["bob"]
 }
 
+type Seat = Int where 0 <= it < 8
+
+test "whoever leaves a full cast, only the player who handed the stage on answers for it" (
+  giver: Seat,
+  leavers: List<Seat>,
+) {
+  names = List.filled_by(8, seat => "p{seat}")
+  var show = Show {
+    ..Show.new(names, 1),
+    turn: giver,
+    stage: bowls(0, [(11, 6)]),
+    handed_on_by: proof_only(names[(giver + 7) % 8]),
+  }
+
+  expect show.play(names[giver], :take_over([0])).outcome is :handed_on(_)  // L is now doomed.
+
+  // The model is the players in the order that their turns will come.
+  var queue = names[giver + 1..] + names[..giver + 1]
+  for seat in leavers {
+    if queue.size == 2 { break }
+    expect show.withdraw(names[seat]) == (seat == giver and queue.has(names[seat]))
+    queue.retain(name => name != names[seat])
+    expect show.holder() == queue[0]
+    expect show.cast.map(player => player.name) == queue.sorted()
+  }
+
+  if queue.has(names[giver]) {
+    expect show.previous() == names[giver]
+    expect show.play(queue[0], :challenge).charge?.loser == names[giver]
+    expect show.holder() == queue[1]
+  } else {
+    expect show.play(queue[0], :challenge) fails :nothing_wobbles
+  }
+}
+
 test "what's shown for a challenge bears out its verdict" (seed: u32) {
   var rng = random.new(seed), show = show_on(random_stage(edit rng))
   announced = rescue.wobbling(show.stage)
