@@ -8,6 +8,10 @@ pub const max_wobbling = 5
 pub fn wobbling(stage: Stage) -> List<Pole> {
   claim result.size <= max_wobbling
   claim every i, pole in result { not result[..i].has(pole) }
+  claim every i in 1..result.size {
+    stage.beats_left(result[i - 1]) <= stage.beats_left(result[i])
+  }
+
   claim every pole in result { 0 < stage.beats_left(pole) <= wobble_beats }
 
   // A slow plate is only left out if the list is full of plates that are at least as urgent.

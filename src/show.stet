@@ -98,10 +98,23 @@ fn Show.previous_seat(self) -> Size {
 }
 
 pub fn Show.is_over(self) -> Bool {
+  claim result == (@cast.size == 1 or any player in @cast { player.bill >= 40 })
+
   @cast.size < 2 or @cast.any(player => player.bill >= final_bill)
 }
 
 pub fn Show.leaders(self) -> List<Text> {
+  claim result.size > 0
+  claim every name in result {
+    any player in @cast { player.name == name }
+  }
+
+  claim every player in @cast {
+    result.has(player.name) == not any other in @cast { other.bill < player.bill }
+  }
+
+  spec cheapest = @cast.min_by(player => player.bill)
+  prove cheapest is some(player) and @cast.all(other => player.bill <= other.bill)
   @cast.filter(player => @cast.all(other => player.bill <= other.bill)).map(player => player.name)
 }
 
@@ -198,6 +211,10 @@ pub fn Show.play(edit self, name: Str, move: Move) -> Report fails Refusal {
   claim if succeeds and result.outcome is :handed_on(_) { @handed_on_by == name }
   claim if succeeds and result.outcome is :unsavable(_) {
     old @handed_on_by == result.charge?.loser
+  }
+
+  claim if succeeds and result.outcome is :unsavable(_) and @cast.size >= 2 {
+    result.charge?.loser != name
   }
 
   claim if succeeds and result.charge is not none { not wobbles(@stage) }
