@@ -1,4 +1,5 @@
 import random
+import ./models { can_be_saved }
 import ./samples { bowls, random_stage }
 
 expect wobbling(bowls(0, [(1, 15), (2, 14), (3, 1)])) == [3, 2]
@@ -20,28 +21,6 @@ test "plates that can each be reached may not be savable together" {
 test "a doomed plate that wasn't announced doesn't spoil a rescue" {
   stage = bowls(0, [(0, 1), (1, 3), (2, 5), (3, 7), (7, 9), (8, 10)])
   expect find(stage) == some([0, 1, 2, 3, 7])
-}
-
-// A model that tries every step and every spin, one beat at a time. `deadlines` has the beats that
-// each pole's plate has left, and a state is a column, a row and the poles still to be spun.
-fn can_be_saved(start: Int, deadlines: Map<Int, Int>) -> Bool {
-  var states = Set.of([(start % 4, start / 4, deadlines.keys())]), beat = 0
-  while not states.is_empty() {
-    beat += 1
-    var next = Set<(Int, Int, List<Int>)>()
-    for (x, y, waiting) in states {
-      if waiting.is_empty() { return true }
-      if waiting.any(pole => deadlines.get(pole) is some(last) and last < beat) { continue }
-      next.add((x, y, waiting.filter(pole => pole != 4 * y + x)))
-      for (to_x, to_y) in [(x - 1, y), (x + 1, y), (x, y - 1), (x, y + 1)] {
-        if 0 <= to_x < 4 and 0 <= to_y < 3 { next.add((to_x, to_y, waiting)) }
-      }
-    }
-
-    states = next
-  }
-
-  false
 }
 
 // On a crowded stage, some slow plate isn't announced.

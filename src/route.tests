@@ -1,4 +1,5 @@
 import random
+import ./models { walk_slowly }
 import ./samples { bowls, random_stage }
 
 test "a turn respins up to five plates and starts exactly one" {
@@ -27,43 +28,6 @@ test "a new plate slows for the rest of the route" {
     Event { beat: 5, pole: 3, kind: :bowl, change: :respun(0) },
   ]
   expect stage.beats_left(1) == 13
-}
-
-// A model that plays one beat at a time. Each beat is a step or a spin.
-fn walk_slowly(edit stage: Stage, route: [Pole], new_plate: Crockery) -> List<Event> {
-  var events = List<Event>(), beat = 0, done = 0
-  while route.get(done) is some(goal) {
-    beat += 1
-    is_spinning = stage.performer == goal
-    for pole in 0..12 {
-      edit plate = stage.plates[pole] else continue
-      if plate.beats_left == 0 or (is_spinning and pole == goal) { continue }
-      plate.beats_left -= 1
-      if plate.beats_left == 0 {
-        events.push(Event { beat, pole, kind: plate.kind, change: :fell })
-      }
-    }
-
-    if not is_spinning {
-      across = (goal % 4 - stage.performer % 4).sign()
-      stage.performer += if across != 0 { across } else { 4 * (goal - stage.performer).sign() }
-      continue
-    }
-
-    done += 1
-    plate = stage.plates[goal] else Plate.fresh(new_plate)
-    if plate.beats_left == 0 { continue }
-    change: Change = if stage.plates[goal] is none {
-      :started
-    } else {
-      :respun(plate.beats_left - 1)
-    }
-
-    events.push(Event { beat, pole: goal, kind: plate.kind, change })
-    stage.plates[goal] = Plate.fresh(plate.kind)
-  }
-
-  events
 }
 
 test "walking agrees with a beat-by-beat model" (seed: u32, route: List<Pole>, kind: Crockery) {
