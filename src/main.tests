@@ -1,6 +1,9 @@
 // These tests run the real main on a simulated network and clock.
+import random
 import tasks
 import server/scenarios { checkpoint, close, send_sigterm, wait, write_bytes }
+import ./referee { Scene, letter, read_scene }
+import ./stage { Pole, poles_where }
 
 fn with_server(scenario: fn()) {
   scenarios.run(main, settings: ["--listen", "127.0.0.1:8090"], scenario)
@@ -174,5 +177,86 @@ test "a player who starts alone plays the understudy" with scenarios {
     wait(3s)
     reply = receive("ann")
     expect reply.starts_with("\nWobbles ") and reply.contains("Your plates now, ann!")
+  })
+}
+
+// A legal route, which respins a few of the most urgent plates and may well be too slow.
+fn careless_route(scene: Scene, edit rng: random.Rng) -> List<Pole> {
+  stage = scene.stage
+  var route = poles_where(pole => stage.plates[pole] is not none)
+  route.sort_by(pole => stage.beats_left(pole))
+  empty = rng.choice(poles_where(pole => stage.plates[pole] is none))
+  route.truncate(rng.between(if empty is none { 1 } else { 0 }, 3))
+  if empty is some(pole) { route.insert(rng.between(0, route.size), pole) }
+  route
+}
+
+// The first of the players opens a show, and this returns what eve sees when she comes to watch.
+fn start_watched_show(players: [Text]) -> Text {
+  _ = start_show(players.map(name => name[..]))
+  view = send("eve", "join eve\n")
+  for name in players { _ = receive(name) }
+  view
+}
+
+// Sends a move, and returns what the watcher sees. Each of the players has to see that too.
+fn make_move(players: [Text], line: Str) -> Text {
+  reply = send(players[0], "{line}\n")
+  screen = receive("eve")
+  expect reply == screen
+  for player in players[1..] { expect receive(player).starts_with(screen) }
+  screen
+}
+
+type Ending = handed_on | dropped | rescued | unsavable
+
+// Plays a show to its end under the referee's eye, and notes how each move ended.
+fn play_refereed_show(edit rng: random.Rng, edit endings: Set<Ending>) {
+  var queue: List<Text> = ["ann", "bob", "cat", "dan"][..rng.between(2, 4)].map(name => Text(name))
+  var bills = Map.of(queue, name => (Text(name), 0))
+  var scene = read_scene(start_watched_show(queue), "ann"), giver = ""
+  loop {
+    player = copy queue[0]
+    is_challenge = not scene.wobbling.is_empty() and rng.chance(0.4)
+    route = careless_route(scene, edit rng)
+    screen =
+      make_move(queue, if is_challenge { "challenge" } else { "go {route.map(letter).join(" ")}" })
+    queue.push(queue.remove(0))
+    if is_challenge {
+      wins = scene.judge_challenge(screen, player, giver)
+      scene.judge_charge(screen, if wins { giver } else { player }, edit bills)
+      endings.add(if wins { :unsavable } else { :rescued })
+    } else if scene.judge_take_over(screen, player, route) is some(stage_after) {
+      expect read_scene(screen, queue[0]).stage == stage_after and not screen.contains("charged")
+      giver = player
+      endings.add(:handed_on)
+    } else {
+      scene.judge_charge(screen, player, edit bills)
+      endings.add(:dropped)
+    }
+
+    if bills.any((_, bill) => bill >= 40) {
+      for name, bill in bills {
+        expect screen.contains("Take a bow, {name}:") == bills.all((_, other) => bill <= other)
+      }
+
+      break
+    }
+
+    scene = read_scene(screen, queue[0])
+  }
+
+  for name in queue + ["eve"] { close(name) }
+}
+
+test "every verdict, name and charge in a show follows from the stage that was drawn" (seed: u32)
+    with scenarios {
+  with_server(() => {
+    var rng = random.new(seed), endings = Set<Ending>()
+    for _ in 0..20 {
+      if endings.size < 4 { play_refereed_show(edit rng, edit endings) }
+    }
+
+    expect endings.size == 4
   })
 }
