@@ -3,7 +3,8 @@ import random
 import tasks
 import server/scenarios { checkpoint, close, send_sigterm, wait, write_bytes }
 import ./referee { Scene, letter, read_scene }
-import ./stage { Pole, poles_where }
+import ./rescue
+import ./stage { Pole, Stage, poles_where }
 
 fn with_server(scenario: fn()) {
   scenarios.run(main, settings: ["--listen", "127.0.0.1:8090"], scenario)
@@ -258,5 +259,93 @@ test "every verdict, name and charge in a show follows from the stage that was d
     }
 
     expect endings.size == 4
+  })
+}
+
+// Four players start plates and respin none, until a stage is handed on that nobody could save.
+// Returns it, and the players in the order of their turns, so the last of them handed it on.
+fn reach_doomed_stage() -> (Scene, List<Text>) {
+  var queue: List<Text> = ["ann", "bob", "cat", "dan"]
+  var scene = read_scene(start_watched_show(queue), "ann")
+  while rescue.find(scene.stage) is not none {
+    empty = poles_where(pole => scene.stage.plates[pole] is none)
+    pole = empty.first_where(pole => would_doom(scene.stage, pole)) else empty[0]
+    screen = make_move(queue, "go {letter(pole)}")
+    queue.push(queue.remove(0))
+    scene = read_scene(screen, queue[0])
+  }
+
+  (scene, queue)
+}
+
+fn would_doom(inherited: Stage, pole: Pole) -> Bool {
+  var stage = copy inherited
+  stage.visit(pole)
+  poles_where(other => stage.has_fallen(other)).is_empty() and rescue.find(stage) is none
+}
+
+test "a stage outlasts other leavers, and the player who handed it on pays" with scenarios {
+  with_server(() => {
+    (scene, queue) = reach_doomed_stage()
+    [holder, bystander, heir, giver] = queue else panic("there are four players")
+    close(bystander)
+    expect receive("eve") == "{bystander} leaves.\n"
+    close(holder)
+    expect read_scene(receive("eve"), heir) == scene
+    expect receive(heir).ends_with(", or `challenge`.\n")
+
+    expect read_scene(send("eve", "look\n"), heir) == scene
+    screen = send(heir, "challenge\n")
+    expect scene.judge_challenge(screen, heir, giver)
+    expect screen.contains("\n{giver} is charged ")
+  })
+}
+
+test "a round is called off if its stage's giver leaves, even to come straight back"
+    with scenarios {
+  with_server(() => {
+    (_, queue) = reach_doomed_stage()
+    holder = queue[0]
+    giver = queue[3]
+    wait(100s)
+    close(giver)
+    screen = receive("eve")
+    expect screen.starts_with("{giver} leaves.\nThe round is called off.\n\n+")
+    expect read_scene(screen, holder).wobbling.is_empty()
+    expect send(giver, "join {giver}\n").contains("A show is on.")
+    expect send(holder, "challenge\n").ends_with("there's nothing to challenge.\n")
+
+    wait(100s)  // The new round has a new clock.
+    expect receive("eve") == "{giver} arrives.\n"
+  })
+}
+
+test "when everyone challenges twice at once, the round is settled once" with scenarios {
+  with_server(() => {
+    (scene, queue) = reach_doomed_stage()
+    _ = simulate(only: [], () => tasks.map(queue, name => send(name, "challenge\nchallenge\n")))
+    screen = receive("eve")
+    expect scene.judge_challenge(screen, queue[0], queue[3])
+    expect screen.count(" is charged ") == 1 and screen.contains("\n{queue[3]} is charged ")
+    expect read_scene(screen, queue[1]).wobbling.is_empty()
+  })
+}
+
+test "a challenge that races its target's exit never charges anybody else" with scenarios {
+  with_server(() => {
+    (scene, queue) = reach_doomed_stage()
+    holder = queue[0]
+    giver = queue[3]
+    var moves = [(holder, "challenge\n"), (giver, "quit\n")]
+    if each(false, true) { moves.reverse() }
+    _ = simulate(only: [], () => tasks.map(moves, ((name, line)) => send(name, line)))
+    screen = receive("eve")
+    if screen.starts_with("{giver} leaves.\n") {
+      expect screen.contains("The round is called off.") and not screen.contains(" is charged ")
+    } else {
+      expect scene.judge_challenge(screen, holder, giver)
+      expect screen.count(" is charged ") == 1 and screen.contains("\n{giver} is charged ")
+      expect screen.ends_with(".\n{giver} leaves.\n")
+    }
   })
 }
