@@ -1,7 +1,7 @@
 // These tests run the real main on a simulated network and clock.
 import random
 import tasks
-import server/scenarios { checkpoint, close, send_sigterm, wait, write_bytes }
+import server/scenarios { checkpoint, close, send_sigterm, wait, write_bytes, write_bytes_until }
 import ./referee { Scene, letter, read_scene }
 import ./rescue
 import ./stage { Pole, Stage, poles_where }
@@ -67,6 +67,18 @@ test "a member's typo is forgiven, but a stranger's or an overlong line isn't" w
     expect send("ann", "join bob\n") == "You've already joined.\n"
     expect write_bytes("stranger", "EHLO\njoin bob\n", 1s).is_closed()
     expect send("ann", "a".repeat(300)) == "That line is too long. Goodbye.\n"
+  })
+}
+
+test "five minutes of silence closes a stranger's connection, but not a member's" with scenarios {
+  with_server(() => {
+    gather(["ann"])
+    _ = receive("stranger")
+    wait(290s)
+    expect receive("stranger") == ""
+    wait(20s)
+    expect receive("stranger") == "You were silent for too long. Goodbye.\n"
+    expect send("ann", "look\n").starts_with("In this room: ann.\n")
   })
 }
 
@@ -200,6 +212,34 @@ fn start_watched_show(players: [Text]) -> Text {
   view
 }
 
+test "neither thinking nor a refused route changes the stage" with scenarios {
+  with_server(() => {
+    view = start_watched_show(["ann", "bob"])
+    stage = read_scene(view, "ann").stage
+    empty = poles_where(pole => stage.plates[pole] is none).map(letter)
+    taken = poles_where(pole => stage.plates[pole] is not none).map(letter)
+    expect send("ann", "go {taken[0]}\n").starts_with("Put one empty pole in your route")
+    expect send("ann", "go {empty[0]} {empty[1]}\n").starts_with("You have one plate to start")
+    expect send("ann", "go {taken[0]} {empty[0]} {taken[0]}\n")
+      .starts_with("A route can visit each")
+    expect send("ann", "go m\n").starts_with("The poles are A to L")
+    wait(80s)
+    later = send("eve", "look\n")
+    expect later.starts_with("In this room") and view.ends_with(later)
+  })
+}
+
+test "a watcher plays in the next show, which starts with no bills" with scenarios {
+  with_server(() => {
+    _ = start_watched_show(["ann", "bob"])
+    for _ in 0..13 { wait(121s) }  // Each turn runs out and costs $6.
+    expect receive("eve")
+      .contains("Bills:\n  $42 ann\n  $36 bob\n\nThe curtain falls.\nTake a bow, bob:")
+    expect send("eve", "start\n").starts_with("The curtain rises on ann, bob, eve.\n")
+    expect send("eve", "look\n").contains("Bills:\n   $0 ann\n   $0 bob\n   $0 eve\n")
+  })
+}
+
 // Sends a move, and returns what the watcher sees. Each of the players has to see that too.
 fn make_move(players: [Text], line: Str) -> Text {
   reply = send(players[0], "{line}\n")
@@ -207,6 +247,26 @@ fn make_move(players: [Text], line: Str) -> Text {
   expect reply == screen
   for player in players[1..] { expect receive(player).starts_with(screen) }
   screen
+}
+
+test "a watcher who stops reading is disconnected, and holds nobody up" with scenarios {
+  with_server(() => {
+    var queue: List<Text> = ["ann", "bob", "cat", "dan"]
+    var screen = start_watched_show(queue)
+    _ = send("zed", "join zed\n")
+    for name in queue + ["eve"] { _ = receive(name) }
+
+    // These replies fill the socket, so that the show then piles up in zed's outbox.
+    _ = write_bytes("zed", "help\n".repeat(60), 0s)
+    for _ in 0..30 {
+      screen = make_move(queue, "go {empty_pole(screen)}")
+      queue.push(queue.remove(0))
+    }
+
+    rest = write_bytes_until("zed", "", 5s, reply => reply.is_closed())
+    expect rest.is_closed() and rest.contains("You fell too far behind. Goodbye.\n")
+    expect receive("eve") == "zed leaves.\n"
+  })
 }
 
 type Ending = handed_on | dropped | rescued | unsavable

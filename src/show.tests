@@ -10,7 +10,24 @@ fn Show.bills(self) -> List<Int> { @cast.map(player => player.bill) }
 test "an opening stage has three plates and can't be challenged" (seed: Int) {
   var show = Show.new(["ann", "bob"], seed)
   expect show.stage.plates.count(plate => plate is not none) == 3
+  expect Crockery.all.all(kind => show.stage.plates.has(Plate.fresh(kind)))
   expect show.play("ann", :challenge) fails :nothing_wobbles
+}
+
+test "any kind of plate can follow any other, and open a round on any pole" {
+  var sequels = Set<(Crockery, Crockery)>(), openings = Set<(Crockery, Pole)>()
+  for seed in 0..200 {
+    var show = Show.new(["ann", "bob"], seed)
+    first = show.next_plate
+    for pole in 0..12 {
+      if show.stage.plates[pole] is some(plate) { openings.add((plate.kind, pole)) }
+    }
+
+    _ = show.play("ann", :take_over([poles_where(pole => show.stage.plates[pole] is none)[0]]))
+    sequels.add((first, show.next_plate))
+  }
+
+  expect sequels.size == 3 * 3 and openings.size == 3 * 12
 }
 
 test "a safe route hands the stage to the next player, for nothing" {

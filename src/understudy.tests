@@ -1,5 +1,5 @@
 import ./route { mistake }
-import ./samples { bowls }
+import ./samples { bowls, random_stage }
 import ./show { Show }
 import ./stage { Plate }
 
@@ -12,6 +12,17 @@ test "it has a legal turn on a full stage" (seed: u32) {
   var rng = random.new(seed)
   stage = Stage { plates: [some(Plate.fresh(:platter)); 12], performer: 0 }
   expect choose_move(stage, :bowl, edit rng) is :take_over(poles) and mistake(stage, poles) is none
+}
+
+// A refused move of the understudy's would stop the show, since there's nobody to tell.
+test "its move is never refused" (seed: u32, next_plate: Crockery) {
+  var rng = random.new(seed)
+  stage = random_stage(edit rng)
+  match choose_move(stage, next_plate, edit rng) {
+    :take_over(poles) => { expect mistake(stage, poles) is none }
+    :challenge => { expect not rescue.wobbling(stage).is_empty() }
+    :freeze => panic("only the clock makes that move")
+  }
 }
 
 test "whole shows end, in every kind of round, with bills that match the charges" {

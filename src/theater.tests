@@ -1,0 +1,14 @@
+fn room_count() -> Int { shared_state.read(Theater, state => state.rooms.size()) }
+
+fn visit(room: Str, rooms_while_there: Int) {
+  member = join(room, "bob")
+  member.act(:start)
+  expect room_count() == rooms_while_there
+}
+
+test "a room goes when its last member does, even in the middle of a show" with Theater = new() {
+  _host = join("main", "ann")
+  visit("tent", 2)
+  visit("main", 1)
+  expect room_count() == 1
+}
