@@ -134,10 +134,11 @@ spec fn only_charges(before: Show, after: Show, report: Report, loser: Int) -> B
 
 // Whether the spins that are shown make a route to just the wobbling plates, which gets to each in
 // time and on the beat that a player would.
-spec fn shows_rescue(events: [Event], stage: Stage) -> Bool {
+spec fn shows_rescue(events: [Event], stage: Stage, new_plate: Crockery) -> Bool {
   route = spins(events).map(spin => spin.pole)
   is_punctual(stage, route)
     and respins_along(events, stage, route)
+    and (every event in events { happens(event, stage, route, new_plate) })
     and every pole: Pole { route.has(pole) == rescue.wobbling(stage).has(pole) }
 }
 
@@ -150,6 +151,10 @@ pub fn Show.play(edit self, name: Str, move: Move) -> Report fails Refusal {
   claim if name != (old @cast)[old @turn].name { fails }
   claim if fails { identical(self, old self) }
   claim if succeeds { @turn == (old @turn + 1) % @cast.size }
+
+  // A panic would get a player out of a verdict. The exceptions are the stack for a search of five
+  // levels, and the overflow of a bill, which ends the show long before that.
+  claim never panics except ["deep recursion", Show.lose_round]
 
   // The holder may challenge any wobbling stage, and pays if any route would save it. If none
   // would, the player before them pays.
@@ -166,7 +171,9 @@ pub fn Show.play(edit self, name: Str, move: Move) -> Report fails Refusal {
     }
   }
 
-  claim if succeeds and result.outcome is :rescued(events) { shows_rescue(events, old @stage) }
+  claim if succeeds and result.outcome is :rescued(events) {
+    shows_rescue(events, old @stage, old @next_plate)
+  }
 
   // Players never see a wobbling plate fall in a rescue, and always see one fall in a failed
   // attempt.

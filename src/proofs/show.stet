@@ -5,7 +5,7 @@ proof fn rescue_is_shown(stage: Stage, route: [Pole], new_plate: Crockery, event
   require rescue.find(stage) is some(found) and found == route
   require if is_punctual(stage, route) { respins_along(events, stage, route) }
   require every event in events { happens(event, stage, route, new_plate) }
-  claim shows_rescue(events, stage) and not shows_fall(events, rescue.wobbling(stage))
+  claim shows_rescue(events, stage, new_plate) and not shows_fall(events, rescue.wobbling(stage))
 
   prove every at in 0..route.size {
     duration(stage.performer, route[..at + 1]) <= stage.beats_left(route[at])
