@@ -14,15 +14,7 @@ pub proof fn reaches_on_time(from: Pole, route: [Pole], at: Int, beats: Int) {
 
   if at > 0 {
     reaches_on_time(route[0], route[1..], at - 1, beats - visit_cost(from, route[0]))
-    first_leg(from, route[..at + 1])
   }
-}
-
-proof fn first_leg(from: Pole, route: [Pole]) {
-  require route.size > 0
-  claim duration(from, route) == visit_cost(from, route[0]) + duration(route[0], route[1..])
-
-  if route.size > 1 { first_leg(from, route[..route.size - 1]) }
 }
 
 pub proof fn keeps_last_beat(stage: Stage, route: [Pole], new_plate: Crockery, pole: Pole) {
@@ -36,11 +28,7 @@ pub proof fn spin_in_time_lasts(stage: Stage, route: [Pole], new_plate: Crockery
   claim last_beat(stage, route, new_plate, pole) > 16
 
   earlier = route[..route.size - 1]
-  if earlier.has(pole) {
-    spin_in_time_lasts(stage, earlier, new_plate, pole)
-  } else {
-    keeps_last_beat(stage, earlier, new_plate, pole)
-  }
+  if earlier.has(pole) { spin_in_time_lasts(stage, earlier, new_plate, pole) }
 }
 
 pub proof fn late_spin_is_no_help(stage: Stage, route: [Pole], new_plate: Crockery, at: Int) {

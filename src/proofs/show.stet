@@ -15,10 +15,6 @@ proof fn rescue_is_shown(stage: Stage, route: [Pole], new_plate: Crockery, event
 
   prove is_punctual(stage, route)
   prove spins(events).map(spin => spin.pole) == route
-  prove if route.size > 0 {
-    duration(stage.performer, route[..route.size - 1 + 1])
-      <= stage.beats_left(route[route.size - 1])
-  }
 
   prove duration(stage.performer, route) <= rescue.wobble_beats
   prove every pole in route {
@@ -57,7 +53,6 @@ proof fn wobbling_plate_falls_first(
     missed = wobbling[at]
     reaches_on_time(stage.performer, wobbling, at, stage.beats_left(missed))
     late_spin_is_no_help(stage, wobbling, new_plate, at)
-    prove after.has_fallen(missed)
     prove every other in events {
       if other.change is :fell and not wobbling.has(other.pole) {
         stage.beats_left(missed) <= other.beat
