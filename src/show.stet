@@ -29,7 +29,7 @@ pub type Show {
   }
   claim every pole: Pole { not @stage.has_fallen(pole) }
 
-  // Whoever has left, a wobbling stage came from the player who now sits before the holder.
+  // No matter who has left, a wobbling stage came from the player who now sits before the holder.
   claim if wobbles(@stage) {
     @handed_on_by == @cast[(@turn - 1).floor_mod(@cast.size)].name
   }
@@ -152,8 +152,8 @@ pub fn Show.play(edit self, name: Str, move: Move) -> Report fails Refusal {
   claim if fails { identical(self, old self) }
   claim if succeeds { @turn == (old @turn + 1) % @cast.size }
 
-  // A panic would get a player out of a verdict. The exceptions are the stack for a search of five
-  // levels, and the overflow of a bill, which ends the show long before that.
+  // A panic would get a player out of a verdict. What's left unproved is that the stack has room
+  // for a search of five levels, and that adding to a bill doesn't overflow.
   claim never panics except ["deep recursion", Show.lose_round]
 
   // The holder may challenge any wobbling stage, and pays if any route would save it. If none
@@ -210,6 +210,7 @@ pub fn Show.play(edit self, name: Str, move: Move) -> Report fails Refusal {
     }
   }
 
+  claim if move is :freeze and name == (old @cast)[old @turn].name { succeeds }
   claim if succeeds and move is :freeze {
     only_charges(old self, self, result, old @turn) and result.outcome is :froze
   }
