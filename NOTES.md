@@ -16,6 +16,7 @@
 4. Every plate slows on every beat, and one that has fallen stays down.
 5. Only the loser of a round pays, once, and just what the crockery is worth.
 6. Nobody moves on my turn, and a move that's refused changes nothing.
+7. When somebody else challenges, I only pay if I handed that stage on, no matter who has left.
 
 ## Other rules that a player would notice
 - Beats pass only while a route is walked, and not while a player thinks.
