@@ -1,5 +1,8 @@
 import ./samples { bowls }
 
+// The proofs and the models both take these from the table.
+expect Crockery.all.map(kind => kind.full_spin) == [16, 24, 32]
+
 expect visit_cost(5, 5) == 1
 expect visit_cost(0, 5) == 3  // There are no diagonal steps.
 expect visit_cost(3, 4) == 5  // A row doesn't wrap around to the next.
