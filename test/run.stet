@@ -6,14 +6,25 @@ import tasks
 import unix
 
 fn main() {
+  with_server("1G", port => { _ = tasks.map_index(25, room => play_full_room(port, room)) })
+  with_server("16M", port => play_beside_flood(port))
+}
+
+// Runs a scenario against a server that has that much memory, and sees that it then stops cleanly.
+fn with_server<E>(memory: Setting, scenario: fn(net.Port) fails E) {
   program = Env.get("PROGRAM") else panic("PROGRAM isn't set")
   port = settings.port("PORT") else panic("PORT isn't set")
   command = exec.any_program(program, ["--listen", "127.0.0.1:{port}"])
-  :started(server) = exec.start(command, exec.Start { output: :pipe, error: :inherit })
-    else panic("the server didn't start")
+  limit = exec.EnvVar { name: "STET_MEMORY", value: memory }
+  :started(server) = exec.start(command, exec.Start {
+    output: :pipe,
+    error: :inherit,
+    settings: [limit],
+  }) else panic("the server didn't start")
+
   if Exec.stream(server, :output)?.next() is none { panic("the server didn't start") }
 
-  _ = tasks.map_index(25, room => play_full_room(port, room))
+  scenario(port)
 
   // On Windows, :term is a kill.
   stopped = exec.stop(server, :term, 10s)
@@ -22,17 +33,44 @@ fn main() {
   }
 }
 
-// Eight players challenge whatever wobbles, and otherwise start a plate, until their show ends.
 fn play_full_room(port: net.Port, room: Int) {
-  var players = List<net.Conn>()
-  for seat in 0..8 {
-    player = net.connect("127.0.0.1", port)
-    player.add("join longestpossible{seat} room{room}\n".bytes)
-    _ = read_until(player, ["In this room"])
-    players.push(player)
+  players = List.filled_by(8, seat => join(port, "longestpossible{seat}", "room{room}"))
+  players[0].add("start\n".bytes)
+  play_to_the_end(players)
+}
+
+// Two players finish a show, while every other connection asks for help and reads none of it.
+fn play_beside_flood(port: net.Port) {
+  players = [join(port, "ann", "main"), join(port, "bob", "main")]
+  var crowd = List<net.Conn>()
+  while enter(port, "look") is some(stranger) { crowd.push(stranger) }
+  for stranger in crowd {
+    stranger.add("help\n".repeat(8000).bytes)
+    for player in players {
+      player.add("look\n".bytes)
+      _ = read_until(player, ["you'll play Wobbles.\n"])
+    }
   }
 
   players[0].add("start\n".bytes)
+  play_to_the_end(players)
+}
+
+// Connects and sends a first line, unless the server is full.
+fn enter(port: net.Port, line: Str) -> net.Conn? {
+  client = net.connect("127.0.0.1", port)
+  if read_until(client, ["for the rules.\n", "is full"]).contains("is full") { return none }
+  client.add("{line}\n".bytes)
+  _ = read_until(client, ["In this room", "Type `join"])
+  client
+}
+
+fn join(port: net.Port, name: Str, room: Str) -> net.Conn {
+  enter(port, "join {name} {room}") else panic("the server is full")
+}
+
+// The players challenge whatever wobbles, and otherwise start a plate, until their show ends.
+fn play_to_the_end(players: [net.Conn]) {
   var turn = 0
   loop {
     screens = players.map(player => read_until(player, ["Your plates now", "you win!"]))
