@@ -5,12 +5,26 @@ import settings
 import tasks
 import unix
 
+const least_memory: Setting = "16M"  // About 150 connections fill a server that has this much.
+
 fn main() {
   with_server("1G", port => { _ = tasks.map_index(25, room => play_full_room(port, room)) })
-  with_server("16M", port => play_beside_flood(port))
+
+  // Neither strangers, members nor watchers can make the server hold more than it has allowed for.
+  for line in ["help", "look", "join"] {
+    with_server(least_memory, port => play_beside_flood(port, _ => "look", line))
+  }
+
+  for line in ["help", "look", "dance"] {
+    with_server(least_memory, port => play_beside_flood(port, i => "join p{i} r{i}", line))
+    with_server(least_memory, port => play_beside_flood(port, i => "join p{i} r{i / 8}", line))
+  }
+
+  with_server(least_memory, port => play_to_deaf_audiences(port))
 }
 
-// Runs a scenario against a server that has that much memory, and sees that it then stops cleanly.
+// Runs a scenario against a server that has that much memory. Whatever its clients do, the server
+// mustn't stop a task for a panic or a lack of memory, and it has to shut down cleanly.
 fn with_server<E>(memory: Setting, scenario: fn(net.Port) fails E) {
   program = Env.get("PROGRAM") else panic("PROGRAM isn't set")
   port = settings.port("PORT") else panic("PORT isn't set")
@@ -18,7 +32,7 @@ fn with_server<E>(memory: Setting, scenario: fn(net.Port) fails E) {
   limit = exec.EnvVar { name: "STET_MEMORY", value: memory }
   :started(server) = exec.start(command, exec.Start {
     output: :pipe,
-    error: :inherit,
+    error: :pipe,
     settings: [limit],
   }) else panic("the server didn't start")
 
@@ -31,6 +45,13 @@ fn with_server<E>(memory: Setting, scenario: fn(net.Port) fails E) {
   if stopped is not :exited(0) and Process.system() is not :windows {
     panic("the server didn't stop cleanly")
   }
+
+  var log = ""
+  while Exec.stream(server, :error)?.next() is some(bytes) { log.add(bytes.utf8_lossy()) }
+  if log.contains("task stopped") {
+    Console.print(log)
+    panic("the server stopped a task")
+  }
 }
 
 fn play_full_room(port: net.Port, room: Int) {
@@ -39,13 +60,14 @@ fn play_full_room(port: net.Port, room: Int) {
   play_to_the_end(players)
 }
 
-// Two players finish a show, while every other connection asks for help and reads none of it.
-fn play_beside_flood(port: net.Port) {
+// Two players finish a show, while a crowd takes every other connection. Each of the crowd sends a
+// greeting, and then keeps sending a line without reading the replies.
+fn play_beside_flood(port: net.Port, greeting: fn(Int) -> Text, line: Str) {
   players = [join(port, "ann", "main"), join(port, "bob", "main")]
   var crowd = List<net.Conn>()
-  while enter(port, "look") is some(stranger) { crowd.push(stranger) }
-  for stranger in crowd {
-    stranger.add("help\n".repeat(8000).bytes)
+  while enter(port, greeting(crowd.size)) is some(client) { crowd.push(client) }
+  for client in crowd {
+    flood(client, line)
     for player in players {
       player.add("look\n".bytes)
       _ = read_until(player, ["you'll play Wobbles.\n"])
@@ -55,6 +77,32 @@ fn play_beside_flood(port: net.Port) {
   players[0].add("start\n".bytes)
   play_to_the_end(players)
 }
+
+// Fills the server with shows, each with six watchers whose sockets and then outboxes fill up.
+fn play_to_deaf_audiences(port: net.Port) {
+  var casts = List<List<net.Conn>>(), audience = List<net.Conn>()
+  loop {
+    room = "r{casts.size}"
+    ann = enter(port, "join ann {room}") else break
+    bob = enter(port, "join bob {room}") else break
+    players: List<net.Conn> = [ann, bob]
+    players[0].add("start\n".bytes)
+    for player in players { _ = read_until(player, ["Your plates now"]) }
+    casts.push(players)
+    for seat in 0..6 {
+      watcher = enter(port, "join watcher{seat} {room}") else break
+      flood(watcher, "look")
+      audience.push(watcher)
+    }
+  }
+
+  for players in casts {
+    for player in players { player.add("look\n".bytes) }
+    play_to_the_end(players)
+  }
+}
+
+fn flood(client: net.Conn, line: Str) { client.add("{line}\n".repeat(8000).bytes) }
 
 // Connects and sends a first line, unless the server is full.
 fn enter(port: net.Port, line: Str) -> net.Conn? {
