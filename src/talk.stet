@@ -30,7 +30,7 @@ pub fn handle_connection(edit connection: listener.Connection) {
 // Returns none if the connection should close without joining.
 fn admit(edit connection: listener.Connection) -> Member? {
   loop {
-    connection.mark_idle()
+    finish_reply(edit connection)
     line = connection.read_line(max_line_size)
     request = command.parse(line) catch typo {
       // Until it has joined, this client may be speaking some other protocol.
@@ -69,7 +69,7 @@ fn relay(edit connection: listener.Connection, member: Member) {
     connection.send(outbox.text)
     if outbox.is_last { return }
 
-    connection.mark_idle()
+    finish_reply(edit connection)
     line = connection.read_line_or(max_line_size, member.output_notify(), () => member.has_output())
       else continue
     request = command.parse(line) catch typo {
@@ -85,6 +85,13 @@ fn relay(edit connection: listener.Connection, member: Member) {
       :quit => return connection.send(farewell)
     }
   }
+}
+
+// While more lines are waiting, `send` holds back up to 64 KB, which is more than
+// `memory_per_connection` allows for. So each reply goes out before the next line is read.
+fn finish_reply(edit connection: listener.Connection) {
+  connection.flush()
+  connection.mark_idle()
 }
 
 // The listener calls this whenever a connection ends, unless handle_connection returned normally.
