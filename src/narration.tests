@@ -20,6 +20,12 @@ expect announcement(bowls(0, [(1, 15)])) == "Nothing is wobbling."
 expect announcement(bowls(0, [(1, 9), (2, 9), (3, 9), (4, 9), (5, 9), (6, 8)]))
   == "Wobbling: G in 8, B in 9, C in 9, D in 9, E in 9."
 
+test "the holder of a full stage isn't sent to an empty pole" {
+  stage = Stage { plates: [some(Plate.fresh(:platter)); 12], performer: 0 }
+  expect prompt(stage) == "> Type `go` and a route of respins, since every pole is taken."
+  expect help().contains("If every pole is taken, only respin.")
+}
+
 test "a rescue is shown beat by beat, and then charged for" {
   events: List<Event> = [
     Event { beat: 2, pole: 1, kind: :saucer, change: :respun(1) },
