@@ -1,5 +1,7 @@
-import ./samples { bowls }
-import ./stage { Plate }
+import random
+import ./route { mistake }
+import ./samples { bowls, random_stage }
+import ./stage { Plate, poles_where }
 
 test "the drawing marks the performer and the wobbling plates" {
   var stage = bowls(5, [(0, 3), (5, 24)])
@@ -24,6 +26,31 @@ test "the holder of a full stage isn't sent to an empty pole" {
   stage = Stage { plates: [some(Plate.fresh(:platter)); 12], performer: 0 }
   expect prompt(stage) == "> Type `go` and a route of respins, since every pole is taken."
   expect help().contains("If every pole is taken, only respin.")
+}
+
+test "the prompt offers just the moves that the holder can make" {
+  var rng = random.new(1), tried = Set<(Bool, Bool)>()
+  for _ in 0..2000 {
+    stage = random_stage(edit rng)
+    empty = poles_where(pole => stage.plates[pole] is none)
+    wobbles = stage.plates.any(plate => plate is some(up) and up.beats_left <= 14)
+    tried.add((empty.is_empty(), wobbles))
+
+    advice = prompt(stage)
+    expect advice.contains("`challenge`") == wobbles
+
+    // A player does as they're told, and respins a plate too.
+    var route = copy poles_where(pole => stage.plates[pole] is not none).first_items(1)
+    if advice.contains("one empty pole") {
+      expect not empty.is_empty()
+      route.push(empty[0])
+    }
+
+    expect mistake(stage, route) is none
+  }
+
+  // Only a full stage on which nothing wobbles is too rare to be drawn.
+  expect tried.has_all(Set.of([(false, false), (false, true), (true, true)]))
 }
 
 test "a rescue is shown beat by beat, and then charged for" {
