@@ -23,6 +23,7 @@ pub fn help() -> Text {
 
       go A F G    Take over. Visit these poles in order, respinning up to {max_respins}
                   plates and starting a new one on exactly one empty pole.
+                  If every pole is taken, only respin.
                   If any plate falls on the way, you lose the round.
       challenge   Declare that nobody could reach all the wobbling plates in
                   time. If some route does, you're shown it and lose the round.
@@ -53,8 +54,15 @@ pub fn scene(show: Show) -> Text {
 
 // What only the holder is told.
 pub fn prompt(stage: Stage) -> Text {
+  has_room = stage.plates.any(plate => plate is none)
+  sort = if has_room {
+    "with one empty pole in it"
+  } else {
+    "of respins, since every pole is taken"
+  }
+
   choice = if rescue.wobbling(stage).is_empty() { "" } else { ", or `challenge`" }
-  "> Type `go` and a route with one empty pole in it{choice}."
+  "> Type `go` and a route {sort}{choice}."
 }
 
 fn drawing(stage: Stage) -> Text {
