@@ -147,14 +147,15 @@ spec fn shows_fall(events: [Event], poles: [Pole]) -> Bool {
 }
 
 pub fn Show.play(edit self, name: Str, move: Move) -> Report fails Refusal {
+  require not @is_over()
   spec wobbling = rescue.wobbling(old @stage)
   claim if name != (old @cast)[old @turn].name { fails }
   claim if fails { identical(self, old self) }
   claim if succeeds { @turn == (old @turn + 1) % @cast.size }
 
   // A panic would get a player out of a verdict. What's left unproved is that the stack has room
-  // for a search of five levels, and that adding to a bill doesn't overflow.
-  claim never panics except ["deep recursion", Show.lose_round]
+  // for a search of five levels.
+  claim never panics except ["deep recursion"]
 
   // The holder may challenge any wobbling stage, and pays if any route would save it. If none
   // would, the player before them pays.
@@ -221,9 +222,7 @@ pub fn Show.play(edit self, name: Str, move: Move) -> Report fails Refusal {
     old @handed_on_by == result.charge?.loser
   }
 
-  claim if succeeds and result.outcome is :unsavable(_) and @cast.size >= 2 {
-    result.charge?.loser != name
-  }
+  claim if succeeds and result.outcome is :unsavable(_) { result.charge?.loser != name }
 
   claim if succeeds and result.charge is not none { not wobbles(@stage) }
   claim if move is :challenge and not wobbles(old @stage) { fails }
