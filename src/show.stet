@@ -38,6 +38,18 @@ spec fn wobbles(stage: Stage) -> Bool {
   any pole: Pole { 0 < stage.beats_left(pole) <= rescue.wobble_beats }
 }
 
+// Whether a stage has one plate of each kind, at full speed.
+spec fn is_opening(stage: Stage) -> Bool {
+  (every pole: Pole {
+    if stage.plates[pole] is some(plate) { plate == Plate.fresh(plate.kind) }
+  })
+    and every kind: Crockery {
+      any only: Pole {
+        every pole: Pole { (stage.plates[pole]?.kind == kind) == (pole == only) }
+      }
+    }
+}
+
 // A player whose time runs out makes the move `freeze`.
 pub type Move = take_over(List<Pole>) | challenge | freeze
 
@@ -56,7 +68,7 @@ pub data Report { outcome: Outcome, charge: Charge? = none }
 pub fn Show.new(names: [Text], seed: Int) -> Show {
   require names.size >= 2
   require every at, name in names { not names[..at].has(name) }
-  claim result.turn == 0 and not wobbles(result.stage)
+  claim result.turn == 0 and is_opening(result.stage) and not wobbles(result.stage)
   claim result.cast == names.map(name => Player { name, bill: 0 })
 
   var rng = random.new(seed)
@@ -65,11 +77,8 @@ pub fn Show.new(names: [Text], seed: Int) -> Show {
   Show { cast: names.map(name => Player { name }), turn: 0, stage, next_plate, rng }
 }
 
-// One plate of each kind, at full speed.
 fn opening_stage(edit rng: random.Rng) -> Stage {
-  claim every pole: Pole {
-    if result.plates[pole] is some(plate) { plate == Plate.fresh(plate.kind) }
-  }
+  claim is_opening(result)
 
   var stage = Stage.bare(rng.below(pole_count))
   for at, pole in rng.sample(poles_where(_ => true), Crockery.all.size) {
@@ -224,7 +233,7 @@ pub fn Show.play(edit self, name: Str, move: Move) -> Report fails Refusal {
 
   claim if succeeds and result.outcome is :unsavable(_) { result.charge?.loser != name }
 
-  claim if succeeds and result.charge is not none { not wobbles(@stage) }
+  claim if succeeds and result.charge is not none { is_opening(@stage) and not wobbles(@stage) }
   claim if move is :challenge and not wobbles(old @stage) { fails }
 
   // No bill goes down, and none goes up except by the charge that's announced.
@@ -293,6 +302,7 @@ fn Show.lose_round(edit self, seat: Size, take outcome: Outcome) -> Report {
   require seat < @cast.size
   claim only_charges(old self, self, result, seat)
     and @turn == (old @turn + 1) % @cast.size
+    and is_opening(@stage)
     and not wobbles(@stage)
     and result.outcome == outcome
 
@@ -321,7 +331,7 @@ pub fn Show.withdraw(edit self, name: Str) -> Bool {
 
   claim result == (wobbles(old @stage) and old @handed_on_by == name)
   claim if result {
-    not wobbles(@stage)
+    is_opening(@stage) and not wobbles(@stage)
   } else {
     @stage == old @stage and @handed_on_by == old @handed_on_by
   }
