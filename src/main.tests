@@ -181,6 +181,32 @@ test "each turn has a clock of its own, which stops with the show" with scenario
   })
 }
 
+test "nothing that's said, and nobody who only looks on, moves the holder's deadline"
+    with scenarios {
+  with_server(() => {
+    _ = start_watched_show(["ann", "bob", "cat"])
+    start = checkpoint().at
+    wait(each(50s, 105s))  // Before the warning, and after it.
+    (name, line) = each(
+      ("ann", "look"),
+      ("ann", "help"),
+      ("ann", "start"),
+      ("ann", "challenge"),
+      ("bob", "go a"),
+      ("bob", "quit"),
+      ("eve", "quit"),
+      ("zed", "join zed"),
+    )
+    _ = send(name, "{line}\n")
+
+    // The show began a few seconds before `start`, while everyone read the opening.
+    wait(Duration.from_ms(start + 110_000 - checkpoint().at))
+    expect not receive("cat").contains("freezes")
+    wait(8s)
+    expect receive("cat").contains("ann freezes")
+  })
+}
+
 test "a player who starts alone plays the understudy" with scenarios {
   with_server(() => {
     pole = empty_pole(start_show(["ann"]))
