@@ -75,6 +75,8 @@ fn fresh_seed() -> Int { Random.below(Int.max_value()) }
 fn Room.play(edit self, name: Str, move: Move) {
   edit show = @show else return @tell(name, "No show is on. Type `start` to begin one.")
   previous = show.previous()
+
+  // allow(slow-guard): checking that the show isn't over looks at eight bills at most.
   report = show.play(name, move) catch reason { return @tell(name, narration.refusal(reason)) }
   var story = "\n" + narration.move(name, previous, report)
   if report.charge is not none {
