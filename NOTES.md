@@ -1,18 +1,7 @@
 # Notes
 
 ## Open questions
-- What if a plate that wasn't announced falls? During a challenge it counts against nobody, as
-  SPEC.md says. During an ordinary turn, I decided that any fall loses the round. So once in a
-  while a stage survives a challenge and still can't be taken over safely. That's the perfect
-  hand-off.
-- What is "the crockery" that the loser pays for? I took it to be all that's on the stage, since
-  after a rescue nothing need be broken. It also raises the stakes with each turn.
-- Should a player be able to quit their way out of a challenge? Today, if whoever handed on a wobbling
-  stage leaves, the round is called off and they only forfeit the show. That can change who wins, since
-  their bill might have ended it. A route that the holder sends just then is tried on the new stage.
-  The alternative is to keep the leaver in the cast until that round is settled.
-- Should a silent member ever lose their place? Today they don't, so eight idle connections can keep
-  a room full, even `main`. The alternative is to close them after a long silence or some missed turns.
+None.
 
 ## Rules that must always hold
 1. My challenge wins exactly when no route reaches all the wobbling plates in time.
@@ -24,6 +13,9 @@
 6. Nobody moves on my turn, and a move that's refused changes nothing.
 7. When somebody else challenges, I only pay if I handed that stage on, no matter who has left.
 8. A client that doesn't read what it's sent can't cost me my connection.
+9. If I play each of my turns in time, I'm never put out during the show.
+10. I'm never put out for missed turns or for silence in a room without being warned first.
+11. Putting someone out adds nothing to anyone else's bill.
 
 ## Other rules that a player would notice
 - Beats pass only while a route is walked, and not while a player thinks.
@@ -34,16 +26,29 @@
 - A route visits each pole once at most. On a stage with no empty pole, it only respins, at least once.
 - An illegal route is refused and can be typed again. A legal one that's too slow is played, up to
   the first fall, and costs the stage as it was inherited, without the new plate.
+- Any fall on an ordinary turn loses the round, even of a plate that wasn't announced. So a stage may
+  survive a challenge and still be impossible to take over safely. That's the perfect hand-off.
+- The loser pays for everything on the stage, whether or not it broke.
 - Of two plates with the same beats left, the one on the earlier letter is the more urgent. That
   decides which is announced when there's only room for one.
 - A stage on which nothing wobbles can't be challenged.
 - When a challenge succeeds, the most-urgent-first route is shown failing.
-- A player is warned with 20 seconds left, and loses the round when the time runs out.
+- A player is warned with 20 seconds left, and loses the round when the time runs out. That's a
+  missed turn. Unless it ends the show, they alone are then told that another will cost them their place.
+- A player who misses two of their own turns in a row is charged for the second too, and then put out.
+  For the others it's as if they had quit just after the charge, so a show that the charge ends has its
+  winners settled first. Only a `go` or `challenge` that's played, or a new show, clears the count.
+- A member who isn't playing in a show is warned after nine minutes of silence, and put out a minute
+  after the warning. The silence begins when they join, and again with any whole line that they send
+  and when a show that they were playing in ends. It never puts out someone who is playing.
+- Someone who is put out is told why, and their connection is closed. Their place and their name are
+  free at once, even if they have yet to read that, and nothing more that they send is played.
 - Players who tie for the smallest bill share the win.
 - Anyone who joins during a show watches until the next, and counts toward the room's eight.
 - Quitting or losing the connection forfeits the show, and the last player left wins it. If the
-  leaver had just handed on a wobbling stage, the round is called off and nobody pays. If it was
-  their turn, the next player inherits the stage.
+  leaver had just handed on a wobbling stage, the round is called off and nobody pays. A route that
+  arrives just after is judged on the new stage. If it was the leaver's turn, the next player inherits
+  the stage.
 - Names and rooms are 1 to 16 ASCII letters or digits, and are put in lower case. The default room is
   `main`. There are no passwords, so anyone who knows a room's name can join it. Nothing is saved.
 - A connection is closed for a line over 256 bytes, for falling 16 KB behind in reading, or for reading
