@@ -13,7 +13,18 @@ pub const max_outbox_size = 16 << 10  // A member who falls further behind is di
 // If `is_last` is set, the connection ends once the text is sent.
 pub data Outbox { text: Text = "", is_last: Bool = false }
 
-pub type Room { outboxes: Map<Text, Outbox> = Map(), show: Show? = none, alarm: Alarm? = none }
+// Stands for one connection's stay in a room. Unlike a name, it's never given to a later one.
+pub type MemberId = distinct Int
+
+pub type Room {
+  seats: Map<Text, Seat> = Map(),
+  outboxes: Map<MemberId, Outbox> = Map(),
+  arrivals: Int = 0,
+  show: Show? = none,
+  alarm: Alarm? = none,
+}
+
+data Seat { member: MemberId }
 
 // What happens next in a show if nobody moves.
 data Alarm { at: MonotonicTime, cue: Cue }
@@ -25,16 +36,34 @@ pub fn Room.new() -> Room { Room {} }
 
 pub fn Room.is_empty(self) -> Bool { @outboxes.is_empty() }
 
-pub fn Room.join(edit self, name: Str) fails JoinError {
-  if @outboxes.has(name) { fail JoinError.name_taken }
-  if @outboxes.size >= max_members { fail JoinError.room_full }
+pub fn Room.join(edit self, name: Str) -> MemberId fails JoinError {
+  if @seats.has(name) { fail JoinError.name_taken }
+  if @seats.size >= max_members { fail JoinError.room_full }
   @announce("{name} arrives.")
-  @outboxes[name] = Outbox {}
+  @arrivals += 1
+  member = MemberId(@arrivals)
+  @seats[name] = Seat { member }
+  @outboxes[member] = Outbox {}
   @tell(name, @view())
+  member
 }
 
-pub fn Room.leave(edit self, name: Str) {
-  @outboxes.retain((member, _) => member != name)
+fn Room.name_of(self, member: MemberId) -> Text? {
+  for name, seat in @seats {
+    if seat.member == member { return name }
+  }
+
+  none
+}
+
+// Called when a member's connection ends.
+pub fn Room.leave(edit self, member: MemberId) {
+  @outboxes.swap_remove(member)
+  if @name_of(member) is some(name) { @unseat(name) }
+}
+
+fn Room.unseat(edit self, name: Str) {
+  @seats.retain((seated, _) => seated != name)
   @announce("{name} leaves.")
   edit show = @show else return
   if not show.cast.any(player => player.name == name) { return }
@@ -45,7 +74,8 @@ pub fn Room.leave(edit self, name: Str) {
   if has_scene_changed { @next_scene() }
 }
 
-pub fn Room.act(edit self, name: Str, action: Action) {
+pub fn Room.act(edit self, member: MemberId, action: Action) {
+  name = @name_of(member) else return
   match action {
     :look => @tell(name, @view())
     :start => @start(name)
@@ -55,7 +85,7 @@ pub fn Room.act(edit self, name: Str, action: Action) {
 }
 
 fn Room.view(self) -> Text {
-  members = "In this room: {@outboxes.keys().join(", ")}."
+  members = "In this room: {@seats.keys().join(", ")}."
   show = @show
     else return "{members}\nType `start` when everyone is here. If you're alone, you'll play {understudy.name}."
   "{members}\nA show is on. Latecomers watch until the next.\n{narration.bills(show)}\n{narration.scene(show)}"
@@ -63,7 +93,7 @@ fn Room.view(self) -> Text {
 
 fn Room.start(edit self, name: Str) {
   if @show is not none { return @tell(name, "A show is already on.") }
-  var cast = @outboxes.keys()
+  var cast = @seats.keys()
   if cast.size == 1 { cast.push(understudy.name) }
   @show = Show.new(cast, fresh_seed())
   @announce("The curtain rises on {cast.join(", ")}.")
@@ -128,14 +158,18 @@ pub fn Room.ring_alarm(edit self) {
   }
 }
 
-fn Room.outbox(self, name: Str) -> edit Outbox {
-  @outboxes.get(name) else panic("a member stays until their connection ends")
+fn Room.seat(self, name: Str) -> edit Seat {
+  @seats.get(name) else panic("that name is in the room")
 }
 
-fn Room.tell(edit self, name: Str, message: Str) { @outbox(name).add(message) }
+fn Room.outbox(self, member: MemberId) -> edit Outbox {
+  @outboxes.get(member) else panic("an outbox stays until its connection ends")
+}
+
+fn Room.tell(edit self, name: Str, message: Str) { @outbox(@seat(name).member).add(message) }
 
 fn Room.announce(edit self, message: Str) {
-  for name in @outboxes.keys() { @tell(name, message) }
+  for name in @seats.keys() { @tell(name, message) }
 }
 
 fn Outbox.add(edit self, message: Str) {
@@ -144,6 +178,8 @@ fn Outbox.add(edit self, message: Str) {
   @text.add(if @is_last { "You fell too far behind. Goodbye.\n" } else { "{message}\n" })
 }
 
-pub fn Room.has_output(self, name: Str) -> Bool { not @outbox(name).text.is_empty() }
+pub fn Room.has_output(self, member: MemberId) -> Bool { not @outbox(member).text.is_empty() }
 
-pub fn Room.take_output(edit self, name: Str) -> Outbox { replace(edit @outbox(name), Outbox {}) }
+pub fn Room.take_output(edit self, member: MemberId) -> Outbox {
+  replace(edit @outbox(member), Outbox {})
+}

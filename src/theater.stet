@@ -3,7 +3,7 @@
 import shared_state { SharedState, Table, Visitor }
 import tasks
 import ./command { Action }
-import ./room { JoinError, Outbox, Room }
+import ./room { JoinError, MemberId, Outbox, Room }
 
 const clock_tick = 250ms
 const output_added = tasks.Notify.new()
@@ -17,18 +17,18 @@ pub fn new() -> SharedState<State> { shared_state.new(State {}, State.visit_tabl
 
 // A place in a room, which is the only way to act under that name. It's given up however its
 // connection ends.
-pub unique type Member { room: Text, name: Text } cleanup leave(room, name)
+pub unique type Member { room: Text, id: MemberId } cleanup leave(room, id)
 
 pub fn join(room: Str, name: Str) -> Member fails JoinError {
-  shared_state.change(Theater, (state, tx) => {
-    state.rooms.get_or_insert(room, Room.new()).join(name)
+  id = shared_state.change(Theater, (state, tx) => {
     tx.wake_all(output_added.derive_from_text(room))
+    state.rooms.get_or_insert(room, Room.new()).join(name)
   })
 
-  Member { room, name }
+  Member { room, id }
 }
 
-fn leave(room: Str, name: Str) { change_room(room, state => state.leave(name)) }
+fn leave(room: Str, id: MemberId) { change_room(room, state => state.leave(id)) }
 
 // Changes a room, if it's still there, and wakes its members to send what they were told.
 fn change_room(name: Str, change: fn(edit Room)) {
@@ -40,16 +40,16 @@ fn change_room(name: Str, change: fn(edit Room)) {
   })
 }
 
-pub fn Member.act(self, action: Action) { change_room(@room, room => room.act(@name, action)) }
+pub fn Member.act(self, action: Action) { change_room(@room, room => room.act(@id, action)) }
 
 pub fn Member.output_notify(self) -> tasks.Notify { output_added.derive_from_text(@room) }
 
 pub fn Member.has_output(self) -> Bool {
-  shared_state.read(Theater, state => state.rooms.at(@room).has_output(@name))
+  shared_state.read(Theater, state => state.rooms.at(@room).has_output(@id))
 }
 
 pub fn Member.take_output(self) -> Outbox {
-  shared_state.change(Theater, (state, _) => state.rooms.at_to_edit(@room).take_output(@name))
+  shared_state.change(Theater, (state, _) => state.rooms.at_to_edit(@room).take_output(@id))
 }
 
 // Rings each room's alarm as it comes due, until the server stops.
