@@ -2,6 +2,7 @@
 import random
 import tasks
 import server/scenarios { checkpoint, close, send_sigterm, wait, write_bytes, write_bytes_until }
+import ./models { walk_slowly }
 import ./referee { Scene, letter, read_scene }
 import ./rescue
 import ./stage { Pole, Stage, poles_where }
@@ -150,6 +151,7 @@ test "the rules can be read before joining, in 80 columns" with scenarios {
   with_server(() => {
     rules = send("ann", "help\n")
     expect rules.contains("a saucer spins for 16 beats and costs $1")
+    expect rules.contains("miss two turns in a row")
     expect rules.lines().all(line => line.size < 80)
   })
 }
@@ -230,6 +232,22 @@ fn careless_route(scene: Scene, edit rng: random.Rng) -> List<Pole> {
   route
 }
 
+// The holder looks at the stage, and takes a route that leaves every plate with time to spare.
+fn hand_on(name: Str) {
+  _ = receive(name)
+  scene = read_scene(send(name, "look\n"), name)
+  var rng = random.new(1)
+  routes = List.filled_by(50, _ => careless_route(scene, edit rng))
+  route = routes.max_by(route => {
+    var stage = copy scene.stage
+    _ = walk_slowly(edit stage, route, scene.next_plate)
+    stage.plates.filter_map(plate => plate?.beats_left).min() else panic("the stage is bare")
+  }) else panic("there are no routes")
+
+  screen = send(name, "go {route.map(letter).join(" ")}\n")
+  expect screen.starts_with("\n{name} takes over.") and not screen.contains(" is charged ")
+}
+
 // The first of the players opens a show, and this returns what eve sees when she comes to watch.
 fn start_watched_show(players: [Text]) -> Text {
   _ = start_show(players.map(name => name[..]))
@@ -257,10 +275,24 @@ test "neither thinking nor a refused route changes the stage" with scenarios {
 
 test "a watcher plays in the next show, which starts with no bills" with scenarios {
   with_server(() => {
-    _ = start_watched_show(["ann", "bob"])
-    for _ in 0..13 { wait(121s) }  // Each turn runs out and costs $6.
-    expect receive("eve")
-      .contains("Bills:\n  $42 ann\n  $36 bob\n\nThe curtain falls.\nTake a bow, bob:")
+    var screen = start_watched_show(["ann", "bob"]), turn = 0
+    var bills = Map.of(["ann", "bob"], name => (Text(name), 0))
+    while bills["ann"] < 40 {
+      name = if turn % 2 == 0 { "ann" } else { "bob" }
+      if turn % 4 == 0 {  // ann misses every other turn of hers.
+        scene = read_scene(screen, name)
+        wait(121s)
+        screen = send("eve", "\n")
+        scene.judge_charge(screen, name, edit bills)
+      } else {
+        hand_on(name)
+        screen = receive("eve")
+      }
+
+      turn += 1
+    }
+
+    expect screen.contains("   $0 bob\n\nThe curtain falls.\nTake a bow, bob:")
     expect send("eve", "start\n").starts_with("The curtain rises on ann, bob, eve.\n")
     expect send("eve", "look\n").contains("Bills:\n   $0 ann\n   $0 bob\n   $0 eve\n")
   })
@@ -433,5 +465,104 @@ test "a challenge that races its target's exit never charges anybody else" with 
       expect screen.count(" is charged ") == 1 and screen.contains("\n{giver} is charged ")
       expect screen.ends_with(".\n{giver} leaves.\n")
     }
+  })
+}
+
+const miss_warning = "Miss your next turn too and you'll lose your place.\n"
+const miss_goodbye = "You missed two turns in a row. Goodbye.\n"
+
+// bob lets his turn run out, and is charged and warned.
+fn miss_first_turn() {
+  wait(121s)
+  screen = receive("bob")
+  expect screen.contains("\nbob is charged ") and screen.ends_with(miss_warning)
+}
+
+// Reads the rest of what a connection was sent, which has to end with that goodbye.
+fn read_to_goodbye(connection: Str, goodbye: Str) -> Text {
+  reply = write_bytes(connection, "", 1s)
+  screen = reply.bytes().utf8_lossy()
+  expect reply.is_closed() and screen.ends_with(goodbye)
+  close(connection)
+  screen
+}
+
+test "a player who misses two turns in a row is warned, then put out, and may come back"
+    with scenarios {
+  with_server(() => {
+    _ = start_show(["ann", "bob"])
+    hand_on("ann")
+    miss_first_turn()
+    first = receive("ann")
+    expect first.contains("\nbob is charged ") and not first.contains(miss_warning)
+
+    hand_on("ann")
+    wait(121s)
+    last = read_to_goodbye("bob", miss_goodbye)
+    expect last.contains("\nbob is charged ") and not last.contains(miss_warning)
+    (before, after) = receive("ann").cut_text("bob leaves.\n")
+    expect before.contains("\nbob is charged ") and not before.contains(miss_goodbye)
+    expect after
+      == "\nThe curtain falls.\nTake a bow, ann: you win!\nType `start` for another show.\n"
+    expect send("newcomer", "join bob\n").contains("In this room: ann, bob.\n")
+  })
+}
+
+test "a show goes on without a player who is put out, at no cost to the others" with scenarios {
+  with_server(() => {
+    _ = start_show(["ann", "bob", "cy"])
+    hand_on("ann")
+    miss_first_turn()
+    hand_on("cy")
+    hand_on("ann")
+    _ = write_bytes_until("ann", "", 121s, reply => reply.contains("bob leaves.\n"))
+    start = checkpoint().at
+    _ = read_to_goodbye("bob", miss_goodbye)
+    expect receive("cy")
+      .ends_with("> Type `go` and a route with one empty pole in it.\nbob leaves.\n")
+
+    view = send("ann", "look\n")
+    expect view.starts_with("In this room: ann, cy.\n")
+    expect view.contains("Bills:\n   $0 ann\n   $0 cy\n+")
+    plates = read_scene(view, "cy").stage.plates.filter_map(plate => plate)
+    expect plates.map(plate => plate.beats_left).sorted() == [16, 24, 32]
+
+    wait(Duration.from_ms(start + 118_500 - checkpoint().at))
+    expect receive("ann") == ""
+    expect receive("ann").contains("cy freezes")
+  })
+}
+
+test "a player who plays between two missed turns is warned both times, and stays" with scenarios {
+  with_server(() => {
+    _ = start_show(["ann", "bob"])
+    for _ in 0..2 {
+      hand_on("ann")
+      miss_first_turn()
+      hand_on("ann")
+      hand_on("bob")
+    }
+  })
+}
+
+test "only a move that's played makes up for a missed turn" with scenarios {
+  with_server(() => {
+    _ = start_show(["ann", "bob"])
+    hand_on("ann")
+    miss_first_turn()
+    hand_on("ann")
+    expect send("bob", "look\n\nhelp\ngo a a\n")
+      .ends_with("A route can visit each pole only once.\n")
+    wait(121s)
+    _ = read_to_goodbye("bob", miss_goodbye)
+  })
+}
+
+test "a player who walks out on the understudy is put out, and the room goes too" with scenarios {
+  with_server(() => {
+    _ = start_show(["ann"])
+    wait(245s)
+    expect read_to_goodbye("ann", miss_goodbye).count(miss_warning) == 1
+    expect send("ann", "join ann\n").contains("In this room: ann.\nType `start`")
   })
 }

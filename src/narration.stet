@@ -32,6 +32,8 @@ pub fn help() -> Text {
     The loser pays for all the crockery on the stage. When a bill reaches ${final_bill},
     the smallest bill wins.
 
+    You lose your place if you miss two turns in a row.
+
       join NAME [ROOM]   enter a room
       start              begin a show with everyone in the room
       look               see the stage and the bills

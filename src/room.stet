@@ -18,13 +18,13 @@ pub type MemberId = distinct Int
 
 pub type Room {
   seats: Map<Text, Seat> = Map(),
-  outboxes: Map<MemberId, Outbox> = Map(),
+  outboxes: Map<MemberId, Outbox> = Map(),  // Someone who is put out keeps theirs, for the goodbye.
   arrivals: Int = 0,
   show: Show? = none,
   alarm: Alarm? = none,
 }
 
-data Seat { member: MemberId }
+data Seat { member: MemberId, has_missed_turn: Bool = false }
 
 // What happens next in a show if nobody moves.
 data Alarm { at: MonotonicTime, cue: Cue }
@@ -62,6 +62,13 @@ pub fn Room.leave(edit self, member: MemberId) {
   if @name_of(member) is some(name) { @unseat(name) }
 }
 
+// The place and the name are free at once, however long the goodbye takes to send.
+fn Room.put_out(edit self, name: Str, goodbye: Str) {
+  @tell(name, goodbye)
+  @outbox(@seat(name).member).is_last = true
+  @unseat(name)
+}
+
 fn Room.unseat(edit self, name: Str) {
   @seats.retain((seated, _) => seated != name)
   @announce("{name} leaves.")
@@ -75,7 +82,7 @@ fn Room.unseat(edit self, name: Str) {
 }
 
 pub fn Room.act(edit self, member: MemberId, action: Action) {
-  name = @name_of(member) else return
+  name = @name_of(member) else return  // They were put out while this line was on its way.
   match action {
     :look => @tell(name, @view())
     :start => @start(name)
@@ -96,6 +103,7 @@ fn Room.start(edit self, name: Str) {
   var cast = @seats.keys()
   if cast.size == 1 { cast.push(understudy.name) }
   @show = Show.new(cast, fresh_seed())
+  for _, edit seat in @seats { seat.has_missed_turn = false }
   @announce("The curtain rises on {cast.join(", ")}.")
   @next_scene()
 }
@@ -114,8 +122,21 @@ fn Room.play(edit self, name: Str, move: Move) {
     if not show.is_over() { story.add("\n\nThe stage is swept for a new round.") }
   }
 
+  if name != understudy.name { @seat(name).has_missed_turn = move is :freeze }
   @announce(story)
   @next_scene()
+}
+
+fn Room.miss_turn(edit self, name: Str) {
+  is_second_in_a_row = @seat(name).has_missed_turn
+  @play(name, :freeze)
+  if is_second_in_a_row {
+    return @put_out(name, "You missed two turns in a row. Goodbye.")
+  }
+
+  if @show is not none {
+    @tell(name, "Miss your next turn too and you'll lose your place.")
+  }
 }
 
 // Begins the next turn, or ends the show.
@@ -150,7 +171,7 @@ pub fn Room.ring_alarm(edit self) {
       @tell(show.holder(), "The audience is restless. You have {warning_time.seconds()} seconds.")
       @set_alarm(warning_time, :freeze)
     }
-    :freeze => @play(show.holder(), :freeze)
+    :freeze => @miss_turn(show.holder())
     :understudy_moves => {
       var rng = random.new(fresh_seed())
       @play(understudy.name, understudy.choose_move(show.stage, show.next_plate, edit rng))
