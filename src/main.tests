@@ -151,7 +151,7 @@ test "the rules can be read before joining, in 80 columns" with scenarios {
   with_server(() => {
     rules = send("ann", "help\n")
     expect rules.contains("a saucer spins for 16 beats and costs $1")
-    expect rules.contains("miss two turns in a row")
+    expect rules.contains("miss two turns in a row") and rules.contains("silent for\n10 minutes")
     expect rules.lines().all(line => line.size < 80)
   })
 }
@@ -564,5 +564,133 @@ test "a player who walks out on the understudy is put out, and the room goes too
     wait(245s)
     expect read_to_goodbye("ann", miss_goodbye).count(miss_warning) == 1
     expect send("ann", "join ann\n").contains("In this room: ann.\nType `start`")
+  })
+}
+
+const silence_warning = "Still there? Press Enter within a minute to keep your place.\n"
+const silence_goodbye = "You were silent for too long. Goodbye.\n"
+
+// Waits until that long after `start`, which is a checkpoint's time.
+fn wait_until(start: Int, elapsed: Duration) {
+  left_ms = start + elapsed.ms() - checkpoint().at
+  expect left_ms >= 0
+  wait(Duration.from_ms(left_ms))
+}
+
+// Expects the text to reach the connection within a second of that long after `start`.
+fn expect_at(start: Int, elapsed: Duration, connection: Str, text: Str) {
+  wait_until(start, elapsed - 2s)
+  expect not receive(connection).contains(text)
+  arrived = write_bytes_until(connection, "", 3s, so_far => so_far.bytes().contains(text))
+  expect arrived.contains(text)
+  expect (checkpoint().at - start - elapsed.ms()).abs() <= 1000
+}
+
+test "silent members are warned and then put out, which makes room for a newcomer" with scenarios {
+  with_server(() => {
+    names = ["a", "b", "c", "d", "e", "f", "g", "h"]
+    start = checkpoint().at
+    gather(names)
+    wait_until(start, 8m + 50s)
+    for name in names { expect receive(name) == "" }
+    wait_until(start, 9m + 2s)
+    for name in names { expect receive(name) == silence_warning }
+
+    wait_until(start, 9m + 30s)
+    expect send("h", "\n") == ""
+    wait_until(start, 9m + 58s)
+    expect send("i", "join i\n").contains("That room is full")
+    wait_until(start, 10m + 2s)
+    for name in names[..7] { _ = read_to_goodbye(name, silence_goodbye) }
+    expect receive("h") == names[..7].map(name => "{name} leaves.\n").join("")
+    expect send("i", "join i\n").starts_with("In this room: h, i.\n")
+
+    expect_at(start, 18m + 30s, "h", silence_warning)
+    expect_at(start, 19m + 30s, "h", silence_goodbye)
+  })
+}
+
+test "any whole line restarts the ten minutes, and nothing else does" with scenarios {
+  with_server(() => {
+    start = checkpoint().at
+    gather(["ann"])
+    wait_until(start, 5m)
+    text = each("\n", "dance\n", "go z\n", "go a\n", "help\n", "look\n", "join bob\n", "loo")
+    _ = send("ann", text)
+    _ = send("bob", "join bob\nlook\nquit\n")
+    silence_began = if text.ends_with("\n") { 5m } else { 0s }
+    expect_at(start, silence_began + 9m, "ann", silence_warning)
+    expect_at(start, silence_began + 10m, "ann", silence_goodbye)
+  })
+}
+
+test "a silent watcher is put out, and the show and its clock carry on" with scenarios {
+  with_server(() => {
+    _ = start_show(["ann", "bob"])
+    start = checkpoint().at
+    _ = send("dee", "join dee\n")
+    for turn in 1..=5 {
+      wait_until(start, 105s * turn)
+      hand_on(if turn % 2 == 1 { "ann" } else { "bob" })
+    }
+
+    turn_start = checkpoint().at
+    scene = read_scene(send("ann", "look\n"), "bob")
+    expect_at(start, 9m, "dee", silence_warning)
+    expect_at(start, 10m, "dee", silence_goodbye)
+    expect receive("ann") == "dee leaves.\n"
+    expect read_scene(send("ann", "look\n"), "bob") == scene
+    expect_at(turn_start, 2m, "ann", "bob freezes")
+  })
+}
+
+test "a player isn't put out for silence, however long they wait for their turn" with scenarios {
+  with_server(() => {
+    names = ["ann", "b", "c", "d", "e", "f", "g", "hal"]
+    _ = start_show(names)
+    for name in names[..7] {
+      wait(if name == "ann" { 100s } else { 110s })  // ann's turn began while the others read.
+      hand_on(name)
+    }
+
+    screen = receive("hal")
+    expect screen.contains("Your plates now, hal!") and not screen.contains("Still there?")
+    hand_on("hal")
+  })
+}
+
+test "the end of a show restarts its players' ten minutes, but not a watcher's" with scenarios {
+  with_server(() => {
+    _ = start_show(["ann", "bob", "cy"])
+    start = checkpoint().at
+    _ = send("dee", "join dee\n")
+    for (name, pause) in [("ann", 90s), ("bob", 110s), ("cy", 100s)] {
+      hand_on(name)
+      wait(pause)
+    }
+
+    // ann's last line is five minutes old.
+    close("bob")
+    close("cy")
+    end = checkpoint().at
+    expect_at(start, 9m, "dee", silence_warning)
+    expect_at(end, 9m, "ann", silence_warning)
+    expect_at(end, 10m, "ann", silence_goodbye)
+  })
+}
+
+test "a member who is cast after their warning stays, and is warned afresh after the show"
+    with scenarios {
+  with_server(() => {
+    gather(["ann", "bob"])
+    wait(9m + 30s)
+    expect receive("bob") == silence_warning
+    _ = send("ann", "start\n")
+    wait(90s)
+    close("ann")
+    end = checkpoint().at
+    expect receive("bob").contains("Take a bow, bob")
+    expect_at(end, 9m, "bob", silence_warning)
+    expect_at(end, 10m, "bob", silence_goodbye)
   })
 }

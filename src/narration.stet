@@ -2,6 +2,7 @@
 import ./rescue { max_wobbling, wobble_beats }
 import ./route { Event, Mistake, max_respins }
 import ./show { Charge, Outcome, Refusal, Report, Show, final_bill, turn_time }
+import ./silence { silence_limit }
 import ./stage { Crockery, Pole, Stage, columns, rows }
 
 const cell_width = 19
@@ -32,7 +33,8 @@ pub fn help() -> Text {
     The loser pays for all the crockery on the stage. When a bill reaches ${final_bill},
     the smallest bill wins.
 
-    You lose your place if you miss two turns in a row.
+    You lose your place if you miss two turns in a row, or if you're silent for
+    {silence_limit.seconds() / 60} minutes while you aren't playing in a show.
 
       join NAME [ROOM]   enter a room
       start              begin a show with everyone in the room

@@ -3,6 +3,7 @@ import random
 import ./command { Action }
 import ./narration
 import ./show { Move, Show, turn_time }
+import ./silence { Silence }
 import ./understudy
 
 const warning_time = 20s
@@ -24,7 +25,7 @@ pub type Room {
   alarm: Alarm? = none,
 }
 
-data Seat { member: MemberId, has_missed_turn: Bool = false }
+data Seat { member: MemberId, silence: Silence, has_missed_turn: Bool = false }
 
 // What happens next in a show if nobody moves.
 data Alarm { at: MonotonicTime, cue: Cue }
@@ -42,11 +43,13 @@ pub fn Room.join(edit self, name: Str) -> MemberId fails JoinError {
   @announce("{name} arrives.")
   @arrivals += 1
   member = MemberId(@arrivals)
-  @seats[name] = Seat { member }
+  @seats[name] = Seat { member, silence: new_silence() }
   @outboxes[member] = Outbox {}
   @tell(name, @view())
   member
 }
+
+fn new_silence() -> Silence { Silence { since: Clock.monotonic() } }
 
 fn Room.name_of(self, member: MemberId) -> Text? {
   for name, seat in @seats {
@@ -54,6 +57,10 @@ fn Room.name_of(self, member: MemberId) -> Text? {
   }
 
   none
+}
+
+fn Room.is_playing(self, name: Str) -> Bool {
+  @show is some(show) and show.cast.any(player => player.name == name)
 }
 
 // Called when a member's connection ends.
@@ -72,13 +79,18 @@ fn Room.put_out(edit self, name: Str, goodbye: Str) {
 fn Room.unseat(edit self, name: Str) {
   @seats.retain((seated, _) => seated != name)
   @announce("{name} leaves.")
-  edit show = @show else return
-  if not show.cast.any(player => player.name == name) { return }
+  if not @is_playing(name) { return }
+  edit show = @show else panic("a player has a show")
   had_turn = show.holder() == name
   is_called_off = show.withdraw(name)
   has_scene_changed = had_turn or is_called_off or show.is_over()
   if is_called_off { @announce("The round is called off.") }
   if has_scene_changed { @next_scene() }
+}
+
+// Called for every line that a member sends, whatever it says.
+pub fn Room.hear(edit self, member: MemberId) {
+  if @name_of(member) is some(name) { @seat(name).silence = new_silence() }
 }
 
 pub fn Room.act(edit self, member: MemberId, action: Action) {
@@ -151,6 +163,10 @@ fn Room.next_scene(edit self) {
 
 pub fn Room.end_show(edit self, message: Str) {
   @announce("\n{message}")
+  for name in @seats.keys() {
+    if @is_playing(name) { @seat(name).silence = new_silence() }
+  }
+
   @show = none
   @alarm = none
 }
@@ -159,12 +175,34 @@ fn Room.set_alarm(edit self, delay: Duration, cue: Cue) {
   @alarm = Alarm { at: Clock.monotonic() + delay, cue }
 }
 
-pub fn Room.is_due(self, now: MonotonicTime) -> Bool { @alarm is some(alarm) and alarm.at <= now }
+pub fn Room.is_due(self, now: MonotonicTime) -> Bool {
+  @is_alarm_due(now)
+    or @seats.any((name, seat) => seat.silence.due(now) is not none and not @is_playing(name))
+}
 
-// Does nothing if a player has moved since the alarm came due.
-pub fn Room.ring_alarm(edit self) {
-  if not @is_due(Clock.monotonic()) { return }
-  alarm = @alarm else panic("a room that's due has an alarm")
+// Does whatever is still due, since a member may have acted after the room was found to be.
+pub fn Room.catch_up(edit self) {
+  now = Clock.monotonic()
+  if @is_alarm_due(now) { @ring_alarm() }
+  for name in @seats.keys() { @check_silence(name, now) }
+}
+
+fn Room.check_silence(edit self, name: Str, now: MonotonicTime) {
+  if @is_playing(name) { return }
+  step = @seat(name).silence.due(now) else return
+  match step {
+    :warn => {
+      @tell(name, "Still there? Press Enter within a minute to keep your place.")
+      @seat(name).silence.warned_at = now
+    }
+    :put_out => @put_out(name, "You were silent for too long. Goodbye.")
+  }
+}
+
+fn Room.is_alarm_due(self, now: MonotonicTime) -> Bool { @alarm is some(alarm) and alarm.at <= now }
+
+fn Room.ring_alarm(edit self) {
+  alarm = @alarm else panic("only an alarm that's set can ring")
   show = @show else panic("an alarm ends with its show")
   match alarm.cue {
     :hurry => {

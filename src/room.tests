@@ -22,7 +22,7 @@ test "an alarm that came due just before a move doesn't cost the next player the
   bob = room.join("bob")
   room.act(ann, :start)
   _ = tasks.sleep(100s)
-  room.ring_alarm()
+  room.catch_up()
   _ = tasks.sleep(20s)
   expect room.is_due(Clock.monotonic())
 
@@ -30,7 +30,7 @@ test "an alarm that came due just before a move doesn't cost the next player the
   stage = room.show?.stage else panic("no show is on")
   room.act(ann, :go(poles_where(pole => stage.plates[pole] is none).first_items(1)))
   expect room.take_output(bob).text.contains("Your plates now, bob!")
-  room.ring_alarm()
+  room.catch_up()
   expect not room.has_output(bob)
 }
 
@@ -53,7 +53,7 @@ fn Room.current_show(self) -> edit Show { @show else panic("no show is on") }
 fn Room.sit_out_turn(edit self) {
   for delay in [100s, 20s] {
     _ = tasks.sleep(delay)
-    @ring_alarm()
+    @catch_up()
   }
 }
 
@@ -112,7 +112,7 @@ test "someone who is put out has no hold on their name while the goodbye is stil
   room.act(earlier, :start)
   room.sit_out_turn()
   _ = tasks.sleep(understudy_pause)
-  room.ring_alarm()
+  room.catch_up()
   room.sit_out_turn()
   expect not room.is_empty()
 
@@ -140,6 +140,21 @@ test "the player after one who is put out has two whole minutes" {
   _ = tasks.sleep(100s - 1ms)
   expect not room.is_due(Clock.monotonic())
   _ = tasks.sleep(1ms)
-  room.ring_alarm()
+  room.catch_up()
   expect not room.is_due(Clock.monotonic() + 20s - 1ms) and room.is_due(Clock.monotonic() + 20s)
+}
+
+test "a warning that comes late still leaves a whole minute" {
+  var room = Room {}
+  ann = room.join("ann")
+  _ = tasks.sleep(1h)
+  room.catch_up()
+  _ = tasks.sleep(1m - 1ms)
+  room.catch_up()
+  outbox = room.take_output(ann)
+  expect outbox.text.ends_with("to keep your place.\n") and not outbox.is_last
+
+  _ = tasks.sleep(1ms)
+  room.catch_up()
+  expect room.take_output(ann).is_last
 }

@@ -23,7 +23,7 @@ const farewell = "Mind the crockery on your way out.\n"
 pub fn handle_connection(edit connection: listener.Connection) {
   connection.send("YOUR PLATES NOW\n{how_to_join}Type `help` for the rules.\n")
   member = admit(edit connection) else return
-  connection.idle_timeout = forever  // A member may only watch. TCP keepalive drops a dead one.
+  connection.idle_timeout = forever  // From here on, the room decides who has been silent too long.
   relay(edit connection, member)
 }
 
@@ -72,6 +72,7 @@ fn relay(edit connection: listener.Connection, member: Member) {
     finish_reply(edit connection)
     line = connection.read_line_or(max_line_size, member.output_notify(), () => member.has_output())
       else continue
+    member.note_line()
     request = command.parse(line) catch typo {
       connection.send("{typo.hint()}\n")
       continue

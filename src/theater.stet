@@ -40,6 +40,11 @@ fn change_room(name: Str, change: fn(edit Room)) {
   })
 }
 
+// Nobody is told anything, so nobody is woken.
+pub fn Member.note_line(self) {
+  shared_state.change(Theater, (state, _) => state.rooms.at_to_edit(@room).hear(@id))
+}
+
 pub fn Member.act(self, action: Action) { change_room(@room, room => room.act(@id, action)) }
 
 pub fn Member.output_notify(self) -> tasks.Notify { output_added.derive_from_text(@room) }
@@ -52,13 +57,13 @@ pub fn Member.take_output(self) -> Outbox {
   shared_state.change(Theater, (state, _) => state.rooms.at_to_edit(@room).take_output(@id))
 }
 
-// Rings each room's alarm as it comes due, until the server stops.
+// Runs each room's turn clock and limits on silence, until the server stops.
 pub fn keep_time() {
   while tasks.sleep(clock_tick) is :woke {
     now = Clock.monotonic()
     due = shared_state.read(Theater, state => state.rooms.keys_where((_, room) => room.is_due(now)))
     for name in due {
-      tasks.isolated(() => change_room(name, room => room.ring_alarm())) catch why {
+      tasks.isolated(() => change_room(name, room => room.catch_up())) catch why {
         Log.line("a show was stopped: {why}")
         change_room(name, room => room.end_show("Something broke backstage, so the show is off."))
       }
