@@ -694,3 +694,64 @@ test "a member who is cast after their warning stays, and is warned afresh after
     expect_at(end, 10m, "bob", silence_goodbye)
   })
 }
+
+test "a move that races a second miss is either played or too late, and never both" with scenarios {
+  with_server(() => {
+    _ = start_show(["ann", "bob"])
+    hand_on("ann")
+    miss_first_turn()
+    hand_on("ann")
+    pole = empty_pole(receive("bob"))
+    _ = write_bytes_until("bob", "", 2m, reply => reply.bytes().contains("20 seconds"))
+    wait(19.9s + 1ms * each(-100, -1, 0, 1, 100))  // That read ended 100 ms after the warning.
+    lines = [("bob", "go {pole}\n"), ("newcomer", "join bob\n")]
+    replies = simulate(only: [], () => tasks.map(lines, ((name, line)) => send(name, line)))
+
+    screen = receive("ann")
+    is_played = screen.contains("bob takes over.")
+    expect screen.contains("bob freezes") == not is_played
+    expect screen.count("bob leaves.\n") == if is_played { 0 } else { 1 }
+    expect replies[0].contains(miss_goodbye) == not is_played
+
+    // The old connection's end mustn't take the name from whoever has it now.
+    close(if is_played { "newcomer" } else { "bob" })
+    has_joined = replies[1].contains("In this room")
+    expect not (is_played and has_joined)
+    members = if is_played or has_joined { "ann, bob" } else { "ann" }
+    expect receive("ann") == ""
+    expect send("ann", "look\n").starts_with("In this room: {members}.\n")
+  })
+}
+
+test "a player who has stopped reading is put out on time, and their name is free" with scenarios {
+  with_server(() => {
+    _ = start_show(["ann", "bob"])
+    hand_on("ann")
+    miss_first_turn()
+    hand_on("ann")
+    wait(100s)
+    _ = write_bytes("bob", "help\n".repeat(60) + "start\n", 0s)  // The replies fill his socket.
+    wait(21s)
+    expect receive("ann").contains("bob leaves.\n")
+    expect send("newcomer", "join bob\n").contains("In this room: ann, bob.\n")
+
+    rest = write_bytes_until("bob", "", 5s, reply => reply.is_closed())
+    expect rest.is_closed() and rest.bytes().ends_with(miss_goodbye)
+    close("bob")
+    expect receive("ann") == "bob arrives.\n"
+    expect receive("newcomer") == ""
+  })
+}
+
+test "a route that arrives just after its stage's giver quits is judged on the new stage"
+    with scenarios {
+  with_server(() => {
+    (_, queue) = reach_doomed_stage()
+    _ = send(queue[3], "quit\n")
+    scene = read_scene(receive("eve"), queue[0])
+    route = poles_where(pole => scene.stage.plates[pole] is none).first_items(1)
+    _ = send(queue[0], "go {letter(route[0])}\n")
+    screen = receive("eve")
+    expect scene.judge_take_over(screen, queue[0], route) == read_scene(screen, queue[1]).stage
+  })
+}

@@ -1,3 +1,4 @@
+import random
 import tasks
 import ./stage { poles_where }
 
@@ -157,4 +158,113 @@ test "a warning that comes late still leaves a whole minute" {
   _ = tasks.sleep(1ms)
   room.catch_up()
   expect room.take_output(ann).is_last
+}
+
+// A slow model of who keeps their place, which counts seconds and missed turns. It only asks the
+// room whose turn it is and whether a show is on.
+type Model { guests: Map<Text, Guest> = Map(), turn_seconds: Int = 0, seen: Set<Text> = Set() }
+data Guest { id: MemberId, is_playing: Bool = false, misses: Int = 0, silent_seconds: Int = 0 }
+
+const notices: List<Text> = ["Miss your next", "You missed two", "Still there?", "You were silent"]
+
+// Expects each guest to have been sent just the notice that's due, and lets go of those put out.
+fn Model.check(edit self, edit room: Room, due: Map<Text, Text>) {
+  for name in @guests.keys() {
+    id = @guests[name].id
+    outbox = room.take_output(id)
+    notice = due.get(name) else ""
+    for other in notices {
+      expect outbox.text.count(other) == if other == notice { 1 } else { 0 }
+    }
+
+    expect outbox.is_last == (notice == "You missed two" or notice == "You were silent")
+    if notice != "" { @seen.add(notice) }
+    if outbox.text.contains("\n\n+---") { @turn_seconds = 0 }
+    if outbox.is_last {
+      @guests.retain((other, _) => other != name)
+      room.leave(id)
+    }
+  }
+
+  expect room.seats.keys() == @guests.keys()
+  for _, edit guest in @guests {
+    if guest.is_playing and room.show is none { guest = Guest { id: guest.id } }
+  }
+}
+
+fn Model.pass_ten_seconds(edit self, edit room: Room) {
+  before = copy room.show
+  _ = tasks.sleep(10s)
+  if room.is_due(Clock.monotonic()) { room.catch_up() }
+
+  @turn_seconds += 10
+  var due = Map<Text, Text>()
+  for name, edit guest in @guests {
+    guest.silent_seconds += 10
+    if not guest.is_playing {
+      if guest.silent_seconds == 540 { due[name] = "Still there?" }
+      if guest.silent_seconds == 600 { due[name] = "You were silent" }
+    } else if before?.holder() == name and @turn_seconds == 120 {
+      guest.misses += 1
+      if guest.misses == 2 { due[name] = "You missed two" }
+      if guest.misses == 1 and room.show is not none { due[name] = "Miss your next" }
+    }
+  }
+
+  // Unless the understudy moves, only a holder whose time has run out can be charged.
+  if before is some(earlier) and earlier.holder() != "Wobbles" and room.show is some(later) {
+    for player in later.cast {
+      is_late = player.name == earlier.holder() and @turn_seconds == 120
+      expect earlier.cast.has(player) == not is_late
+    }
+  }
+
+  @check(edit room, due)
+}
+
+// The guest sends a line, which is a blank one if there's no action.
+fn Model.send(edit self, edit room: Room, name: Str, action: Action?) {
+  edit guest = @guests[name]
+  guest.silent_seconds = 0
+  room.hear(guest.id)
+  had_show = room.show is not none
+  if action is some(sent) { room.act(guest.id, sent) }
+  reply = room.outbox(guest.id).text
+  if reply.contains("{name} takes over") or reply.contains("{name} challenges") { guest.misses = 0 }
+  if action is some(:start) and not had_show {
+    for _, edit player in @guests { player = Guest { id: player.id, is_playing: true } }
+  }
+
+  @check(edit room, Map())
+}
+
+test "members are warned and put out just when a slow model says" (seed: u32) {
+  var rng = random.new(seed), room = Room {}, model = Model {}
+  for step in 0..20_000 {
+    if step >= 1500 and model.seen.size == notices.size { break }
+    anyone = ["ann", "bob", "cy", "dee"][rng.below(4)]
+    name = if rng.chance(0.5) and room.show is some(show) { show.holder() } else { Text(anyone) }
+    if name == "Wobbles" or rng.chance(0.1) {
+      for _ in 0..rng.below(if rng.chance(0.2) { 70 } else { 14 }) {
+        model.pass_ten_seconds(edit room)
+      }
+    } else if not model.guests.has(name) {
+      model.guests[name] = Guest { id: room.join(name) }
+      model.check(edit room, Map())
+    } else if rng.chance(0.02) {
+      room.leave(model.guests[name].id)
+      model.guests.retain((other, _) => other != name)
+      model.check(edit room, Map())
+    } else {
+      model.send(edit room, name, match rng.below(20) {
+        0 => :start
+        1 | 2 => none
+        3 | 4 => :look
+        5..=7 => :challenge
+        else => :go(rng.sample(poles_where(_ => true), rng.between(1, 2)))
+      })
+    }
+  }
+
+  expect model.seen.size == notices.size
 }
