@@ -94,6 +94,11 @@ pub fn Room.hear(edit self, member: MemberId) {
 }
 
 pub fn Room.act(edit self, member: MemberId, action: Action) {
+  // Nothing that anyone types puts a member out, or counts as a missed turn.
+  claim every name, before in old @seats {
+    @seats.get(name) is some(after) and (before.has_missed_turn or not after.has_missed_turn)
+  }
+
   name = @name_of(member) else return  // They were put out while this line was on its way.
   match action {
     :look => @tell(name, @view())
@@ -140,6 +145,16 @@ fn Room.play(edit self, name: Str, move: Move) {
 }
 
 fn Room.miss_turn(edit self, name: Str) {
+  // Only this player can lose their place, and they do just if they missed their last turn too.
+  claim every other, seat in old @seats {
+    @seats.has(other) == not (other == name and seat.has_missed_turn)
+  }
+
+  // Nobody else's bill changes.
+  claim if old @show is some(before) and @show is some(after) {
+    every player in after.cast { player.name == name or before.cast.has(player) }
+  }
+
   is_second_in_a_row = @seat(name).has_missed_turn
   @play(name, :freeze)
   if is_second_in_a_row {
@@ -188,6 +203,16 @@ pub fn Room.catch_up(edit self) {
 }
 
 fn Room.check_silence(edit self, name: Str, now: MonotonicTime) {
+  // Silence never touches a player, the show or its clock.
+  claim if (old self).is_playing(name) { identical(self, old self) }
+  claim identical(@show, old @show) and @alarm == old @alarm
+
+  // Only this member can lose their place, and only a minute or more after their warning.
+  claim every other, seat in old @seats {
+    @seats.has(other)
+      or (other == name and seat.silence.warned_at is some(warned_at) and now - warned_at >= 1m)
+  }
+
   if @is_playing(name) { return }
   step = @seat(name).silence.due(now) else return
   match step {
@@ -202,6 +227,12 @@ fn Room.check_silence(edit self, name: Str, now: MonotonicTime) {
 fn Room.is_alarm_due(self, now: MonotonicTime) -> Bool { @alarm is some(alarm) and alarm.at <= now }
 
 fn Room.ring_alarm(edit self) {
+  // The turn clock only puts out a holder whose time is up, and who missed their last turn too.
+  claim every name, seat in old @seats {
+    @seats.has(name)
+      or (seat.has_missed_turn and old @show?.holder() == name and old @alarm?.cue == :freeze)
+  }
+
   alarm = @alarm else panic("only an alarm that's set can ring")
   show = @show else panic("an alarm ends with its show")
   match alarm.cue {
