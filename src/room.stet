@@ -195,7 +195,7 @@ pub fn Room.is_due(self, now: MonotonicTime) -> Bool {
     or @seats.any((name, seat) => seat.silence.due(now) is not none and not @is_playing(name))
 }
 
-// Does whatever is still due, since a member may have acted after the room was found to be.
+// Checks each deadline again, since a member may have acted after the room came due.
 pub fn Room.catch_up(edit self) {
   now = Clock.monotonic()
   if @is_alarm_due(now) { @ring_alarm() }
@@ -204,7 +204,10 @@ pub fn Room.catch_up(edit self) {
 
 fn Room.check_silence(edit self, name: Str, now: MonotonicTime) {
   // Silence never touches a player, the show or its clock.
-  claim if (old self).is_playing(name) { identical(self, old self) }
+  claim if old @show is some(show) and show.cast.map(player => player.name).has(name) {
+    identical(self, old self)
+  }
+
   claim identical(@show, old @show) and @alarm == old @alarm
 
   // Only this member can lose their place, and only a minute or more after their warning.
