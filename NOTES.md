@@ -16,6 +16,10 @@ None.
 9. If I play each of my turns in time, I'm never put out during the show.
 10. I'm never put out for missed turns or for silence in a room without being warned first.
 11. Putting someone out adds nothing to anyone else's bill.
+12. Nobody else is ever sent my key, nobody takes my place without it, and only one connection at a
+    time plays for me.
+13. Being cut off and coming back never buys me time or gets me out of a charge.
+14. Clients that start shows and hang up, however many, can't run the server out of memory.
 
 ## Other rules that a player would notice
 - Beats pass only while a route is walked, and not while a player thinks.
@@ -35,20 +39,37 @@ None.
 - When a challenge succeeds, the most-urgent-first route is shown failing.
 - A player is warned with 20 seconds left, and loses the round when the time runs out. That's a
   missed turn. Unless it ends the show, they alone are then told that another will cost them their place.
-- A player who misses two of their own turns in a row is charged for the second too, and then put out.
-  For the others it's as if they had quit just after the charge, so a show that the charge ends has its
-  winners settled first. Only a `go` or `challenge` that's played, or a new show, clears the count.
+- A player who has been sent that warning and misses again is charged, and then put out, even if
+  they're away. For the others it's as if they had quit just after the charge, so a show that the charge
+  ends has its winners settled first. Only a `go` or `challenge` that's played, or the end of the show,
+  clears a miss. A warning that's still waiting behind a stalled connection hasn't been sent.
 - A member who isn't playing in a show is warned after nine minutes of silence, and put out a minute
-  after the warning. The silence begins when they join, and again with any whole line that they send
-  and when a show that they were playing in ends. It never puts out someone who is playing.
+  after the warning. The silence begins when they join, and again with any whole line that they send,
+  when they come back, and when a show that they were playing in ends. It never puts out a player.
 - Someone who is put out is told why, and their connection is closed. Their place and their name are
   free at once, even if they have yet to read that, and nothing more that they send is played.
 - Players who tie for the smallest bill share the win.
 - Anyone who joins during a show watches until the next, and counts toward the room's eight.
-- Quitting or losing the connection forfeits the show, and the last player left wins it. If the
-  leaver had just handed on a wobbling stage, the round is called off and nobody pays. A route that
-  arrives just after is judged on the new stage. If it was the leaver's turn, the next player inherits
-  the stage.
+- Leaving forfeits the show, and the last player left wins it. If the leaver had just handed on a
+  wobbling stage, the round is called off and nobody pays. A route that arrives just after is judged on
+  the new stage. If it was the leaver's turn, the next player inherits the stage.
+- Each `join` gets a new key of 12 random lower-case letters and digits, which lasts as long as the
+  place. The member is told their `back NAME ROOM KEY` line before anything else, and again by `key`.
+- A player whose connection ends, other than by `quit` or being put out, is away. Anyone who isn't
+  playing leaves at once, and so does a player if 1,000 on the server are away already.
+- An away player keeps their name, bill and place in the order, and counts toward the eight. The show
+  goes on, even if everyone is away, and they're challenged, timed and charged as usual.
+- An away player leaves as if they had quit three minutes after their latest cut, or just after the
+  curtain if that's sooner. There's no warning, and it isn't being put out. If a turn runs out at the
+  same moment, it's charged first.
+- `back` takes over a place whose member is away or whose connection still looks open, playing or not.
+  The old connection is told so and closed, and nothing more that it sends is played. What was still
+  waiting to be sent to it is dropped.
+- Someone who comes back is shown the room, and warned if they have a miss against them. On their turn
+  they get the prompt and the whole seconds that are left. The miss and the turn clock stay as they were.
+- A `back` with a wrong name, room or key, however it's spelled, gets the same refusal as one for a place
+  that's gone, and the connection stays open. A member's `back` gets `You've already joined.`, whatever
+  words follow it.
 - Names and rooms are 1 to 16 ASCII letters or digits, and are put in lower case. The default room is
   `main`. There are no passwords, so anyone who knows a room's name can join it. Nothing is saved.
 - A connection is closed for a line over 256 bytes, for falling 16 KB behind in reading, or for reading
