@@ -7,7 +7,7 @@ const default_room = "main"
 pub type Command = join(name: Text, room: Text) | act(Action) | help | quit | blank
 
 // What a member can do in a room.
-pub type Action = look | start | go(List<Pole>) | challenge
+pub type Action = look | key | start | go(List<Pole>) | challenge
 
 pub type Typo = unknown_command | bad_name | bad_pole
 
@@ -20,6 +20,7 @@ pub fn parse(line: [u8]) -> Command fails Typo {
     ["join", name, room] => :join(parse_name(name), parse_name(room))
     ["join", ..] => fail Typo.bad_name
     ["look"] => :act(:look)
+    ["key"] => :act(:key)
     ["start"] => :act(:start)
     ["go", ..] => :act(:go(parse_route(words[1..].join(""))))
     ["challenge"] => :act(:challenge)

@@ -603,7 +603,7 @@ test "silent members are warned and then put out, which makes room for a newcome
     wait_until(start, 10m + 2s)
     for name in names[..7] { _ = read_to_goodbye(name, silence_goodbye) }
     expect receive("h") == names[..7].map(name => "{name} leaves.\n").join("")
-    expect send("i", "join i\n").starts_with("In this room: h, i.\n")
+    expect after_key(send("i", "join i\n")).starts_with("In this room: h, i.\n")
 
     expect_at(start, 18m + 30s, "h", silence_warning)
     expect_at(start, 19m + 30s, "h", silence_goodbye)
@@ -753,5 +753,36 @@ test "a route that arrives just after its stage's giver quits is judged on the n
     _ = send(queue[0], "go {letter(route[0])}\n")
     screen = receive("eve")
     expect scene.judge_take_over(screen, queue[0], route) == read_scene(screen, queue[1]).stage
+  })
+}
+
+const key_advice = "If you're cut off in a show, connect again within three minutes and type:\n"
+
+// The rest of a screen that has to begin with a member's key.
+fn after_key(screen: Str) -> Text {
+  expect screen.starts_with("{key_advice}back ")
+  screen.lines()[2..].map(line => "{line}\n").join("")
+}
+
+// Asks for the key of the member on that connection, and reads all that they're sent.
+fn key_of(connection: Str) -> Text {
+  send(connection, "key\n").words().list().last() else panic("there was no reply")
+}
+
+test "a member alone is told their key, first on joining and then whenever they ask"
+    with scenarios {
+  with_server(() => {
+    _ = send("ann", "join ann tent\n")
+    expect send("bob", "key\n").ends_with("for a room of your own.\n")
+    welcome = send("bob", "join Bob Tent\n")
+    key = key_of("bob")
+    expect key.size == 12 and key != key_of("ann")
+    expect welcome.starts_with("{key_advice}back bob tent {key}\nIn this room: ann, bob.\n")
+    expect send("bob", "KEY\n") == "{key_advice}back bob tent {key}\n"
+    expect receive("ann") == ""
+
+    _ = send("bob", "quit\n")
+    expect not send("later", "join bob tent\n").contains(key)
+    expect receive("ann") == "bob leaves.\nbob arrives.\n"
   })
 }

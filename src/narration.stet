@@ -39,6 +39,7 @@ pub fn help() -> Text {
       join NAME [ROOM]   enter a room
       start              begin a show with everyone in the room
       look               see the stage and the bills
+      key                see the line that brings you back
       quit               leave, and forfeit your place in the show
     """
 }

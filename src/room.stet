@@ -1,6 +1,7 @@
 // A room: who is in it, the show that they're playing, and what each of them has yet to be sent.
 import random
 import ./command { Action }
+import ./key { Key }
 import ./narration
 import ./show { Move, Show, turn_time }
 import ./silence { Silence }
@@ -14,18 +15,20 @@ pub const max_outbox_size = 16 << 10  // A member who falls further behind is di
 // If `is_last` is set, the connection ends once the text is sent.
 pub data Outbox { text: Text = "", is_last: Bool = false }
 
-// Stands for one connection's stay in a room. Unlike a name, it's never given to a later one.
+// Stands for one connection's stay in a room. Unlike a name, it's never given to a later one, even
+// if the room has closed and opened again.
 pub type MemberId = distinct Int
 
 pub type Room {
+  name: Text,
   seats: Map<Text, Seat> = Map(),
   outboxes: Map<MemberId, Outbox> = Map(),  // Someone who is put out keeps theirs, for the goodbye.
-  arrivals: Int = 0,
+  pub readonly last_id: Int,
   show: Show? = none,
   alarm: Alarm? = none,
 }
 
-data Seat { member: MemberId, silence: Silence, has_missed_turn: Bool = false }
+data Seat { member: MemberId, key: Key, silence: Silence, has_missed_turn: Bool = false }
 
 // What happens next in a show if nobody moves.
 data Alarm { at: MonotonicTime, cue: Cue }
@@ -33,7 +36,8 @@ type Cue = hurry | freeze | understudy_moves
 
 pub type JoinError = name_taken | room_full
 
-pub fn Room.new() -> Room { Room {} }
+// The room's members get ids above `last_id`.
+pub fn Room.new(name: Str, last_id: Int = 0) -> Room { Room { name, last_id } }
 
 pub fn Room.is_empty(self) -> Bool { @outboxes.is_empty() }
 
@@ -41,12 +45,23 @@ pub fn Room.join(edit self, name: Str) -> MemberId fails JoinError {
   if @seats.has(name) { fail JoinError.name_taken }
   if @seats.size >= max_members { fail JoinError.room_full }
   @announce("{name} arrives.")
-  @arrivals += 1
-  member = MemberId(@arrivals)
-  @seats[name] = Seat { member, silence: new_silence() }
-  @outboxes[member] = Outbox {}
+  member = @connect()
+  @seats[name] = Seat { member, key: Key.new(), silence: new_silence() }
+  @tell_key(name)
   @tell(name, @view())
   member
+}
+
+fn Room.connect(edit self) -> MemberId {
+  @last_id += 1
+  member = MemberId(@last_id)
+  @outboxes[member] = Outbox {}
+  member
+}
+
+fn Room.tell_key(edit self, name: Str) {
+  @tell(name, "If you're cut off in a show, connect again within three minutes and type:")
+  @tell(name, "back {name} {@name} {@seat(name).key.text()}")
 }
 
 fn new_silence() -> Silence { Silence { since: Clock.monotonic() } }
@@ -102,6 +117,7 @@ pub fn Room.act(edit self, member: MemberId, action: Action) {
   name = @name_of(member) else return  // They were put out while this line was on its way.
   match action {
     :look => @tell(name, @view())
+    :key => @tell_key(name)
     :start => @start(name)
     :go(route) => @play(name, :take_over(route))
     :challenge => @play(name, :challenge)

@@ -3,7 +3,7 @@ import tasks
 import ./stage { poles_where }
 
 test "a member who stops reading is cut off, and the others carry on" {
-  var room = Room {}
+  var room = Room.new("main")
   ann = room.join("ann")
   bob = room.join("bob")
   for _ in 0..1000 {
@@ -18,7 +18,7 @@ test "a member who stops reading is cut off, and the others carry on" {
 }
 
 test "an alarm that came due just before a move doesn't cost the next player their turn" {
-  var room = Room {}
+  var room = Room.new("main")
   ann = room.join("ann")
   bob = room.join("bob")
   room.act(ann, :start)
@@ -36,7 +36,7 @@ test "an alarm that came due just before a move doesn't cost the next player the
 }
 
 test "a name's earlier owner can't act or leave for its next" {
-  var room = Room {}
+  var room = Room.new("main")
   _ = room.join("ann")
   earlier = room.join("bob")
   room.leave(earlier)
@@ -65,7 +65,7 @@ fn Room.run_up_bills(edit self, turns: Int) {
 }
 
 test "a first miss that ends the show brings no warning, and isn't counted in the next" {
-  var room = Room {}
+  var room = Room.new("main")
   ann = room.join("ann")
   _ = room.join("bob")
   room.act(ann, :start)
@@ -80,7 +80,7 @@ test "a first miss that ends the show brings no warning, and isn't counted in th
 }
 
 test "when a second miss ends the show, the winners are settled before the player leaves" {
-  var room = Room {}
+  var room = Room.new("main")
   ann = room.join("ann")
   bob = room.join("bob")
   _ = room.join("cy")
@@ -108,7 +108,7 @@ test "when a second miss ends the show, the winners are settled before the playe
 }
 
 test "someone who is put out has no hold on their name while the goodbye is still unsent" {
-  var room = Room {}
+  var room = Room.new("main")
   earlier = room.join("ann")
   room.act(earlier, :start)
   room.sit_out_turn()
@@ -118,17 +118,22 @@ test "someone who is put out has no hold on their name while the goodbye is stil
   expect not room.is_empty()
 
   later = room.join("ann")
+  key = room.seat("ann").key.text()
   room.act(earlier, :start)
   expect room.take_output(earlier).text.ends_with("You missed two turns in a row. Goodbye.\n")
   room.leave(earlier)
-  expect room.take_output(later).text
-    == "In this room: ann.\nType `start` when everyone is here. If you're alone, you'll play Wobbles.\n"
+  expect room.take_output(later).text.lines() == [
+    "If you're cut off in a show, connect again within three minutes and type:",
+    "back ann main {key}",
+    "In this room: ann.",
+    "Type `start` when everyone is here. If you're alone, you'll play Wobbles.",
+  ]
   room.leave(later)
   expect room.is_empty()
 }
 
 test "the player after one who is put out has two whole minutes" {
-  var room = Room {}
+  var room = Room.new("main")
   ann = room.join("ann")
   bob = room.join("bob")
   _ = room.join("cy")
@@ -146,7 +151,7 @@ test "the player after one who is put out has two whole minutes" {
 }
 
 test "a warning that comes late still leaves a whole minute" {
-  var room = Room {}
+  var room = Room.new("main")
   ann = room.join("ann")
   _ = tasks.sleep(1h)
   room.catch_up()
@@ -239,7 +244,7 @@ fn Model.send(edit self, edit room: Room, name: Str, action: Action?) {
 }
 
 test "members are warned and put out just when a slow model says" (seed: u32) {
-  var rng = random.new(seed), room = Room {}, model = Model {}
+  var rng = random.new(seed), room = Room.new("main"), model = Model {}
   for step in 0..20_000 {
     if step >= 1500 and model.seen.size == notices.size { break }
     anyone = ["ann", "bob", "cy", "dee"][rng.below(4)]

@@ -9,7 +9,11 @@ const clock_tick = 250ms
 const output_added = tasks.Notify.new()
 
 pub shared port Theater = SharedState<State>
-pub type State { rooms: Table<Text, Room> = Table() }
+
+pub type State {
+  rooms: Table<Text, Room> = Table(),
+  last_id: Int = 0,  // The highest that a room had given out when it closed.
+}
 
 fn State.visit_tables(edit self, edit visitor: Visitor) { @rooms.visit(edit visitor) }
 
@@ -20,23 +24,25 @@ pub fn new() -> SharedState<State> { shared_state.new(State {}, State.visit_tabl
 pub unique type Member { room: Text, id: MemberId } cleanup leave(room, id)
 
 pub fn join(room: Str, name: Str) -> Member fails JoinError {
-  id = shared_state.change(Theater, (state, tx) => {
-    tx.wake_all(output_added.derive_from_text(room))
-    state.rooms.get_or_insert(room, Room.new()).join(name)
-  })
-
-  Member { room, id }
+  Member { room, id: change_room(room, state => state.join(name)) }
 }
 
 fn leave(room: Str, id: MemberId) { change_room(room, state => state.leave(id)) }
 
-// Changes a room, if it's still there, and wakes its members to send what they were told.
-fn change_room(name: Str, change: fn(edit Room)) {
+// Changes a room, and wakes its members to send what they were told. A room that isn't there is
+// taken to be empty.
+fn change_room<R: Owned, E>(name: Str, change: fn(edit Room) -> R fails E) -> R fails E {
   shared_state.change(Theater, (state, tx) => {
-    edit room = state.rooms.get_to_edit(name) else return
-    change(edit room)
-    if room.is_empty() { state.rooms.remove(name) }
+    if not state.rooms.has(name) { state.rooms.put(name, Room.new(name, state.last_id)) }
+    edit room = state.rooms.at_to_edit(name)
+    answer = change(edit room)
+    if room.is_empty() {
+      state.last_id = max(state.last_id, room.last_id)
+      state.rooms.remove(name)
+    }
+
     tx.wake_all(output_added.derive_from_text(name))
+    answer
   })
 }
 

@@ -12,3 +12,8 @@ test "a room goes when its last member does, even in the middle of a show" with 
   visit("main", 1)
   expect room_count() == 1
 }
+
+test "a room that opens again gives out none of its old ids" with Theater = new() {
+  ids = List.filled_by(3, _ => join("main", "ann").id)
+  expect room_count() == 0 and Set.of(ids).size == 3
+}
