@@ -4,12 +4,18 @@ import ./stage { Pole }
 pub const max_name_size = 16
 const default_room = "main"
 
-pub type Command = join(name: Text, room: Text) | act(Action) | help | quit | blank
+pub type Command =
+  | join(name: Text, room: Text)
+  | back(name: Text, room: Text, key: Text)
+  | act(Action)
+  | help
+  | quit
+  | blank
 
 // What a member can do in a room.
 pub type Action = look | key | start | go(List<Pole>) | challenge
 
-pub type Typo = unknown_command | bad_name | bad_pole
+pub type Typo = unknown_command | bad_name | bad_back | bad_pole
 
 pub fn parse(line: [u8]) -> Command fails Typo {
   text = line.utf8_lossy().lower_ascii()
@@ -19,6 +25,8 @@ pub fn parse(line: [u8]) -> Command fails Typo {
     ["join", name] => :join(parse_name(name), default_room)
     ["join", name, room] => :join(parse_name(name), parse_name(room))
     ["join", ..] => fail Typo.bad_name
+    ["back", name, room, key] => :back(name, room, key)
+    ["back", ..] => fail Typo.bad_back
     ["look"] => :act(:look)
     ["key"] => :act(:key)
     ["start"] => :act(:start)
@@ -44,6 +52,7 @@ fn parse_route(letters: Str) -> List<Pole> fails Typo {
 pub fn Typo.hint(self) -> Text {
   match self {
     :unknown_command => "That isn't a command. Type `help` for the list."
+    :bad_back => "Type `back NAME ROOM KEY`."
     :bad_pole => "The poles are A to L, as in `go A F G`."
     :bad_name =>
       "Type `join NAME` or `join NAME ROOM`, each of up to {max_name_size} letters or digits."

@@ -11,3 +11,8 @@ pub type Key { number: Int }
 pub fn Key.new() -> Key { Key { number: random_id(radix.pow(key_size)) } }
 
 pub fn Key.text(self) -> Text { @number.to_radix(radix, key_size) }
+
+pub fn Key.parse(word: Str) -> Key? {
+  if word.size != key_size { return none }
+  Key { number: try word.parse_digits(radix) }
+}

@@ -786,3 +786,109 @@ test "a member alone is told their key, first on joining and then whenever they 
     expect receive("ann") == "bob leaves.\nbob arrives.\n"
   })
 }
+
+const no_place = "No place is kept under that key.\n"
+const replaced_goodbye = "You've come back on another connection. Goodbye.\n"
+
+// The line that brings back the member of the main room who is on a connection of that name.
+fn back_line(name: Str) -> Text { "back {name} main {key_of(name)}\n" }
+
+// Sends a new connection's first line, and returns what follows the greeting.
+fn dial(connection: Str, line: Str) -> Text {
+  send(connection, line).cut_text("for the rules.\n").1 else panic("there was no greeting")
+}
+
+test "a second connection takes over a place from one that's still open" with scenarios {
+  with_server(() => {
+    pole = empty_pole(start_show(["ann", "bob"]))
+    view = send("bob", "look\n")
+    welcome = dial("second", back_line("ann").upper_ascii())
+    expect welcome.starts_with("Welcome back, ann.\n{view}> Type `go`")
+    expect welcome.ends_with(" seconds left.\n")
+
+    last = write_bytes("ann", "go {pole}\n", 1s)
+    expect last.is_closed() and last.bytes() == replaced_goodbye.bytes
+    close("ann")
+    expect receive("bob") == "ann is back.\n"
+    expect send("second", "go {pole}\n").starts_with("\nann takes over.")
+  })
+}
+
+test "of those who come back to a place at once, one ends up with it" with scenarios {
+  with_server(() => {
+    pole = empty_pole(start_show(["ann", "bob"]))
+    line = back_line("ann")
+    rivals = ["second", "third"]
+    replies = simulate(only: [], () => tasks.map(rivals, name => write_bytes(name, line, 1s)))
+    expect replies.count(reply => reply.is_closed()) == 1
+    expect replies.all(reply => reply.is_closed() == reply.contains(replaced_goodbye))
+    _ = read_to_goodbye("ann", replaced_goodbye)
+    expect receive("bob") == "ann is back.\nann is back.\n"
+
+    winner = if replies[0].is_closed() { "third" } else { "second" }
+    expect send(winner, "go {pole}\n").starts_with("\nann takes over.")
+  })
+}
+
+test "a stalled connection is replaced at once, and can't touch a later room of that name"
+    with scenarios {
+  with_server(() => {
+    gather(["ann"])
+    line = back_line("ann")
+
+    // The replies fill her socket.
+    _ = write_bytes("ann", "help\n".repeat(60) + "start\nquit\n", 0s)
+    wait(1s)
+    expect dial("second", line).starts_with("Welcome back, ann.\nIn this room: ann.\nType `start`")
+    _ = send("second", "quit\n")
+    has_reopened = each(false, true)
+    if has_reopened { _ = send("newcomer", "join ann\n") }
+
+    rest = write_bytes_until("ann", "", 5s, reply => reply.is_closed())
+    expect rest.is_closed() and rest.bytes().ends_with(replaced_goodbye)
+    close("ann")
+    if not has_reopened { _ = send("newcomer", "join ann\n") }
+    expect send("newcomer", "look\n").starts_with("In this room: ann.\nType `start`")
+  })
+}
+
+test "a `back` that's wrong changes nothing, and can be typed again" with scenarios {
+  with_server(() => {
+    gather(["ann", "bob"])
+    key = key_of("ann")
+    for words in [
+      "ann main {key_of("bob")}",
+      "bob main {key}",
+      "zed main {key}",
+      "ann other {key}",
+      "ann main {key[1..]}",
+      "ann main 0{key}",
+      "ann! {"m".repeat(17)} zoë",
+    ] {
+      expect send("second", "back {words}\n").ends_with(no_place)
+    }
+
+    for words in ["", "ann", "ann {key}", "ann main {key} please"] {
+      expect send("second", "back {words}\n") == "Type `back NAME ROOM KEY`.\n"
+      expect send("bob", "back {words}\n") == "You've already joined.\n"
+    }
+
+    expect send("bob", "back ann main {key}\n") == "You've already joined.\n"
+    expect receive("ann") == ""
+    expect send("second", "back ann main {key}\n").starts_with("Welcome back, ann.\n")
+    expect key_of("second") == key
+  })
+}
+
+test "coming back restarts the ten minutes of silence" with scenarios {
+  with_server(() => {
+    gather(["ann"])
+    line = back_line("ann")
+    wait(9m + 30s)
+    start = checkpoint().at
+    expect dial("second", line).ends_with("you'll play Wobbles.\n")
+    expect_at(start, 9m, "second", silence_warning)
+    expect_at(start, 10m, "second", silence_goodbye)
+    expect dial("third", line) == no_place
+  })
+}

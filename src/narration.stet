@@ -36,11 +36,12 @@ pub fn help() -> Text {
     You lose your place if you miss two turns in a row, or if you're silent for
     {silence_limit.seconds() / 60} minutes while you aren't playing in a show.
 
-      join NAME [ROOM]   enter a room
-      start              begin a show with everyone in the room
-      look               see the stage and the bills
-      key                see the line that brings you back
-      quit               leave, and forfeit your place in the show
+      join NAME [ROOM]     enter a room
+      back NAME ROOM KEY   return to your place from a new connection
+      start                begin a show with everyone in the room
+      look                 see the stage and the bills
+      key                  see your `back` line again
+      quit                 leave, and forfeit your place in the show
     """
 }
 

@@ -8,12 +8,21 @@ import ./silence { Silence }
 import ./understudy
 
 const warning_time = 20s
+const miss_warning = "Miss your next turn too and you'll lose your place."
 const understudy_pause = 2s  // Time to read one turn before the next scrolls in.
 const max_members = 8
 pub const max_outbox_size = 16 << 10  // A member who falls further behind is disconnected.
 
 // If `is_last` is set, the connection ends once the text is sent.
 pub data Outbox { text: Text = "", is_last: Bool = false }
+
+// What's left for a connection whose place has been taken over. The room keeps nothing for it,
+// since one member could otherwise pile up any number of stalled ones, which each change would
+// copy.
+pub const replaced = Outbox {
+  text: "You've come back on another connection. Goodbye.\n",
+  is_last: true,
+}
 
 // Stands for one connection's stay in a room. Unlike a name, it's never given to a later one, even
 // if the room has closed and opened again.
@@ -35,6 +44,7 @@ data Alarm { at: MonotonicTime, cue: Cue }
 type Cue = hurry | freeze | understudy_moves
 
 pub type JoinError = name_taken | room_full
+pub data NoPlace {}
 
 // The room's members get ids above `last_id`.
 pub fn Room.new(name: Str, last_id: Int = 0) -> Room { Room { name, last_id } }
@@ -50,6 +60,33 @@ pub fn Room.join(edit self, name: Str) -> MemberId fails JoinError {
   @tell_key(name)
   @tell(name, @view())
   member
+}
+
+pub fn Room.come_back(edit self, name: Str, key: Key) -> MemberId fails NoPlace {
+  if @seats.get(name)?.key != key { fail NoPlace {} }
+  @outboxes.swap_remove(@seat(name).member)
+  member = @connect()
+  @seat(name).member = member
+  @seat(name).silence = new_silence()
+  for other in @seats.keys() {
+    @tell(other, if other == name { "Welcome back, {name}." } else { "{name} is back." })
+  }
+
+  @tell(name, @view())
+  if @seat(name).has_missed_turn { @tell(name, miss_warning) }
+  if @show is some(show) and show.holder() == name {
+    @tell(name, narration.prompt(show.stage))
+    @tell(name, "You have {@turn_time_left().seconds().with_noun("second", "seconds")} left.")
+  }
+
+  member
+}
+
+// A turn that has run out goes on until the clock's next tick, with no time left.
+fn Room.turn_time_left(self) -> Duration {
+  alarm = @alarm else panic("every turn has an alarm")
+  end = if alarm.cue is :hurry { alarm.at + warning_time } else { alarm.at }
+  max(end - Clock.monotonic(), 0s)
 }
 
 fn Room.connect(edit self) -> MemberId {
@@ -114,7 +151,7 @@ pub fn Room.act(edit self, member: MemberId, action: Action) {
     @seats.get(name) is some(after) and (before.has_missed_turn or not after.has_missed_turn)
   }
 
-  name = @name_of(member) else return  // They were put out while this line was on its way.
+  name = @name_of(member) else return  // They lost their place while this line was on its way.
   match action {
     :look => @tell(name, @view())
     :key => @tell_key(name)
@@ -136,7 +173,6 @@ fn Room.start(edit self, name: Str) {
   var cast = @seats.keys()
   if cast.size == 1 { cast.push(understudy.name) }
   @show = Show.new(cast, fresh_seed())
-  for _, edit seat in @seats { seat.has_missed_turn = false }
   @announce("The curtain rises on {cast.join(", ")}.")
   @next_scene()
 }
@@ -177,9 +213,7 @@ fn Room.miss_turn(edit self, name: Str) {
     return @put_out(name, "You missed two turns in a row. Goodbye.")
   }
 
-  if @show is not none {
-    @tell(name, "Miss your next turn too and you'll lose your place.")
-  }
+  if @show is not none { @tell(name, miss_warning) }
 }
 
 // Begins the next turn, or ends the show.
@@ -195,7 +229,9 @@ fn Room.next_scene(edit self) {
 pub fn Room.end_show(edit self, message: Str) {
   @announce("\n{message}")
   for name in @seats.keys() {
-    if @is_playing(name) { @seat(name).silence = new_silence() }
+    if not @is_playing(name) { continue }
+    @seat(name).silence = new_silence()
+    @seat(name).has_missed_turn = false
   }
 
   @show = none
@@ -272,7 +308,7 @@ fn Room.seat(self, name: Str) -> edit Seat {
 }
 
 fn Room.outbox(self, member: MemberId) -> edit Outbox {
-  @outboxes.get(member) else panic("an outbox stays until its connection ends")
+  @outboxes.get(member) else panic("a member's connection has an outbox")
 }
 
 fn Room.tell(edit self, name: Str, message: Str) { @outbox(@seat(name).member).add(message) }
@@ -287,8 +323,12 @@ fn Outbox.add(edit self, message: Str) {
   @text.add(if @is_last { "You fell too far behind. Goodbye.\n" } else { "{message}\n" })
 }
 
-pub fn Room.has_output(self, member: MemberId) -> Bool { not @outbox(member).text.is_empty() }
+pub fn Room.has_output(self, member: MemberId) -> Bool {
+  outbox = @outboxes.get(member) else return true
+  not outbox.text.is_empty()
+}
 
 pub fn Room.take_output(edit self, member: MemberId) -> Outbox {
-  replace(edit @outbox(member), Outbox {})
+  edit outbox = @outboxes.get(member) else return replaced
+  replace(edit outbox, Outbox {})
 }

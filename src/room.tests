@@ -165,6 +165,55 @@ test "a warning that comes late still leaves a whole minute" {
   expect room.take_output(ann).is_last
 }
 
+fn Room.return_of(edit self, name: Str) -> MemberId { @come_back(name, @seat(name).key) }
+
+test "a connection that's been replaced can't act or leave, and the room keeps nothing for it" {
+  var room = Room.new("main")
+  earlier = room.join("ann")
+  var later = earlier
+  for _ in 0..1000 { later = room.return_of("ann") }
+  expect room.outboxes.keys() == [later]
+
+  before = copy room
+  _ = tasks.sleep(1s)
+  room.hear(earlier)
+  room.act(earlier, each(:start, :look, :key))
+  expect room.has_output(earlier) and room.take_output(earlier) == replaced
+  room.leave(earlier)
+  expect room.seats == before.seats and room.outboxes == before.outboxes and room.show is none
+}
+
+test "the seconds that are left are rounded down, before and after the hurry" {
+  var room = Room.new("main")
+  room.act(room.join("ann"), :start)
+  (elapsed, left) = each(
+    (0s, "120 seconds"),
+    (1ms, "119 seconds"),
+    (100s, "20 seconds"),
+    (118.5s, "1 second"),
+    (119.5s, "0 seconds"),
+    (120.2s, "0 seconds"),
+  )
+  _ = tasks.sleep(min(elapsed, 100s))
+  room.catch_up()
+  _ = tasks.sleep(elapsed - min(elapsed, 100s))
+  ann = room.return_of("ann")
+  expect room.take_output(ann).text.ends_with(" in it.\nYou have {left} left.\n")
+}
+
+test "a miss isn't held against someone who comes back after the show" {
+  var room = Room.new("main")
+  ann = room.join("ann")
+  bob = room.join("bob")
+  room.act(ann, :start)
+  room.sit_out_turn()
+  during = room.return_of("ann")
+  expect room.take_output(during).text.ends_with(".\n{miss_warning}\n")
+  room.leave(bob)
+  after = room.return_of("ann")
+  expect room.take_output(after).text.ends_with("you'll play Wobbles.\n")
+}
+
 // A slow model of who keeps their place, which counts seconds and missed turns. It only asks the
 // room whose turn it is and whether a show is on.
 type Model { guests: Map<Text, Guest> = Map(), turn_seconds: Int = 0, seen: Set<Text> = Set() }

@@ -18,6 +18,7 @@ pub const options: listener.Options = listener.Options {
 }
 
 const how_to_join = "Type `join NAME`, or `join NAME ROOM` for a room of your own.\n"
+const already_joined = "You've already joined.\n"
 const farewell = "Mind the crockery on your way out.\n"
 
 pub fn handle_connection(edit connection: listener.Connection) {
@@ -52,6 +53,10 @@ fn admit(edit connection: listener.Connection) -> Member? {
 
         continue
       }
+      :back(name, room, key) => return theater.come_back(room, name, key) catch _ {
+        connection.send("No place is kept under that key.\n")
+        continue
+      }
       :act(_) => connection.send(how_to_join)
       :help => connection.send("{narration.help()}\n")
       :blank => {}
@@ -74,12 +79,12 @@ fn relay(edit connection: listener.Connection, member: Member) {
       else continue
     member.note_line()
     request = command.parse(line) catch typo {
-      connection.send("{typo.hint()}\n")
+      connection.send(if typo is :bad_back { already_joined } else { "{typo.hint()}\n" })
       continue
     }
 
     match request {
-      :join(_, _) => connection.send("You've already joined.\n")
+      :join(_, _) | :back(_, _, _) => connection.send(already_joined)
       :act(action) => member.act(action)
       :help => connection.send("{narration.help()}\n")
       :blank => {}

@@ -3,7 +3,8 @@
 import shared_state { SharedState, Table, Visitor }
 import tasks
 import ./command { Action }
-import ./room { JoinError, MemberId, Outbox, Room }
+import ./key { Key }
+import ./room { JoinError, MemberId, NoPlace, Outbox, Room, replaced }
 
 const clock_tick = 250ms
 const output_added = tasks.Notify.new()
@@ -19,12 +20,17 @@ fn State.visit_tables(edit self, edit visitor: Visitor) { @rooms.visit(edit visi
 
 pub fn new() -> SharedState<State> { shared_state.new(State {}, State.visit_tables) }
 
-// A place in a room, which is the only way to act under that name. It's given up however its
-// connection ends.
+// A connection's hold on a place, which is the only way to act under that name. It's given up
+// however the connection ends. Once the place has been taken over, its room may close before then.
 pub unique type Member { room: Text, id: MemberId } cleanup leave(room, id)
 
 pub fn join(room: Str, name: Str) -> Member fails JoinError {
   Member { room, id: change_room(room, state => state.join(name)) }
+}
+
+pub fn come_back(room: Str, name: Str, typed_key: Str) -> Member fails NoPlace {
+  key = Key.parse(typed_key) else fail NoPlace {}
+  Member { room, id: change_room(room, state => state.come_back(name, key)) }
 }
 
 fn leave(room: Str, id: MemberId) { change_room(room, state => state.leave(id)) }
@@ -48,7 +54,9 @@ fn change_room<R: Owned, E>(name: Str, change: fn(edit Room) -> R fails E) -> R 
 
 // Nobody is told anything, so nobody is woken.
 pub fn Member.note_line(self) {
-  shared_state.change(Theater, (state, _) => state.rooms.at_to_edit(@room).hear(@id))
+  shared_state.change(Theater, (state, _) => {
+    if edit state.rooms.get_to_edit(@room) is some(room) { room.hear(@id) }
+  })
 }
 
 pub fn Member.act(self, action: Action) { change_room(@room, room => room.act(@id, action)) }
@@ -56,11 +64,14 @@ pub fn Member.act(self, action: Action) { change_room(@room, room => room.act(@i
 pub fn Member.output_notify(self) -> tasks.Notify { output_added.derive_from_text(@room) }
 
 pub fn Member.has_output(self) -> Bool {
-  shared_state.read(Theater, state => state.rooms.at(@room).has_output(@id))
+  shared_state.read(Theater, state => state.rooms.get(@room)?.has_output(@id) else true)
 }
 
 pub fn Member.take_output(self) -> Outbox {
-  shared_state.change(Theater, (state, _) => state.rooms.at_to_edit(@room).take_output(@id))
+  shared_state.change(Theater, (state, _) => {
+    edit room = state.rooms.get_to_edit(@room) else return replaced
+    room.take_output(@id)
+  })
 }
 
 // Runs each room's turn clock and limits on silence, until the server stops.
