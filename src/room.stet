@@ -37,7 +37,10 @@ pub type Room {
   alarm: Alarm? = none,
 }
 
-data Seat { member: MemberId, key: Key, silence: Silence, has_missed_turn: Bool = false }
+data Seat { member: MemberId, key: Key, silence: Silence, miss: Miss = :clear }
+
+// Whether a player missed their last turn, and if so whether they've been sent the warning yet.
+type Miss = clear | unwarned | warned
 
 // What happens next in a show if nobody moves.
 data Alarm { at: MonotonicTime, cue: Cue }
@@ -73,7 +76,7 @@ pub fn Room.come_back(edit self, name: Str, key: Key) -> MemberId fails NoPlace 
   }
 
   @tell(name, @view())
-  if @seat(name).has_missed_turn { @tell(name, miss_warning) }
+  if @seat(name).miss is not :clear { @tell(name, miss_warning) }
   if @show is some(show) and show.holder() == name {
     @tell(name, narration.prompt(show.stage))
     @tell(name, "You have {@turn_time_left().seconds().with_noun("second", "seconds")} left.")
@@ -148,7 +151,7 @@ pub fn Room.hear(edit self, member: MemberId) {
 pub fn Room.act(edit self, member: MemberId, action: Action) {
   // Nothing that anyone types puts a member out, or counts as a missed turn.
   claim every name, before in old @seats {
-    @seats.get(name) is some(after) and (before.has_missed_turn or not after.has_missed_turn)
+    @seats.get(name) is some(after) and (after.miss == before.miss or after.miss is :clear)
   }
 
   name = @name_of(member) else return  // They lost their place while this line was on its way.
@@ -191,15 +194,15 @@ fn Room.play(edit self, name: Str, move: Move) {
     if not show.is_over() { story.add("\n\nThe stage is swept for a new round.") }
   }
 
-  if name != understudy.name { @seat(name).has_missed_turn = move is :freeze }
+  if name != understudy.name and move is not :freeze { @seat(name).miss = :clear }
   @announce(story)
   @next_scene()
 }
 
 fn Room.miss_turn(edit self, name: Str) {
-  // Only this player can lose their place, and they do just if they missed their last turn too.
+  // Only this player can lose their place, and they do just if they've been warned.
   claim every other, seat in old @seats {
-    @seats.has(other) == not (other == name and seat.has_missed_turn)
+    @seats.has(other) == not (other == name and seat.miss is :warned)
   }
 
   // Nobody else's bill changes.
@@ -207,9 +210,10 @@ fn Room.miss_turn(edit self, name: Str) {
     every player in after.cast { player.name == name or before.cast.has(player) }
   }
 
-  is_second_in_a_row = @seat(name).has_missed_turn
+  was_warned = @seat(name).miss is :warned
+  @seat(name).miss = :unwarned
   @play(name, :freeze)
-  if is_second_in_a_row {
+  if was_warned {
     return @put_out(name, "You missed two turns in a row. Goodbye.")
   }
 
@@ -231,7 +235,7 @@ pub fn Room.end_show(edit self, message: Str) {
   for name in @seats.keys() {
     if not @is_playing(name) { continue }
     @seat(name).silence = new_silence()
-    @seat(name).has_missed_turn = false
+    @seat(name).miss = :clear
   }
 
   @show = none
@@ -282,10 +286,10 @@ fn Room.check_silence(edit self, name: Str, now: MonotonicTime) {
 fn Room.is_alarm_due(self, now: MonotonicTime) -> Bool { @alarm is some(alarm) and alarm.at <= now }
 
 fn Room.ring_alarm(edit self) {
-  // The turn clock only puts out a holder whose time is up, and who missed their last turn too.
+  // The turn clock only puts out a holder whose time is up, and who has been warned.
   claim every name, seat in old @seats {
     @seats.has(name)
-      or (seat.has_missed_turn and old @show?.holder() == name and old @alarm?.cue == :freeze)
+      or (seat.miss is :warned and old @show?.holder() == name and old @alarm?.cue == :freeze)
   }
 
   alarm = @alarm else panic("only an alarm that's set can ring")
@@ -330,5 +334,13 @@ pub fn Room.has_output(self, member: MemberId) -> Bool {
 
 pub fn Room.take_output(edit self, member: MemberId) -> Outbox {
   edit outbox = @outboxes.get(member) else return replaced
+
+  // A warning only counts from here, since a stalled connection may end with it still waiting.
+  for _, edit seat in @seats {
+    if seat.miss is :unwarned and seat.member == member and outbox.text.contains(miss_warning) {
+      seat.miss = :warned
+    }
+  }
+
   replace(edit outbox, Outbox {})
 }

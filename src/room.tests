@@ -64,6 +64,11 @@ fn Room.run_up_bills(edit self, turns: Int) {
   for _ in 0..turns { _ = show.play(show.holder(), :freeze) }
 }
 
+fn Room.expect_warning(edit self, member: MemberId) {
+  expect @take_output(member).text
+    .ends_with("Miss your next turn too and you'll lose your place.\n")
+}
+
 test "a first miss that ends the show brings no warning, and isn't counted in the next" {
   var room = Room.new("main")
   ann = room.join("ann")
@@ -86,6 +91,7 @@ test "when a second miss ends the show, the winners are settled before the playe
   _ = room.join("cy")
   room.act(ann, :start)
   room.sit_out_turn()
+  room.expect_warning(ann)
   room.run_up_bills(17)
   room.sit_out_turn()
 
@@ -112,6 +118,7 @@ test "someone who is put out has no hold on their name while the goodbye is stil
   earlier = room.join("ann")
   room.act(earlier, :start)
   room.sit_out_turn()
+  room.expect_warning(earlier)
   _ = tasks.sleep(understudy_pause)
   room.catch_up()
   room.sit_out_turn()
@@ -139,6 +146,7 @@ test "the player after one who is put out has two whole minutes" {
   _ = room.join("cy")
   room.act(ann, :start)
   room.sit_out_turn()
+  room.expect_warning(ann)
   room.run_up_bills(2)
   room.sit_out_turn()
   expect room.take_output(bob).text.ends_with("ann leaves.\n")
@@ -212,6 +220,28 @@ test "a miss isn't held against someone who comes back after the show" {
   room.leave(bob)
   after = room.return_of("ann")
   expect room.take_output(after).text.ends_with("you'll play Wobbles.\n")
+}
+
+test "a warning that never left the outbox doesn't count, until it's sent on coming back" {
+  var room = Room.new("main")
+  ann = room.join("ann")
+  bob = room.join("bob")
+  room.act(ann, :start)
+  if each(false, true) {  // She falls so far behind that there's no room for the warning.
+    for _ in 0..100 { room.act(ann, :look) }
+    expect room.take_output(ann).is_last
+  }
+
+  for _ in 0..2 {
+    room.sit_out_turn()
+    room.run_up_bills(1)
+    expect not room.take_output(bob).text.contains("ann leaves.")
+  }
+
+  later = room.return_of("ann")
+  expect room.take_output(later).text.contains(miss_warning)
+  room.sit_out_turn()
+  expect room.take_output(later).text.ends_with("You missed two turns in a row. Goodbye.\n")
 }
 
 // A slow model of who keeps their place, which counts seconds and missed turns. It only asks the
