@@ -24,6 +24,11 @@ fn gather(names: [Str]) {
   for name in names { _ = receive(name) }
 }
 
+fn quit(connection: Str) {
+  expect write_bytes(connection, "quit\n", 1s).is_closed()
+  close(connection)
+}
+
 test "players hear who comes and goes in their own room alone" with scenarios {
   with_server(() => {
     expect receive("ann").starts_with("YOUR PLATES NOW\n")
@@ -133,15 +138,15 @@ test "players who start at once get one show" with scenarios {
   })
 }
 
-test "a player who hangs up forfeits, and a watcher who does changes nothing" with scenarios {
+test "a player who quits forfeits, and a watcher who hangs up leaves at once" with scenarios {
   with_server(() => {
     _ = start_show(["ann", "bob", "cat"])
-    close("ann")
+    quit("ann")
     expect receive("bob").contains("Your plates now, bob!")
     expect send("ann", "join ann\n").contains("Bills:\n   $0 bob\n   $0 cat\n+")
     close("ann")
     expect receive("bob") == "ann arrives.\nann leaves.\n"
-    close("cat")
+    quit("cat")
     expect receive("bob").contains("Take a bow, bob")
     expect send("bob", "challenge\n").starts_with("No show is on.")
   })
@@ -152,6 +157,7 @@ test "the rules can be read before joining, in 80 columns" with scenarios {
     rules = send("ann", "help\n")
     expect rules.contains("a saucer spins for 16 beats and costs $1")
     expect rules.contains("miss two turns in a row") and rules.contains("silent for\n10 minutes")
+    expect ["  back NAME ROOM KEY ", "  key ", "three minutes"].all(text => rules.contains(text))
     expect rules.lines().all(line => line.size < 80)
   })
 }
@@ -176,7 +182,7 @@ test "each turn has a clock of its own, which stops with the show" with scenario
     expect send("ann", "go {pole}\n").contains("Your plates now, bob!")
     wait(110s)
     expect receive("ann") == ""
-    close("bob")
+    quit("bob")
     expect receive("ann").contains("Take a bow, ann")
     wait(3m)
     expect receive("ann") == ""
@@ -197,6 +203,7 @@ test "nothing that's said, and nobody who only looks on, moves the holder's dead
       ("bob", "go a"),
       ("bob", "quit"),
       ("eve", "quit"),
+      ("ann", "key"),
       ("zed", "join zed"),
     )
     _ = send(name, "{line}\n")
@@ -406,9 +413,9 @@ test "a stage outlasts other leavers, and the player who handed it on pays" with
   with_server(() => {
     (scene, queue) = reach_doomed_stage()
     [holder, bystander, heir, giver] = queue else panic("there are four players")
-    close(bystander)
+    quit(bystander)
     expect receive("eve") == "{bystander} leaves.\n"
-    close(holder)
+    quit(holder)
     expect read_scene(receive("eve"), heir) == scene
     expect receive(heir).ends_with(", or `challenge`.\n")
 
@@ -426,7 +433,7 @@ test "a round is called off if its stage's giver leaves, even to come straight b
     holder = queue[0]
     giver = queue[3]
     wait(100s)
-    close(giver)
+    quit(giver)
     screen = receive("eve")
     expect screen.starts_with("{giver} leaves.\nThe round is called off.\n\n+")
     expect read_scene(screen, holder).wobbling.is_empty()
@@ -670,8 +677,8 @@ test "the end of a show restarts its players' ten minutes, but not a watcher's" 
     }
 
     // ann's last line is five minutes old.
-    close("bob")
-    close("cy")
+    quit("bob")
+    quit("cy")
     end = checkpoint().at
     expect_at(start, 9m, "dee", silence_warning)
     expect_at(end, 9m, "ann", silence_warning)
@@ -687,7 +694,7 @@ test "a member who is cast after their warning stays, and is warned afresh after
     expect receive("bob") == silence_warning
     _ = send("ann", "start\n")
     wait(90s)
-    close("ann")
+    quit("ann")
     end = checkpoint().at
     expect receive("bob").contains("Take a bow, bob")
     expect_at(end, 9m, "bob", silence_warning)
@@ -890,5 +897,145 @@ test "coming back restarts the ten minutes of silence" with scenarios {
     expect_at(start, 9m, "second", silence_warning)
     expect_at(start, 10m, "second", silence_goodbye)
     expect dial("third", line) == no_place
+  })
+}
+
+const cut_notice = "is cut off. Their place is kept.\n"
+
+test "a player who is cut off still answers for their stage, and comes back to the bill"
+    with scenarios {
+  with_server(() => {
+    (scene, queue) = reach_doomed_stage()
+    [holder, heir, _, giver] = queue else panic("there are four players")
+    line = back_line(giver)
+    close(giver)
+    cut = checkpoint().at
+    expect receive(holder) == "{giver} {cut_notice}"
+    members = "In this room: ann, bob, cat, dan, eve.\n".replace(giver, "{giver} (away)")
+    expect send(holder, "look\n").starts_with(members)
+
+    expect receive("eve") == "{giver} {cut_notice}"
+    _ = send(holder, "challenge\n")
+    screen = receive("eve")
+    expect scene.judge_challenge(screen, holder, giver) and screen.contains("\n{giver} is charged ")
+    bills =
+      screen[(screen.find_bytes("Bills:") else panic("no bills are shown"))..].cut_text("\n\n").0
+    _ = receive(heir)
+
+    wait_until(cut, 1m)
+    welcome = dial(giver, line)
+    expect welcome.contains(bills) and not bills.contains(" $0 {giver}")
+    expect read_scene(welcome, heir) == read_scene(screen, heir)
+    expect welcome == "Welcome back, {giver}.\n{send(giver, "look\n")}"
+    for name in [holder, heir, "eve"] { expect receive(name) == "{giver} is back.\n" }
+  })
+}
+
+test "a player who comes back on their turn has the same stage, and the same deadline"
+    with scenarios {
+  with_server(() => {
+    _ = start_show(["ann", "bob"])
+    line = back_line("bob")
+    hand_on("ann")
+    start = checkpoint().at - 100  // That read ended 100 ms after the move.
+    view = send("ann", "look\n")
+    prompt = receive("bob").lines().last() else panic("bob wasn't prompted")
+    wait_until(start, 30s)
+    close("bob")
+    wait_until(start, 75.5s)
+    expect dial("bob", line) == "Welcome back, bob.\n{view}{prompt}\nYou have 44 seconds left.\n"
+    expect_at(start, 100s, "bob", "The audience is restless.")
+    expect_at(start, 120s, "bob", "bob is charged")
+  })
+}
+
+test "an away player keeps their name and their seat in a full room" with scenarios {
+  with_server(() => {
+    _ = start_show(["ann", "bob", "c", "d", "e", "f", "g", "h"])
+    key = key_of("ann")
+    close("ann")
+    expect dial("second", "join ann\n").starts_with("That name is taken")
+    expect send("second", "join zed\n").starts_with("That room is full")
+    expect send("second", "back ann main {key_of("bob")}\n") == no_place
+    expect send("second", "back ann other {key}\n") == no_place
+    expect send("second", "back ann main {key}\n").starts_with("Welcome back, ann.\n")
+
+    quit("second")
+    expect send("newcomer", "join ann\n").contains("In this room")
+    expect dial("third", "back ann main {key}\n") == no_place
+  })
+}
+
+test "a player who misses turns while away stays until they've been warned" with scenarios {
+  with_server(() => {
+    _ = start_show(["ann", "bob"])
+    line = back_line("bob")
+    hand_on("ann")
+    wait(110s)
+    close("bob")
+    cut = checkpoint().at
+    expect_at(cut, 10s, "ann", "bob is charged")
+    wait_until(cut, 15s)
+    hand_on("ann")
+    second_turn = checkpoint().at
+    expect_at(second_turn, 2m, "ann", "bob is charged")
+    wait_until(cut, 140s)
+    hand_on("ann")
+    third_turn = checkpoint().at
+
+    wait_until(cut, 150s)
+    expect dial("bob", line).contains(".\n{miss_warning}> Type `go`")
+    expect_at(third_turn, 2m, "ann", "bob is charged")
+    _ = read_to_goodbye("bob", miss_goodbye)
+    expect dial("bob", line) == no_place
+  })
+}
+
+test "a player who was warned is put out for their next miss, even while away" with scenarios {
+  with_server(() => {
+    _ = start_show(["ann", "bob"])
+    line = back_line("bob")
+    hand_on("ann")
+    miss_first_turn()
+    hand_on("ann")
+    close("bob")
+    wait(121s)
+    (before, after) = receive("ann").cut_text("bob leaves.\n")
+    expect before.contains("\nbob is charged ") and after?.contains("Take a bow, ann") == true
+    expect dial("bob", line) == no_place
+  })
+}
+
+test "a show goes on with nobody there, and a place is kept for three minutes" with scenarios {
+  with_server(() => {
+    _ = start_show(["ann"])
+    line = back_line("ann")
+    close("ann")
+    absence = each(179s, 181s)
+    wait(absence)
+    reply = dial("ann", line)
+    if absence < 3m {
+      expect reply.contains("Bills:\n   $6 ann\n   $0 Wobbles\n")
+      (view, rest) = reply.cut_text(miss_warning)
+      expect read_scene(view, "ann").stage.plates.count(plate => plate is not none) == 4
+      expect rest?.starts_with("> Type `go`") == true
+    } else {
+      expect reply == no_place
+      expect after_key(send("ann", "join ann\n")).starts_with("In this room: ann.\nType `start`")
+    }
+  })
+}
+
+test "each cut has its own three minutes, whatever ends the connection" with scenarios {
+  with_server(() => {
+    _ = start_show(["ann", "bob", "cy", "dee"])
+    line = back_line("dee")
+    close("dee")
+    wait(100s)
+    _ = dial("dee", line)
+    cut = checkpoint().at
+    _ = send("dee", "a".repeat(300))
+    expect receive("cy").ends_with("dee {cut_notice}dee is back.\ndee {cut_notice}")
+    expect_at(cut, 3m, "cy", "dee leaves.\n")
   })
 }

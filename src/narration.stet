@@ -35,6 +35,8 @@ pub fn help() -> Text {
 
     You lose your place if you miss two turns in a row, or if you're silent for
     {silence_limit.seconds() / 60} minutes while you aren't playing in a show.
+    If you're cut off in a show, it goes on, but your place is kept for
+    three minutes. Connect again, and type the `back` line that you were given.
 
       join NAME [ROOM]     enter a room
       back NAME ROOM KEY   return to your place from a new connection

@@ -10,6 +10,7 @@ import ./understudy
 const warning_time = 20s
 const miss_warning = "Miss your next turn too and you'll lose your place."
 const understudy_pause = 2s  // Time to read one turn before the next scrolls in.
+const away_time = 3m         // Players read this in words, with their key and in the help.
 const max_members = 8
 pub const max_outbox_size = 16 << 10  // A member who falls further behind is disconnected.
 
@@ -37,7 +38,12 @@ pub type Room {
   alarm: Alarm? = none,
 }
 
-data Seat { member: MemberId, key: Key, silence: Silence, miss: Miss = :clear }
+data Seat { presence: Presence, key: Key, silence: Silence, miss: Miss = :clear }
+
+// Only someone who is playing can be away. They have no outbox, so what they're told is dropped.
+type Presence = connected(MemberId) | away(until: MonotonicTime)
+
+fn Seat.is_overdue(self, now: MonotonicTime) -> Bool { @presence is :away(until) and until <= now }
 
 // Whether a player missed their last turn, and if so whether they've been sent the warning yet.
 type Miss = clear | unwarned | warned
@@ -52,24 +58,25 @@ pub data NoPlace {}
 // The room's members get ids above `last_id`.
 pub fn Room.new(name: Str, last_id: Int = 0) -> Room { Room { name, last_id } }
 
-pub fn Room.is_empty(self) -> Bool { @outboxes.is_empty() }
+pub fn Room.is_empty(self) -> Bool { @seats.is_empty() and @outboxes.is_empty() }
 
 pub fn Room.join(edit self, name: Str) -> MemberId fails JoinError {
   if @seats.has(name) { fail JoinError.name_taken }
   if @seats.size >= max_members { fail JoinError.room_full }
   @announce("{name} arrives.")
   member = @connect()
-  @seats[name] = Seat { member, key: Key.new(), silence: new_silence() }
+  @seats[name] = Seat { presence: :connected(member), key: Key.new(), silence: new_silence() }
   @tell_key(name)
   @tell(name, @view())
   member
 }
 
 pub fn Room.come_back(edit self, name: Str, key: Key) -> MemberId fails NoPlace {
-  if @seats.get(name)?.key != key { fail NoPlace {} }
-  @outboxes.swap_remove(@seat(name).member)
+  seat = @seats.get(name) else fail NoPlace {}
+  if seat.key != key or seat.is_overdue(Clock.monotonic()) { fail NoPlace {} }
+  if seat.presence is :connected(earlier) { @outboxes.swap_remove(earlier) }
   member = @connect()
-  @seat(name).member = member
+  @seat(name).presence = :connected(member)
   @seat(name).silence = new_silence()
   for other in @seats.keys() {
     @tell(other, if other == name { "Welcome back, {name}." } else { "{name} is back." })
@@ -108,7 +115,7 @@ fn new_silence() -> Silence { Silence { since: Clock.monotonic() } }
 
 fn Room.name_of(self, member: MemberId) -> Text? {
   for name, seat in @seats {
-    if seat.member == member { return name }
+    if seat.presence == :connected(member) { return name }
   }
 
   none
@@ -118,22 +125,35 @@ fn Room.is_playing(self, name: Str) -> Bool {
   @show is some(show) and show.cast.any(player => player.name == name)
 }
 
-// Called when a member's connection ends.
+// Gives up the connection's place, if it still has one.
 pub fn Room.leave(edit self, member: MemberId) {
   @outboxes.swap_remove(member)
   if @name_of(member) is some(name) { @unseat(name) }
 }
 
+// Called when a connection ends. Only a player's place is kept.
+pub fn Room.cut_off(edit self, member: MemberId) {
+  name = @name_of(member) else return @leave(member)
+  if not @is_playing(name) { return @leave(member) }
+  @outboxes.swap_remove(member)
+  @seat(name).presence = :away(Clock.monotonic() + away_time)
+  @announce("{name} is cut off. Their place is kept.")
+}
+
 // The place and the name are free at once, however long the goodbye takes to send.
 fn Room.put_out(edit self, name: Str, goodbye: Str) {
   @tell(name, goodbye)
-  @outbox(@seat(name).member).is_last = true
+  if @seat(name).presence is :connected(member) { @outbox(member).is_last = true }
   @unseat(name)
 }
 
-fn Room.unseat(edit self, name: Str) {
+fn Room.free_seat(edit self, name: Str) {
   @seats.retain((seated, _) => seated != name)
   @announce("{name} leaves.")
+}
+
+fn Room.unseat(edit self, name: Str) {
+  @free_seat(name)
   if not @is_playing(name) { return }
   edit show = @show else panic("a player has a show")
   had_turn = show.holder() == name
@@ -165,7 +185,8 @@ pub fn Room.act(edit self, member: MemberId, action: Action) {
 }
 
 fn Room.view(self) -> Text {
-  members = "In this room: {@seats.keys().join(", ")}."
+  names = @seats.map((name, seat) => if seat.presence is :away(_) { "{name} (away)" } else { name })
+  members = "In this room: {names.join(", ")}."
   show = @show
     else return "{members}\nType `start` when everyone is here. If you're alone, you'll play {understudy.name}."
   "{members}\nA show is on. Latecomers watch until the next.\n{narration.bills(show)}\n{narration.scene(show)}"
@@ -213,6 +234,7 @@ fn Room.miss_turn(edit self, name: Str) {
   was_warned = @seat(name).miss is :warned
   @seat(name).miss = :unwarned
   @play(name, :freeze)
+  if not @seats.has(name) { return }  // They were away, and left with the curtain.
   if was_warned {
     return @put_out(name, "You missed two turns in a row. Goodbye.")
   }
@@ -236,6 +258,7 @@ pub fn Room.end_show(edit self, message: Str) {
     if not @is_playing(name) { continue }
     @seat(name).silence = new_silence()
     @seat(name).miss = :clear
+    if @seat(name).presence is :away(_) { @free_seat(name) }
   }
 
   @show = none
@@ -248,6 +271,7 @@ fn Room.set_alarm(edit self, delay: Duration, cue: Cue) {
 
 pub fn Room.is_due(self, now: MonotonicTime) -> Bool {
   @is_alarm_due(now)
+    or @seats.any((_, seat) => seat.is_overdue(now))
     or @seats.any((name, seat) => seat.silence.due(now) is not none and not @is_playing(name))
 }
 
@@ -255,7 +279,21 @@ pub fn Room.is_due(self, now: MonotonicTime) -> Bool {
 pub fn Room.catch_up(edit self) {
   now = Clock.monotonic()
   if @is_alarm_due(now) { @ring_alarm() }
+  while @first_overdue(now) is some(name) { @unseat(name) }
   for name in @seats.keys() { @check_silence(name, now) }
+}
+
+// Players who were cut off within one tick still leave in that order, which can decide who wins.
+fn Room.first_overdue(self, now: MonotonicTime) -> Text? {
+  var first: Text? = none, earliest = now
+  for name, seat in @seats {
+    if seat.presence is :away(until) and until <= earliest {
+      first = name
+      earliest = until
+    }
+  }
+
+  first
 }
 
 fn Room.check_silence(edit self, name: Str, now: MonotonicTime) {
@@ -315,7 +353,9 @@ fn Room.outbox(self, member: MemberId) -> edit Outbox {
   @outboxes.get(member) else panic("a member's connection has an outbox")
 }
 
-fn Room.tell(edit self, name: Str, message: Str) { @outbox(@seat(name).member).add(message) }
+fn Room.tell(edit self, name: Str, message: Str) {
+  if @seat(name).presence is :connected(member) { @outbox(member).add(message) }
+}
 
 fn Room.announce(edit self, message: Str) {
   for name in @seats.keys() { @tell(name, message) }
@@ -337,9 +377,8 @@ pub fn Room.take_output(edit self, member: MemberId) -> Outbox {
 
   // A warning only counts from here, since a stalled connection may end with it still waiting.
   for _, edit seat in @seats {
-    if seat.miss is :unwarned and seat.member == member and outbox.text.contains(miss_warning) {
-      seat.miss = :warned
-    }
+    is_owed = seat.miss is :unwarned and seat.presence == :connected(member)
+    if is_owed and outbox.text.contains(miss_warning) { seat.miss = :warned }
   }
 
   replace(edit outbox, Outbox {})

@@ -1,6 +1,8 @@
 import random
 import tasks
-import ./stage { poles_where }
+import ./stage { Pole, Stage, poles_where }
+
+fn empty_poles(stage: Stage) -> List<Pole> { poles_where(pole => stage.plates[pole] is none) }
 
 test "a member who stops reading is cut off, and the others carry on" {
   var room = Room.new("main")
@@ -29,7 +31,7 @@ test "an alarm that came due just before a move doesn't cost the next player the
 
   // The timekeeper has seen that the room is due, but ann's move gets in first.
   stage = room.show?.stage else panic("no show is on")
-  room.act(ann, :go(poles_where(pole => stage.plates[pole] is none).first_items(1)))
+  room.act(ann, :go(empty_poles(stage).first_items(1)))
   expect room.take_output(bob).text.contains("Your plates now, bob!")
   room.catch_up()
   expect not room.has_output(bob)
@@ -242,6 +244,72 @@ test "a warning that never left the outbox doesn't count, until it's sent on com
   expect room.take_output(later).text.contains(miss_warning)
   room.sit_out_turn()
   expect room.take_output(later).text.ends_with("You missed two turns in a row. Goodbye.\n")
+}
+
+test "an away player can win, and leaves just after the curtain" {
+  var room = Room.new("main")
+  ann = room.join("ann")
+  bob = room.join("bob")
+  cy = room.join("cy")
+  room.act(ann, :start)
+  room.run_up_bills(17)
+  room.act(cy, :go(empty_poles(room.current_show().stage).first_items(1)))
+  room.cut_off(cy)
+  room.sit_out_turn()
+  expect room.take_output(bob).text.ends_with(
+    "The curtain falls.\nTake a bow, cy: you win!\nType `start` for another show.\ncy leaves.\n"
+  )
+  expect room.seats.keys() == ["ann", "bob"]
+}
+
+test "an away player whose miss ends the show leaves once, warned or not" {
+  var room = Room.new("main")
+  ann = room.join("ann")
+  bob = room.join("bob")
+  room.act(ann, :start)
+  room.sit_out_turn()
+  if each(false, true) { room.expect_warning(ann) }
+  room.run_up_bills(11)
+  room.cut_off(ann)
+  room.sit_out_turn()
+  expect room.take_output(bob).text.ends_with("Type `start` for another show.\nann leaves.\n")
+}
+
+test "a place is gone after exactly three minutes, even before the clock's next tick" {
+  var room = Room.new("main")
+  ann = room.join("ann")
+  room.act(ann, :start)
+  room.cut_off(ann)
+  _ = tasks.sleep(3m - 1ms)
+  room.cut_off(room.return_of("ann"))
+  _ = tasks.sleep(3m)
+  expect room.return_of("ann") fails NoPlace {}
+  room.catch_up()
+  expect room.is_empty()
+}
+
+test "of two players who are cut off within a tick, the later outlasts the other" {
+  var room = Room.new("main")
+  var players = [("ann", room.join("ann")), ("bob", room.join("bob"))]
+  room.act(players[0].1, :start)
+  eve = room.join("eve")
+  if each(false, true) { players.reverse() }
+  for (_, member) in players {
+    room.cut_off(member)
+    _ = tasks.sleep(1ms)
+  }
+
+  _ = tasks.sleep(3m)
+  room.catch_up()
+  expect room.take_output(eve).text.ends_with("""
+    {players[0].0} leaves.
+
+    The curtain falls.
+    Take a bow, {players[1].0}: you win!
+    Type `start` for another show.
+    {players[1].0} leaves.
+
+    """)
 }
 
 // A slow model of who keeps their place, which counts seconds and missed turns. It only asks the

@@ -88,7 +88,10 @@ fn relay(edit connection: listener.Connection, member: Member) {
       :act(action) => member.act(action)
       :help => connection.send("{narration.help()}\n")
       :blank => {}
-      :quit => return connection.send(farewell)
+      :quit => {
+        member.quit()
+        return connection.send(farewell)
+      }
     }
   }
 }

@@ -22,7 +22,7 @@ pub fn new() -> SharedState<State> { shared_state.new(State {}, State.visit_tabl
 
 // A connection's hold on a place, which is the only way to act under that name. It's given up
 // however the connection ends. Once the place has been taken over, its room may close before then.
-pub unique type Member { room: Text, id: MemberId } cleanup leave(room, id)
+pub unique type Member { room: Text, id: MemberId } cleanup cut_off(room, id)
 
 pub fn join(room: Str, name: Str) -> Member fails JoinError {
   Member { room, id: change_room(room, state => state.join(name)) }
@@ -33,7 +33,9 @@ pub fn come_back(room: Str, name: Str, typed_key: Str) -> Member fails NoPlace {
   Member { room, id: change_room(room, state => state.come_back(name, key)) }
 }
 
-fn leave(room: Str, id: MemberId) { change_room(room, state => state.leave(id)) }
+fn cut_off(room: Str, id: MemberId) { change_room(room, state => state.cut_off(id)) }
+
+pub fn Member.quit(self) { change_room(@room, room => room.leave(@id)) }
 
 // Changes a room, and wakes its members to send what they were told. A room that isn't there is
 // taken to be empty.

@@ -4,6 +4,7 @@ fn visit(room: Str, rooms_while_there: Int) {
   member = join(room, "bob")
   member.act(:start)
   expect room_count() == rooms_while_there
+  member.quit()
 }
 
 test "a room goes when its last member does, even in the middle of a show" with Theater = new() {
