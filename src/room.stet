@@ -131,10 +131,12 @@ pub fn Room.leave(edit self, member: MemberId) {
   if @name_of(member) is some(name) { @unseat(name) }
 }
 
-// Called when a connection ends. Only a player's place is kept.
-pub fn Room.cut_off(edit self, member: MemberId) {
+pub fn Room.away_count(self) -> Size { @seats.count((_, seat) => seat.presence is :away(_)) }
+
+// Called when a connection ends. Only a player's place is kept, and only if the server has room.
+pub fn Room.cut_off(edit self, member: MemberId, can_keep: Bool) {
   name = @name_of(member) else return @leave(member)
-  if not @is_playing(name) { return @leave(member) }
+  if not (can_keep and @is_playing(name)) { return @leave(member) }
   @outboxes.swap_remove(member)
   @seat(name).presence = :away(Clock.monotonic() + away_time)
   @announce("{name} is cut off. Their place is kept.")

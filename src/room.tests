@@ -254,7 +254,7 @@ test "an away player can win, and leaves just after the curtain" {
   room.act(ann, :start)
   room.run_up_bills(17)
   room.act(cy, :go(empty_poles(room.current_show().stage).first_items(1)))
-  room.cut_off(cy)
+  room.cut_off(cy, can_keep: true)
   room.sit_out_turn()
   expect room.take_output(bob).text.ends_with(
     "The curtain falls.\nTake a bow, cy: you win!\nType `start` for another show.\ncy leaves.\n"
@@ -270,7 +270,7 @@ test "an away player whose miss ends the show leaves once, warned or not" {
   room.sit_out_turn()
   if each(false, true) { room.expect_warning(ann) }
   room.run_up_bills(11)
-  room.cut_off(ann)
+  room.cut_off(ann, can_keep: true)
   room.sit_out_turn()
   expect room.take_output(bob).text.ends_with("Type `start` for another show.\nann leaves.\n")
 }
@@ -279,9 +279,9 @@ test "a place is gone after exactly three minutes, even before the clock's next 
   var room = Room.new("main")
   ann = room.join("ann")
   room.act(ann, :start)
-  room.cut_off(ann)
+  room.cut_off(ann, can_keep: true)
   _ = tasks.sleep(3m - 1ms)
-  room.cut_off(room.return_of("ann"))
+  room.cut_off(room.return_of("ann"), can_keep: true)
   _ = tasks.sleep(3m)
   expect room.return_of("ann") fails NoPlace {}
   room.catch_up()
@@ -295,7 +295,7 @@ test "of two players who are cut off within a tick, the later outlasts the other
   eve = room.join("eve")
   if each(false, true) { players.reverse() }
   for (_, member) in players {
-    room.cut_off(member)
+    room.cut_off(member, can_keep: true)
     _ = tasks.sleep(1ms)
   }
 

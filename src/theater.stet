@@ -1,19 +1,21 @@
 // The rooms that all connections share. A room exists while somebody is in it, so the listener's
-// limit on connections also limits this state.
-import shared_state { SharedState, Table, Visitor }
+// limit on connections, together with `max_away`, also limits this state.
+import shared_state { SharedState, Table, Tx, Visitor }
 import tasks
 import ./command { Action }
 import ./key { Key }
 import ./room { JoinError, MemberId, NoPlace, Outbox, Room, replaced }
 
 const clock_tick = 250ms
+const max_away = 1000
 const output_added = tasks.Notify.new()
 
 pub shared port Theater = SharedState<State>
 
 pub type State {
   rooms: Table<Text, Room> = Table(),
-  last_id: Int = 0,  // The highest that a room had given out when it closed.
+  away_count: Size = 0,  // In all the rooms.
+  last_id: Int = 0,      // The highest that a room had given out when it closed.
 }
 
 fn State.visit_tables(edit self, edit visitor: Visitor) { @rooms.visit(edit visitor) }
@@ -33,25 +35,39 @@ pub fn come_back(room: Str, name: Str, typed_key: Str) -> Member fails NoPlace {
   Member { room, id: change_room(room, state => state.come_back(name, key)) }
 }
 
-fn cut_off(room: Str, id: MemberId) { change_room(room, state => state.cut_off(id)) }
+fn cut_off(name: Str, id: MemberId) {
+  shared_state.change(Theater, (state, tx) => {
+    can_keep = state.away_count < max_away
+    state.change_room(edit tx, name, room => room.cut_off(id, can_keep))
+  })
+}
 
 pub fn Member.quit(self) { change_room(@room, room => room.leave(@id)) }
 
+fn change_room<R: Owned, E>(name: Str, change: fn(edit Room) -> R fails E) -> R fails E {
+  shared_state.change(Theater, (state, tx) => state.change_room(edit tx, name, change))
+}
+
 // Changes a room, and wakes its members to send what they were told. A room that isn't there is
 // taken to be empty.
-fn change_room<R: Owned, E>(name: Str, change: fn(edit Room) -> R fails E) -> R fails E {
-  shared_state.change(Theater, (state, tx) => {
-    if not state.rooms.has(name) { state.rooms.put(name, Room.new(name, state.last_id)) }
-    edit room = state.rooms.at_to_edit(name)
-    answer = change(edit room)
-    if room.is_empty() {
-      state.last_id = max(state.last_id, room.last_id)
-      state.rooms.remove(name)
-    }
+fn State.change_room<R: Owned, E>(
+  edit self,
+  edit tx: Tx,
+  name: Str,
+  change: fn(edit Room) -> R fails E,
+) -> R fails E {
+  if not @rooms.has(name) { @rooms.put(name, Room.new(name, @last_id)) }
+  edit room = @rooms.at_to_edit(name)
+  away_elsewhere = @away_count - room.away_count()
+  answer = change(edit room)
+  @away_count = away_elsewhere + room.away_count()
+  if room.is_empty() {
+    @last_id = max(@last_id, room.last_id)
+    @rooms.remove(name)
+  }
 
-    tx.wake_all(output_added.derive_from_text(name))
-    answer
-  })
+  tx.wake_all(output_added.derive_from_text(name))
+  answer
 }
 
 // Nobody is told anything, so nobody is woken.

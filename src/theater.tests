@@ -18,3 +18,41 @@ test "a room that opens again gives out none of its old ids" with Theater = new(
   ids = List.filled_by(3, _ => join("main", "ann").id)
   expect room_count() == 0 and Set.of(ids).size == 3
 }
+
+fn away_count() -> Int { shared_state.read(Theater, state => state.away_count) }
+
+// ann starts a show in that room and hangs up. Returns her key.
+fn start_and_hang_up(room: Str) -> Text {
+  member = join(room, "ann")
+  member.act(:start)
+  member.take_output().text.lines()[1].last_bytes(12)
+}
+
+fn is_kept(room: Str) -> Bool {
+  _ = start_and_hang_up(room)
+  shared_state.read(Theater, state => state.rooms.has(room))
+}
+
+test "1,000 places are kept, and one more for each player who comes back" with Theater = new() {
+  key = start_and_hang_up("first")
+  for i in 1..1000 { expect is_kept("r{i}") }
+  expect not is_kept("late")
+
+  _ann = come_back("first", "ann", key)
+  expect is_kept("late") and not is_kept("later")
+  expect room_count() == 1001 and away_count() == 1000
+}
+
+test "a kept place is free again, however its player goes" with Theater = new() {
+  bob = join("duet", "bob")
+  _ = start_and_hang_up("duet")
+  for i in 1..1000 { expect is_kept("r{i}") }
+  expect not is_kept("late")
+
+  bob.quit()  // That ends the show.
+  expect is_kept("late") and not is_kept("later")
+
+  _ = tasks.within(181s, keep_time)
+  expect away_count() == 0 and room_count() == 0
+  expect is_kept("later")
+}

@@ -21,6 +21,12 @@ fn main() {
   }
 
   with_server(least_memory, port => play_to_deaf_audiences(port))
+
+  // Kept places take no connection, so they have to fit beside the worst that connections can do.
+  with_server(least_memory, port => {
+    abandon_shows(port, 5000)
+    play_to_deaf_audiences(port)
+  })
 }
 
 // Runs a scenario against a server that has that much memory. Whatever its clients do, the server
@@ -99,6 +105,26 @@ fn play_to_deaf_audiences(port: net.Port) {
   for players in casts {
     for player in players { player.add("look\n".bytes) }
     play_to_the_end(players)
+  }
+}
+
+// Starts that many shows, each in a room of its own, and hangs up on them. Just 1,000 are kept.
+fn abandon_shows(port: net.Port, count: Int) {
+  back_lines = List.filled_by(count, i => {
+    player = join(port, "longestpossible0", "abandoned{i.zero_pad(7)}")
+    player.add("key\nstart\n".bytes)
+    screen = read_until(player, ["> Type `go`"])
+    line =
+      screen.lines().first_where(text => text.starts_with("back ")) else panic("no key was sent")
+    Text(line)
+  })
+
+  for (i, answer) in [(1000, "No place"), (count - 1, "No place"), (999, "Welcome back")] {
+    client = net.connect("127.0.0.1", port)
+    client.add("{back_lines[i]}\n".bytes)
+    if not read_until(client, ["No place", "Welcome back"]).contains(answer) {
+      panic("player {i} should have been told: {answer}")
+    }
   }
 }
 
