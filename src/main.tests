@@ -1039,3 +1039,60 @@ test "each cut has its own three minutes, whatever ends the connection" with sce
     expect_at(cut, 3m, "cy", "dee leaves.\n")
   })
 }
+
+test "a move that races a takeover is played at most once, and never after it" with scenarios {
+  with_server(() => {
+    pole = empty_pole(start_show(["ann", "bob"]))
+    var lines = [("ann", "go {pole}\nquit\n"), ("second", back_line("ann"))]
+    _ = receive("second")
+    if each(false, true) { lines.reverse() }
+    _ = simulate(only: [], () => tasks.map(lines, ((name, line)) => send(name, line)))
+
+    (before, after) = receive("bob").cut_text("ann is back.\n")
+    if after is some(rest) {
+      expect rest == "" and not before.contains("ann leaves.")
+      expect send("second", "look\n").contains("Your plates now, ann!") == (before == "")
+    } else {
+      expect before.count("ann takes over.") == 1 and before.contains("ann leaves.\n")
+    }
+  })
+}
+
+test "coming back as the three minutes run out either keeps the place or is refused"
+    with scenarios {
+  with_server(() => {
+    _ = start_show(["ann", "bob", "cy"])
+    line = back_line("cy")
+    _ = receive("second")
+    close("cy")
+    wait(3m + 1ms * each(-300, -1, 0, 1, 300))
+    lines = [("second", line), ("newcomer", "join cy\n")]
+    replies = simulate(only: [], () => tasks.map(lines, ((name, text)) => send(name, text)))
+
+    wait(1s)
+    screen = receive("bob")
+    is_back = replies[0].starts_with("Welcome back, cy.\n")
+    expect is_back or replies[0] == no_place
+    expect screen.contains("cy is back.\n") == is_back
+    expect screen.contains("cy leaves.\n") == not is_back
+    expect not (is_back and replies[1].contains("In this room"))
+  })
+}
+
+test "a player who is dropped for not reading is away, and hasn't been warned" with scenarios {
+  with_server(() => {
+    _ = start_show(["ann", "bob"])
+    line = back_line("bob")
+    hand_on("ann")
+    wait(110s)
+    _ = write_bytes("bob", "help\n".repeat(60), 0s)  // The replies fill his socket.
+    wait(65s)
+    screen = receive("ann")
+    expect screen.contains("\nbob is charged ") and screen.ends_with("bob {cut_notice}")
+
+    hand_on("ann")
+    wait(121s)
+    expect receive("ann").contains("\nbob is charged ")
+    expect dial("second", line).ends_with(miss_warning)
+  })
+}

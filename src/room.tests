@@ -313,35 +313,67 @@ test "of two players who are cut off within a tick, the later outlasts the other
 }
 
 // A slow model of who keeps their place, which counts seconds and missed turns. It only asks the
-// room whose turn it is and whether a show is on.
-type Model { guests: Map<Text, Guest> = Map(), turn_seconds: Int = 0, seen: Set<Text> = Set() }
-data Guest { id: MemberId, is_playing: Bool = false, misses: Int = 0, silent_seconds: Int = 0 }
+// room what the show looks like, and whether one is on.
+type Model {
+  guests: Map<Text, Guest> = Map(),
+  turn: (Text, Stage)? = none,
+  turn_seconds: Int = 0,
+  seen: Set<Text> = Set(),
+}
+
+// `id` is their latest connection, which has ended if they're away.
+data Guest {
+  id: MemberId,
+  key: Text,
+  is_playing: Bool = false,
+  has_miss: Bool = false,
+  is_warned: Bool = false,
+  silent_seconds: Int = 0,
+  away_seconds: Int? = none,
+}
 
 const notices: List<Text> = ["Miss your next", "You missed two", "Still there?", "You were silent"]
+const absences: List<Text> = ["came back", "came back on their turn", "stayed away"]
 
-// Expects each guest to have been sent just the notice that's due, and lets go of those put out.
+fn Model.forget(edit self, name: Str) { @guests.retain((other, _) => other != name) }
+
+// Expects each guest to have been sent just the notice that's due and nobody else's key, and lets
+// go of those put out.
 fn Model.check(edit self, edit room: Room, due: Map<Text, Text>) {
   for name in @guests.keys() {
-    id = @guests[name].id
-    outbox = room.take_output(id)
+    guest = copy @guests[name]
     notice = due.get(name) else ""
+    if guest.away_seconds is some(seconds) {
+      if seconds == 180 { @seen.add("stayed away") }
+      if seconds == 180 or notice == "You missed two" or room.show is none { @forget(name) }
+      continue
+    }
+
+    outbox = room.take_output(guest.id)
     for other in notices {
       expect outbox.text.count(other) == if other == notice { 1 } else { 0 }
     }
 
+    expect @guests.all((other, owner) => other == name or not outbox.text.contains(owner.key))
     expect outbox.is_last == (notice == "You missed two" or notice == "You were silent")
     if notice != "" { @seen.add(notice) }
-    if outbox.text.contains("\n\n+---") { @turn_seconds = 0 }
+    if notice == "Miss your next" { @guests[name].is_warned = true }
     if outbox.is_last {
-      @guests.retain((other, _) => other != name)
-      room.leave(id)
+      @forget(name)
+      room.cut_off(guest.id, can_keep: true)
     }
   }
 
   expect room.seats.keys() == @guests.keys()
+  expect room.away_count() == @guests.count((_, guest) => guest.away_seconds is not none)
+  expect room.is_empty() == @guests.is_empty()
   for _, edit guest in @guests {
-    if guest.is_playing and room.show is none { guest = Guest { id: guest.id } }
+    if guest.is_playing and room.show is none { guest = Guest { id: guest.id, key: guest.key } }
   }
+
+  turn = room.show.map(show => (show.holder(), show.stage))
+  if turn != @turn { @turn_seconds = 0 }
+  @turn = turn
 }
 
 fn Model.pass_ten_seconds(edit self, edit room: Room) {
@@ -353,13 +385,17 @@ fn Model.pass_ten_seconds(edit self, edit room: Room) {
   var due = Map<Text, Text>()
   for name, edit guest in @guests {
     guest.silent_seconds += 10
+    guest.away_seconds = guest.away_seconds.map(seconds => seconds + 10)
     if not guest.is_playing {
       if guest.silent_seconds == 540 { due[name] = "Still there?" }
       if guest.silent_seconds == 600 { due[name] = "You were silent" }
-    } else if before?.holder() == name and @turn_seconds == 120 {
-      guest.misses += 1
-      if guest.misses == 2 { due[name] = "You missed two" }
-      if guest.misses == 1 and room.show is not none { due[name] = "Miss your next" }
+    } else if before is some(show) and show.holder() == name and @turn_seconds == 120 {
+      guest.has_miss = true
+      if guest.is_warned {
+        due[name] = "You missed two"
+      } else if show.cast[show.turn].bill + show.stage.worth() < 40 {
+        due[name] = "Miss your next"
+      }
     }
   }
 
@@ -374,6 +410,33 @@ fn Model.pass_ten_seconds(edit self, edit room: Room) {
   @check(edit room, due)
 }
 
+fn Model.hang_up(edit self, edit room: Room, name: Str, can_keep: Bool) {
+  room.cut_off(@guests[name].id, can_keep)
+  if @guests[name].is_playing and can_keep { @guests[name].away_seconds = 0 } else { @forget(name) }
+  @check(edit room, Map())
+}
+
+// The guest comes back, whether or not they were away, and then their old connection ends.
+fn Model.come_back(edit self, edit room: Room, name: Str) {
+  edit guest = @guests[name]
+  earlier = guest.id
+  guest.id = room.come_back(name, Key.parse(guest.key) else panic("that isn't a key"))
+  room.cut_off(earlier, can_keep: true)
+
+  is_holder = room.show?.holder() == name
+  welcome = room.outbox(guest.id).text
+  expect welcome.ends_with("You have {120 - @turn_seconds} seconds left.\n") == is_holder
+  if guest.away_seconds is not none {
+    @seen.add(if is_holder { "came back on their turn" } else { "came back" })
+  }
+
+  guest.away_seconds = none
+  guest.silent_seconds = 0
+  var due = Map<Text, Text>()
+  if guest.has_miss { due[name] = "Miss your next" }
+  @check(edit room, due)
+}
+
 // The guest sends a line, which is a blank one if there's no action.
 fn Model.send(edit self, edit room: Room, name: Str, action: Action?) {
   edit guest = @guests[name]
@@ -382,18 +445,22 @@ fn Model.send(edit self, edit room: Room, name: Str, action: Action?) {
   had_show = room.show is not none
   if action is some(sent) { room.act(guest.id, sent) }
   reply = room.outbox(guest.id).text
-  if reply.contains("{name} takes over") or reply.contains("{name} challenges") { guest.misses = 0 }
+  if reply.contains("{name} takes over") or reply.contains("{name} challenges") {
+    guest.has_miss = false
+    guest.is_warned = false
+  }
+
   if action is some(:start) and not had_show {
-    for _, edit player in @guests { player = Guest { id: player.id, is_playing: true } }
+    for _, edit player in @guests { player.is_playing = true }
   }
 
   @check(edit room, Map())
 }
 
-test "members are warned and put out just when a slow model says" (seed: u32) {
+test "members are warned, kept and put out just when a slow model says" (seed: u32) {
   var rng = random.new(seed), room = Room.new("main"), model = Model {}
   for step in 0..20_000 {
-    if step >= 1500 and model.seen.size == notices.size { break }
+    if step >= 1500 and model.seen.size == notices.size + absences.size { break }
     anyone = ["ann", "bob", "cy", "dee"][rng.below(4)]
     name = if rng.chance(0.5) and room.show is some(show) { show.holder() } else { Text(anyone) }
     if name == "Wobbles" or rng.chance(0.1) {
@@ -401,22 +468,30 @@ test "members are warned and put out just when a slow model says" (seed: u32) {
         model.pass_ten_seconds(edit room)
       }
     } else if not model.guests.has(name) {
-      model.guests[name] = Guest { id: room.join(name) }
+      id = room.join(name)
+      model.guests[name] = Guest { id, key: room.seat(name).key.text() }
       model.check(edit room, Map())
+    } else if model.guests[name].away_seconds is not none {
+      if rng.chance(0.2) { model.come_back(edit room, name) }
+    } else if rng.chance(0.02) {
+      model.come_back(edit room, name)
+    } else if rng.chance(0.05) {
+      model.hang_up(edit room, name, can_keep: rng.chance(0.9))
     } else if rng.chance(0.02) {
       room.leave(model.guests[name].id)
-      model.guests.retain((other, _) => other != name)
+      model.forget(name)
       model.check(edit room, Map())
     } else {
-      model.send(edit room, name, match rng.below(20) {
+      model.send(edit room, name, match rng.below(21) {
         0 => :start
         1 | 2 => none
         3 | 4 => :look
         5..=7 => :challenge
+        8 => :key
         else => :go(rng.sample(poles_where(_ => true), rng.between(1, 2)))
       })
     }
   }
 
-  expect model.seen.size == notices.size
+  expect model.seen.size == notices.size + absences.size
 }
