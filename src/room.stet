@@ -52,6 +52,35 @@ type Miss = clear | unwarned | warned
 data Alarm { at: MonotonicTime, cue: Cue }
 type Cue = hurry | freeze | understudy_moves
 
+spec fn has_place(room: Room, member: MemberId) -> Bool {
+  any _, seat in room.seats { seat.presence == :connected(member) }
+}
+
+// Whether a seat that has gone was an away player's, whose show is now over.
+spec fn left_with_curtain(seat: Seat, after: Room) -> Bool {
+  seat.presence is :away(_) and after.show is none
+}
+
+// That member has gone, nobody else has unless they left with the curtain, and no bill has changed.
+spec fn leaves_alone(before: Room, after: Room, name: Str) -> Bool {
+  not after.seats.has(name)
+    and (every other, seat in before.seats {
+      other == name or after.seats.has(other) or left_with_curtain(seat, after)
+    })
+    and if after.show is some(later) {
+      before.show is some(earlier) and every player in later.cast { earlier.cast.has(player) }
+    }
+}
+
+// The show, its bills and its clock are as they were, and so is everyone's key and miss.
+spec fn gains_nothing(before: Room, after: Room) -> Bool {
+  identical(after.show, before.show)
+    and after.alarm == before.alarm
+    and every name, seat in before.seats {
+      after.seats.get(name) is some(kept) and kept.key == seat.key and kept.miss == seat.miss
+    }
+}
+
 pub type JoinError = name_taken | room_full
 pub data NoPlace {}
 
@@ -72,6 +101,25 @@ pub fn Room.join(edit self, name: Str) -> MemberId fails JoinError {
 }
 
 pub fn Room.come_back(edit self, name: Str, key: Key) -> MemberId fails NoPlace {
+  // Nobody takes a place without its key, and an open connection doesn't stand in the key's way.
+  claim if succeeds { (old @seats).get(name)?.key == key }
+  claim if (old @seats).get(name) is some(own)
+      and own.key == key
+      and own.presence is :connected(_) {
+    succeeds
+  }
+
+  claim if fails { identical(self, old self) }
+  claim gains_nothing(old self, self)
+
+  // The new connection gets that place alone, and has it to itself.
+  claim if succeeds {
+    every other, before in old @seats {
+      @seats.get(other)?.presence
+        == if other == name { :connected(result) } else { before.presence }
+    }
+  }
+
   seat = @seats.get(name) else fail NoPlace {}
   if seat.key != key or seat.is_overdue(Clock.monotonic()) { fail NoPlace {} }
   if seat.presence is :connected(earlier) { @outboxes.swap_remove(earlier) }
@@ -135,6 +183,20 @@ pub fn Room.away_count(self) -> Size { @seats.count((_, seat) => seat.presence i
 
 // Called when a connection ends. Only a player's place is kept, and only if the server has room.
 pub fn Room.cut_off(edit self, member: MemberId, can_keep: Bool) {
+  // A player whose place is kept gains nothing by it.
+  claim if can_keep
+      and old @show is some(show)
+      and (every name, seat in old @seats {
+        if seat.presence == :connected(member) { show.cast.map(player => player.name).has(name) }
+      }) {
+    gains_nothing(old self, self)
+  }
+
+  // The end of a connection that has been replaced affects nobody.
+  claim if not has_place(old self, member) {
+    identical(self, Room { ..old self, outboxes: @outboxes })
+  }
+
   name = @name_of(member) else return @leave(member)
   if not (can_keep and @is_playing(name)) { return @leave(member) }
   @outboxes.swap_remove(member)
@@ -144,18 +206,20 @@ pub fn Room.cut_off(edit self, member: MemberId, can_keep: Bool) {
 
 // The place and the name are free at once, however long the goodbye takes to send.
 fn Room.put_out(edit self, name: Str, goodbye: Str) {
+  claim leaves_alone(old self, self, name)
+
   @tell(name, goodbye)
   if @seat(name).presence is :connected(member) { @outbox(member).is_last = true }
   @unseat(name)
 }
 
-fn Room.free_seat(edit self, name: Str) {
-  @seats.retain((seated, _) => seated != name)
-  @announce("{name} leaves.")
-}
+fn Room.announce_exit(edit self, name: Str) { @announce("{name} leaves.") }
 
 fn Room.unseat(edit self, name: Str) {
-  @free_seat(name)
+  claim leaves_alone(old self, self, name)
+
+  @seats.retain((seated, _) => seated != name)
+  @announce_exit(name)
   if not @is_playing(name) { return }
   edit show = @show else panic("a player has a show")
   had_turn = show.holder() == name
@@ -173,8 +237,15 @@ pub fn Room.hear(edit self, member: MemberId) {
 pub fn Room.act(edit self, member: MemberId, action: Action) {
   // Nothing that anyone types puts a member out, or counts as a missed turn.
   claim every name, before in old @seats {
-    @seats.get(name) is some(after) and (after.miss == before.miss or after.miss is :clear)
+    if @seats.get(name) is some(after) {
+      after.miss == before.miss or after.miss is :clear
+    } else {
+      left_with_curtain(before, self)
+    }
   }
+
+  // Only a place's current connection can act for it.
+  claim if not has_place(old self, member) { identical(self, old self) }
 
   name = @name_of(member) else return  // They lost their place while this line was on its way.
   match action {
@@ -206,6 +277,18 @@ fn Room.start(edit self, name: Str) {
 fn fresh_seed() -> Int { Random.below(Int.max_value()) }
 
 fn Room.play(edit self, name: Str, move: Move) {
+  // Everyone stays as they were, connected or away, unless the curtain falls while they're away.
+  claim every other, seat in old @seats {
+    @seats.get(other)?.presence == seat.presence
+      or (not @seats.has(other) and left_with_curtain(seat, self))
+  }
+
+  // A missed turn changes nobody else's bill.
+  claim if move is :freeze and @show is some(after) {
+    old @show is some(before)
+      and every player in after.cast { player.name == name or before.cast.has(player) }
+  }
+
   edit show = @show else return @tell(name, "No show is on. Type `start` to begin one.")
   previous = show.previous()
 
@@ -223,9 +306,13 @@ fn Room.play(edit self, name: Str, move: Move) {
 }
 
 fn Room.miss_turn(edit self, name: Str) {
-  // Only this player can lose their place, and they do just if they've been warned.
+  // Only this player can be put out, and they are just if they've been warned.
   claim every other, seat in old @seats {
-    @seats.has(other) == not (other == name and seat.miss is :warned)
+    if other == name and seat.miss is :warned {
+      not @seats.has(other)
+    } else {
+      @seats.has(other) or left_with_curtain(seat, self)
+    }
   }
 
   // Nobody else's bill changes.
@@ -235,7 +322,13 @@ fn Room.miss_turn(edit self, name: Str) {
 
   was_warned = @seat(name).miss is :warned
   @seat(name).miss = :unwarned
+  prove every other, seat in old @seats { @seats.get(other)?.presence == seat.presence }
   @play(name, :freeze)
+  prove every other, seat in old @seats {
+    @seats.get(other)?.presence == seat.presence
+      or (not @seats.has(other) and left_with_curtain(seat, self))
+  }
+
   if not @seats.has(name) { return }  // They were away, and left with the curtain.
   if was_warned {
     return @put_out(name, "You missed two turns in a row. Goodbye.")
@@ -255,16 +348,37 @@ fn Room.next_scene(edit self) {
 }
 
 pub fn Room.end_show(edit self, message: Str) {
-  @announce("\n{message}")
-  for name in @seats.keys() {
-    if not @is_playing(name) { continue }
-    @seat(name).silence = new_silence()
-    @seat(name).miss = :clear
-    if @seat(name).presence is :away(_) { @free_seat(name) }
+  // Everyone stays but those who are away, and no miss outlasts the show.
+  claim @show is none and every name, _ in @seats { (old @seats).has(name) }
+  claim every name, before in old @seats {
+    if before.presence is :away(_) {
+      not @seats.has(name)
+    } else {
+      @seats.get(name) is some(after) and after.presence == before.presence and after.miss is :clear
+    }
   }
 
+  @announce("\n{message}")
+  for name in @seats.keys() {
+    if @is_playing(name) { @seat(name).silence = new_silence() }
+  }
+
+  for _, edit seat in @seats { seat.miss = :clear }
   @show = none
   @alarm = none
+  @dismiss_absent()
+}
+
+fn Room.dismiss_absent(edit self) {
+  claim every name, seat in @seats {
+    (old @seats).get(name) == seat and seat.presence is :connected(_)
+  }
+
+  claim every name, seat in old @seats { seat.presence is :away(_) or @seats.get(name) == seat }
+
+  absent = @seats.keys().filter(name => @seat(name).presence is :away(_))
+  @seats.retain((_, seat) => seat.presence is :connected(_))
+  for name in absent { @announce_exit(name) }
 }
 
 fn Room.set_alarm(edit self, delay: Duration, cue: Cue) {
@@ -287,15 +401,22 @@ pub fn Room.catch_up(edit self) {
 
 // Players who were cut off within one tick still leave in that order, which can decide who wins.
 fn Room.first_overdue(self, now: MonotonicTime) -> Text? {
-  var first: Text? = none, earliest = now
-  for name, seat in @seats {
-    if seat.presence is :away(until) and until <= earliest {
-      first = name
-      earliest = until
-    }
+  claim if result is some(name) {
+    @seats.get(name)?.presence is some(:away(until)) and until <= now
   }
 
-  first
+  claim if result is none {
+    every _, seat in @seats { not seat.is_overdue(now) }
+  }
+
+  deadlines = @seats.filter_map((name, seat) => if seat.presence is :away(until) {
+    (name, until)
+  } else {
+    none
+  })
+
+  (name, until) = try deadlines.min_by(deadline => deadline.1)
+  if until <= now { name } else { none }
 }
 
 fn Room.check_silence(edit self, name: Str, now: MonotonicTime) {
@@ -329,6 +450,7 @@ fn Room.ring_alarm(edit self) {
   // The turn clock only puts out a holder whose time is up, and who has been warned.
   claim every name, seat in old @seats {
     @seats.has(name)
+      or left_with_curtain(seat, self)
       or (seat.miss is :warned and old @show?.holder() == name and old @alarm?.cue == :freeze)
   }
 
@@ -375,6 +497,14 @@ pub fn Room.has_output(self, member: MemberId) -> Bool {
 }
 
 pub fn Room.take_output(edit self, member: MemberId) -> Outbox {
+  // A player is only marked as warned when their own connection is handed the warning.
+  claim every name, before in old @seats {
+    @seats.get(name)?.miss == before.miss
+      or (before.miss is :unwarned
+        and before.presence == :connected(member)
+        and result.text.contains(miss_warning))
+  }
+
   edit outbox = @outboxes.get(member) else return replaced
 
   // A warning only counts from here, since a stalled connection may end with it still waiting.
