@@ -322,7 +322,6 @@ fn Room.miss_turn(edit self, name: Str) {
 
   was_warned = @seat(name).miss is :warned
   @seat(name).miss = :unwarned
-  prove every other, seat in old @seats { @seats.get(other)?.presence == seat.presence }
   @play(name, :freeze)
   prove every other, seat in old @seats {
     @seats.get(other)?.presence == seat.presence

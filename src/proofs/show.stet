@@ -14,6 +14,8 @@ proof fn rescue_is_shown(stage: Stage, route: [Pole], new_plate: Crockery, event
   }
 
   prove is_punctual(stage, route)
+
+  // So the route that players read off the spins is the one that was found.
   prove spins(events).map(spin => spin.pole) == route
 
   prove duration(stage.performer, route) <= rescue.wobble_beats
