@@ -1,7 +1,11 @@
 # Notes
 
 ## Open questions
-None.
+- Should a wobbling stage ever come back to the player who handed it on? Say bob hands one to ann, cy
+  joins the show, and ann leaves. bob is next, and would pay for his own challenge even if he was right,
+  against rule 1. For now that round is called off. Its stage could go to cy instead.
+- Should someone who has left a show be able to `play` in it again? For now they can, at the largest
+  bill. So whoever already owes the most can dodge a charge for nothing, by `quit`, `join` and `play`.
 
 ## Rules that must always hold
 1. My challenge wins exactly when no route reaches all the wobbling plates in time.
@@ -11,7 +15,8 @@ None.
 4. Every plate slows on every beat, and one that has fallen stays down.
 5. Only the loser of a round pays, once, and just what the crockery is worth.
 6. Nobody moves on my turn, and a move that's refused changes nothing.
-7. When somebody else challenges, I only pay if I handed that stage on, no matter who has left.
+7. When somebody else challenges, I only pay if I handed that stage on, no matter who has left or
+   joined the show.
 8. A client that doesn't read what it's sent can't cost me my connection.
 9. If I play each of my turns in time, I'm never put out during the show.
 10. I'm never put out for missed turns or for silence in a room without being warned first.
@@ -20,13 +25,17 @@ None.
     time plays for me.
 13. Being cut off and coming back never buys me time or gets me out of a charge.
 14. Clients that start shows and hang up, however many, can't run the server out of memory.
+15. When someone joins the show, it's still the same player's turn, with the same stage and the same
+    time left, and the others keep their order and their bills.
+16. Nobody joins a show owing less than anyone has owed in it.
 
 ## Other rules that a player would notice
 - Beats pass only while a route is walked, and not while a player thinks.
 - A round opens with one fresh plate of each kind on random poles. Each new plate's kind is random,
   and is shown before the turn.
 - A player starts from where the last one stopped.
-- Turns go round in the order of joining, and pass on after every move, even one that ends a round.
+- A show's turns go round in the order of joining the room, and pass on after every move, even one that
+  ends a round.
 - A route visits each pole once at most. On a stage with no empty pole, it only respins, at least once.
 - An illegal route is refused and can be typed again. A legal one that's too slow is played, up to
   the first fall, and costs the stage as it was inherited, without the new plate.
@@ -49,10 +58,17 @@ None.
 - Someone who is put out is told why, and their connection is closed. Their place and their name are
   free at once, even if they have yet to read that, and nothing more that they send is played.
 - Players who tie for the smallest bill share the win.
-- Anyone who joins during a show watches until the next, and counts toward the room's eight.
+- Anyone who joins the room during a show watches until they type `play` or the next show starts, and
+  counts toward the room's eight. Wobbles doesn't count, so a show can have nine players.
+- `play` gives a watcher the last place in this show's order, after Wobbles if it's playing, and the
+  largest bill that anyone has reached in this show, even someone who has left. The room is told that
+  in one line, and the turn goes on. From then on they're a player like any other.
+- `play` is refused, and changes nothing, with no show on or from a player. `join`, `look` and `back`
+  only suggest it to a watcher.
 - Leaving forfeits the show, and the last player left wins it. If the leaver had just handed on a
   wobbling stage, the round is called off and nobody pays. A route that arrives just after is judged on
-  the new stage. If it was the leaver's turn, the next player inherits the stage.
+  the new stage. If it was the leaver's turn, the next player inherits the stage. But if the show goes
+  on, and that would give them a wobbling stage that they handed on themselves, the round is called off.
 - Each `join` gets a new key of 12 random lower-case letters and digits, which lasts as long as the
   place. The member is told their `back NAME ROOM KEY` line before anything else, and again by `key`.
 - A player whose connection ends, other than by `quit` or being put out, is away. Anyone who isn't
