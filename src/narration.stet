@@ -101,30 +101,34 @@ fn announcement(stage: Stage) -> Text {
   if plates.is_empty() { "Nothing is wobbling." } else { "Wobbling: {plates.join(", ")}." }
 }
 
-// What came of a move by `player`, who was handed the stage by `previous`.
-pub fn move(player: Str, previous: Str, report: Report) -> Text {
-  story = outcome(player, previous, report.outcome)
+// What came of a move by `player`, who was handed the stage by `giver` unless it opened the round.
+pub fn move(player: Str, giver: Str?, report: Report) -> Text {
+  story = outcome(player, giver, report.outcome)
   if report.charge is some(charge) { "{story}\n{invoice(charge)}" } else { story }
 }
 
-fn outcome(player: Str, previous: Str, ending: Outcome) -> Text {
-  challenge = "{player} challenges {previous}: \"Nobody could save those!\""
+fn outcome(player: Str, giver: Str?, ending: Outcome) -> Text {
   match ending {
     :handed_on(events) | :dropped(events) => "{player} takes over.\n{commentary(events)}"
     :rescued(events) => """
-      {challenge}
+      {challenge(player, giver)}
       The stage manager strolls on.
       {commentary(events)}
       Every wobbling plate was reached in time, so the challenge fails.
       """
     :unsavable(attempt) => """
-      {challenge}
+      {challenge(player, giver)}
       The stage manager dashes for the most urgent plate.
       {commentary(attempt)}
       No other route reaches them all either, so the challenge succeeds.
       """
     :froze => "{player} freezes in the spotlight, and everything comes down. CRASH!"
   }
+}
+
+fn challenge(player: Str, giver: Str?) -> Text {
+  target = giver else panic("an opening stage can't be challenged")
+  "{player} challenges {target}: \"Nobody could save those!\""
 }
 
 fn commentary(events: [Event]) -> Text {

@@ -290,11 +290,11 @@ fn Room.play(edit self, name: Str, move: Move) {
   }
 
   edit show = @show else return @tell(name, "No show is on. Type `start` to begin one.")
-  previous = show.previous()
+  giver = show.handed_on_by
 
   // allow(slow-guard): checking that the show isn't over looks at eight bills at most.
   report = show.play(name, move) catch reason { return @tell(name, narration.refusal(reason)) }
-  var story = "\n" + narration.move(name, previous, report)
+  var story = "\n" + narration.move(name, giver, report)
   if report.charge is not none {
     story.add("\n{narration.bills(show)}")
     if not show.is_over() { story.add("\n\nThe stage is swept for a new round.") }

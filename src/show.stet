@@ -20,8 +20,8 @@ pub type Show {
   pub readonly turn: Size,
   pub readonly stage: Stage,
   pub readonly next_plate: Crockery,
+  pub readonly handed_on_by: Text? = none,  // Whoever walked last in this round.
   rng: random.Rng,
-  handed_on_by: ProofOnly<Text?> = proof_only(none),  // Whoever walked last in this round.
 }
   claim @turn < @cast.size
   claim every a, one in @cast {
@@ -29,10 +29,12 @@ pub type Show {
   }
   claim every pole: Pole { not @stage.has_fallen(pole) }
 
-  // No matter who has left, a wobbling stage came from the player who now sits before the holder.
+  // Whoever handed on a wobbling stage is still here to answer for it, and to somebody else.
   claim if wobbles(@stage) {
-    @handed_on_by == @cast[(@turn - 1).floor_mod(@cast.size)].name
+    any player in @cast { @handed_on_by == player.name }
   }
+
+  claim if wobbles(@stage) and @cast.size >= 2 { @handed_on_by != @cast[@turn].name }
 
 spec fn wobbles(stage: Stage) -> Bool {
   any pole: Pole { 0 < stage.beats_left(pole) <= rescue.wobble_beats }
@@ -93,18 +95,7 @@ fn draw_plate(edit rng: random.Rng) -> Crockery { Crockery.all[rng.below(Crocker
 // The player whose turn it is.
 pub fn Show.holder(self) -> Text { @cast[@turn].name }
 
-// The player who handed the stage on, unless the round has just opened.
-pub fn Show.previous(self) -> Text {
-  claim if wobbles(@stage) { @handed_on_by == result }
-
-  @cast[@previous_seat()].name
-}
-
 fn Show.next_seat(self) -> Size { (@turn + 1) % @cast.size }
-
-fn Show.previous_seat(self) -> Size {
-  if @turn == 0 { @cast.size - 1 } else { @turn - 1 }
-}
 
 pub fn Show.is_over(self) -> Bool {
   claim result == (@cast.size == 1 or any player in @cast { player.bill >= 40 })
@@ -167,7 +158,7 @@ pub fn Show.play(edit self, name: Str, move: Move) -> Report fails Refusal {
   claim never panics except ["deep recursion"]
 
   // The holder may challenge any wobbling stage, and pays if any route would save it. If none
-  // would, the player before them pays.
+  // would, the player who handed it on pays.
   claim if move is :challenge and name == (old @cast)[old @turn].name and wobbling.size > 0 {
     succeeds
   }
@@ -176,8 +167,9 @@ pub fn Show.play(edit self, name: Str, move: Move) -> Report fails Refusal {
     if any route: [Pole] { rescue.saves(old @stage, route, wobbling) } {
       only_charges(old self, self, result, old @turn) and result.outcome is :rescued(_)
     } else {
-      only_charges(old self, self, result, (old @turn - 1).floor_mod(@cast.size))
-        and result.outcome is :unsavable(_)
+      result.outcome is :unsavable(_) and any seat, giver in old @cast {
+        old @handed_on_by == giver.name and only_charges(old self, self, result, seat)
+      }
     }
   }
 
@@ -262,7 +254,7 @@ fn Show.take_over(edit self, route: [Pole]) -> Report fails Refusal {
     return @lose_round(@turn, :dropped(until_first_fall(events)))
   }
 
-  walker: ProofOnly<Text?> = proof_only(@holder())
+  walker = @holder()
   @turn = @next_seat()
   @stage = stage
   @handed_on_by = walker
@@ -295,7 +287,9 @@ fn Show.challenge(edit self) -> Report fails Refusal {
   // Every route fails, so show the players how the obvious one does.
   events = walk(edit stage, wobbling, @next_plate)
   proof wobbling_plate_falls_first(@stage, @next_plate, stage, events)
-  @lose_round(@previous_seat(), :unsavable(until_first_fall(events)))
+  giver = @cast.find_where(player => @handed_on_by == player.name)
+    else panic("a round is called off if its stage's giver leaves")
+  @lose_round(giver, :unsavable(until_first_fall(events)))
 }
 
 fn Show.lose_round(edit self, seat: Size, take outcome: Outcome) -> Report {
@@ -310,7 +304,7 @@ fn Show.lose_round(edit self, seat: Size, take outcome: Outcome) -> Report {
   charge = Charge { loser: @cast[seat].name, plates, dollars: @stage.worth() }
   @cast[seat].bill += charge.dollars
   @stage = opening_stage(edit @rng)
-  @handed_on_by = proof_only(none)
+  @handed_on_by = none
   @turn = @next_seat()
   Report { outcome, charge }
 }
@@ -339,12 +333,12 @@ pub fn Show.withdraw(edit self, name: Str) -> Bool {
   claim @next_plate == old @next_plate
 
   seat = @cast.find_where(player => player.name == name) else return false
-  is_called_off = seat == @previous_seat() and not rescue.wobbling(@stage).is_empty()
+  is_called_off = @handed_on_by == name and not rescue.wobbling(@stage).is_empty()
   _ = @cast.remove(seat)
   @turn = if seat < @turn { @turn - 1 } else { @turn % @cast.size }
   if is_called_off {
     @stage = opening_stage(edit @rng)
-    @handed_on_by = proof_only(none)
+    @handed_on_by = none
   }
 
   is_called_off

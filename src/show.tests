@@ -2,7 +2,7 @@ import ./samples { bowls, random_stage }
 
 // It's ann's turn, and cat handed on the stage.
 fn show_on(stage: Stage) -> Show {
-  Show { ..Show.new(["ann", "bob", "cat"], 1), stage, handed_on_by: proof_only("cat") }
+  Show { ..Show.new(["ann", "bob", "cat"], 1), stage, handed_on_by: "cat" }
 }
 
 fn Show.bills(self) -> List<Int> { @cast.map(player => player.bill) }
@@ -93,9 +93,9 @@ test "nobody answers for a stage that a leaver handed on" {
 }
 
 test "the holder keeps the turn when an earlier seat empties" {
-  var show = Show { ..show_on(bowls(0, [(11, 5)])), turn: 2, handed_on_by: proof_only("bob") }
+  var show = Show { ..show_on(bowls(0, [(11, 5)])), turn: 2, handed_on_by: "bob" }
   expect not show.withdraw("ann")
-  expect show.holder() == "cat" and show.previous() == "bob"
+  expect show.holder() == "cat" and show.handed_on_by == "bob"
   expect not show.withdraw("cat")
   expect show.is_over() and show.leaders() == ["bob"]
 }
@@ -111,7 +111,7 @@ test "whoever leaves a full cast, only the player who handed the stage on answer
     ..Show.new(names, 1),
     turn: giver,
     stage: bowls(0, [(11, 6)]),
-    handed_on_by: proof_only(names[(giver + 7) % 8]),
+    handed_on_by: names[(giver + 7) % 8],
   }
 
   expect show.play(names[giver], :take_over([0])).outcome is :handed_on(_)  // L is now doomed.
@@ -127,7 +127,7 @@ test "whoever leaves a full cast, only the player who handed the stage on answer
   }
 
   if queue.has(names[giver]) {
-    expect show.previous() == names[giver]
+    expect show.handed_on_by == names[giver]
     expect show.play(queue[0], :challenge).charge?.loser == names[giver]
     expect show.holder() == queue[1]
   } else {
