@@ -21,6 +21,7 @@ pub type Show {
   pub readonly stage: Stage,
   pub readonly next_plate: Crockery,
   pub readonly handed_on_by: Text? = none,  // Whoever walked last in this round.
+  largest_bill: Int = 0,                    // Anyone's, even if they've left.
   rng: random.Rng,
 }
   claim @turn < @cast.size
@@ -303,10 +304,20 @@ fn Show.lose_round(edit self, seat: Size, take outcome: Outcome) -> Report {
   plates = @stage.plates.count(plate => plate is not none)
   charge = Charge { loser: @cast[seat].name, plates, dollars: @stage.worth() }
   @cast[seat].bill += charge.dollars
+  @largest_bill = max(@largest_bill, @cast[seat].bill)
   @stage = opening_stage(edit @rng)
   @handed_on_by = none
   @turn = @next_seat()
   Report { outcome, charge }
+}
+
+// Gives a latecomer the last place in the order of turns, and returns the bill that they start
+// with.
+pub fn Show.admit(edit self, name: Str) -> Int {
+  require not @is_over() and @cast.all(player => player.name != name)
+
+  @cast.push(Player { name, bill: @largest_bill })
+  @largest_bill
 }
 
 // Takes a player out of the cast, if they're in it. Returns true if that calls off the round,

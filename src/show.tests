@@ -100,6 +100,43 @@ test "the holder keeps the turn when an earlier seat empties" {
   expect show.is_over() and show.leaders() == ["bob"]
 }
 
+test "a latecomer comes last, owing the most that anyone has owed" {
+  var show = show_on(bowls(0, [(1, 2)]))
+  for _ in 0..2 { _ = show.play(show.holder(), :freeze) }
+  expect show.bills() == [2, 6, 0]
+  _ = show.withdraw("bob")
+  expect show.admit("dee") == 6 and show.admit("bob") == 6
+  expect show.cast.map(player => player.name) == ["ann", "cat", "dee", "bob"]
+  expect show.bills() == [2, 0, 6, 6] and show.holder() == "cat"
+
+  for _ in 0..2 { _ = show.play(show.holder(), :freeze) }
+  expect show.admit("eve") == 12
+}
+
+test "a latecomer doesn't end a show that's a dollar from its end, and can win it" {
+  var show = show_on(bowls(0, [(1, 2)]))
+  show.stage.plates[2] = Plate.fresh(:saucer)
+  for _ in 0..19 { _ = show.play(show.holder(), :freeze) }
+  expect show.admit("dee") == 39 and not show.is_over()
+  for _ in 0..2 { _ = show.withdraw(show.holder()) }
+  _ = show.withdraw("ann")
+  expect show.is_over() and show.leaders() == ["dee"]
+}
+
+test "a latecomer who sits just before the holder doesn't answer for the stage" {
+  var show = show_on(bowls(0, [(11, 5)]))
+  _ = show.admit("dee")
+  if each(false, true) { expect not show.withdraw("dee") }
+  expect show.play("ann", :challenge).charge?.loser == "cat"
+}
+
+test "a round is called off if its stage's giver leaves, though a latecomer sits after them" {
+  var show = show_on(bowls(0, [(11, 5)]))
+  _ = show.admit("dee")
+  expect show.withdraw("cat") and show.holder() == "ann"
+  expect show.play("ann", :challenge) fails :nothing_wobbles
+}
+
 type Seat = Int where 0 <= it < 8
 
 test "whoever leaves a full cast, only the player who handed the stage on answers for it" (
