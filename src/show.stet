@@ -311,8 +311,7 @@ fn Show.lose_round(edit self, seat: Size, take outcome: Outcome) -> Report {
   Report { outcome, charge }
 }
 
-// Gives a latecomer the last place in the order of turns, and returns the bill that they start
-// with.
+// Gives a latecomer the last place in the order of turns, and returns what they owe.
 pub fn Show.admit(edit self, name: Str) -> Int {
   require not @is_over() and @cast.all(player => player.name != name)
 
@@ -321,7 +320,8 @@ pub fn Show.admit(edit self, name: Str) -> Int {
 }
 
 // Takes a player out of the cast, if they're in it. Returns true if that calls off the round,
-// because they'd handed on a wobbling stage and nobody else should answer for it.
+// because they'd handed on a wobbling stage and nobody else should answer for it, or because such a
+// stage would come back to its giver, who would pay for a challenge whether it was right or wrong.
 pub fn Show.withdraw(edit self, name: Str) -> Bool {
   require @cast.size >= 2
   spec holder = (old @cast)[old @turn].name
@@ -334,7 +334,8 @@ pub fn Show.withdraw(edit self, name: Str) -> Bool {
   // The turn only moves if it was the leaver's, and then to the next player.
   claim @cast[@turn].name == if name == holder { successor } else { holder }
 
-  claim result == (wobbles(old @stage) and old @handed_on_by == name)
+  spec comes_back = name == holder and old @handed_on_by == successor and (old @cast).size > 2
+  claim result == (wobbles(old @stage) and (old @handed_on_by == name or comes_back))
   claim if result {
     is_opening(@stage) and not wobbles(@stage)
   } else {
@@ -344,9 +345,10 @@ pub fn Show.withdraw(edit self, name: Str) -> Bool {
   claim @next_plate == old @next_plate
 
   seat = @cast.find_where(player => player.name == name) else return false
-  is_called_off = @handed_on_by == name and not rescue.wobbling(@stage).is_empty()
   _ = @cast.remove(seat)
   @turn = if seat < @turn { @turn - 1 } else { @turn % @cast.size }
+  has_no_target = @handed_on_by == name or (@handed_on_by == @holder() and @cast.size >= 2)
+  is_called_off = has_no_target and not rescue.wobbling(@stage).is_empty()
   if is_called_off {
     @stage = opening_stage(edit @rng)
     @handed_on_by = none

@@ -137,6 +137,24 @@ test "a round is called off if its stage's giver leaves, though a latecomer sits
   expect show.play("ann", :challenge) fails :nothing_wobbles
 }
 
+test "a wobbling stage never comes back to its giver, who could only challenge themselves" {
+  (beats_left, is_called_off) = each((5, true), (14, true), (15, false))
+  stage = bowls(0, [(11, beats_left)])
+  var show = show_on(stage)
+  _ = show.admit("dee")
+  expect not show.withdraw("ann")
+  expect show.withdraw("bob") == is_called_off
+  expect show.holder() == "cat" and show.bills() == [0, 0]
+  expect (show.stage == stage) == not is_called_off
+  expect show.play("cat", :challenge) fails :nothing_wobbles
+}
+
+test "no round is called off for a giver who is the last player left" {
+  var show = show_on(bowls(0, [(11, 5)]))
+  expect not show.withdraw("bob") and not show.withdraw("ann")
+  expect show.leaders() == ["cat"]
+}
+
 type Seat = Int where 0 <= it < 8
 
 test "whoever leaves a full cast, only the player who handed the stage on answers for it" (
