@@ -13,7 +13,7 @@ pub type Command =
   | blank
 
 // What a member can do in a room.
-pub type Action = look | key | start | go(List<Pole>) | challenge
+pub type Action = look | key | start | play | go(List<Pole>) | challenge
 
 pub type Typo = unknown_command | bad_name | bad_back | bad_pole
 
@@ -30,6 +30,7 @@ pub fn parse(line: [u8]) -> Command fails Typo {
     ["look"] => :act(:look)
     ["key"] => :act(:key)
     ["start"] => :act(:start)
+    ["play"] => :act(:play)
     ["go", ..] => :act(:go(parse_route(words[1..].join(""))))
     ["challenge"] => :act(:challenge)
     ["help"] => :help

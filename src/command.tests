@@ -1,6 +1,7 @@
 expect parse("  JOIN Ann ") == :join("ann", "main")
 expect parse("join abcdefghijklmnop tent2") == :join("abcdefghijklmnop", "tent2")
 expect parse("BACK Ann Main 0A1B") == :back("ann", "main", "0a1b")
+expect parse("Play") == :act(:play)
 expect parse(" ") == :blank
 expect parse("dance") fails :unknown_command
 expect parse("go A f  L") == :act(:go([0, 5, 11]))

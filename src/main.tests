@@ -157,7 +157,9 @@ test "the rules can be read before joining, in 80 columns" with scenarios {
     rules = send("ann", "help\n")
     expect rules.contains("a saucer spins for 16 beats and costs $1")
     expect rules.contains("miss two turns in a row") and rules.contains("silent for\n10 minutes")
-    expect ["  back NAME ROOM KEY ", "  key ", "three minutes"].all(text => rules.contains(text))
+    expect ["  back NAME ROOM KEY ", "  key ", "  play ", "three minutes"].all(
+      text => rules.contains(text)
+    )
     expect rules.lines().all(line => line.size < 80)
   })
 }
@@ -203,6 +205,8 @@ test "nothing that's said, and nobody who only looks on, moves the holder's dead
       ("bob", "go a"),
       ("bob", "quit"),
       ("eve", "quit"),
+      ("eve", "play"),
+      ("ann", "play"),
       ("ann", "key"),
       ("zed", "join zed"),
     )
@@ -1094,5 +1098,139 @@ test "a player who is dropped for not reading is away, and hasn't been warned" w
     wait(121s)
     expect receive("ann").contains("\nbob is charged ")
     expect dial("second", line).ends_with(miss_warning)
+  })
+}
+
+const invitation = "\nA show is on. Type `play` to join it.\nBills:\n"
+const already_playing = "You're already in the show.\n"
+
+// The watcher types `play`. They and the others in the room have to be told that, and nothing more.
+fn join_show(name: Str, bill: Int, others: [Str]) {
+  for other in others { _ = receive(other) }
+  notice = "{name} joins the show, owing ${bill}.\n"
+  expect send(name, "play\n") == notice
+  for other in others { expect receive(other) == notice }
+}
+
+test "a latecomer joins the show, and has the last place in the order" with scenarios {
+  with_server(() => {
+    _ = start_show(["ann", "bob"])
+    hand_on("ann")
+    before = send("cy", "join cy\n")
+    expect before.contains(invitation) and send("cy", "look\n").contains(invitation)
+    join_show("cy", 0, ["ann", "bob"])
+    after = send("cy", "look\n")
+    expect after.contains("\nA show is on.\nBills:\n   $0 ann\n   $0 bob\n   $0 cy\n+")
+    expect read_scene(after, "bob") == read_scene(before, "bob")
+    for name in ["bob", "cy", "ann"] { hand_on(name) }
+  })
+}
+
+test "a latecomer owes the largest bill of this show, even one whose owner left" with scenarios {
+  with_server(() => {
+    _ = start_show(["ann", "bob", "cy"])
+    for name in ["ann", "bob"] { hand_on(name) }
+    bill = read_scene(send("bob", "look\n"), "cy").stage.worth()
+    wait(245s)
+    view = send("bob", "look\n")
+    expect bill > 6 and view.contains("   $6 ann\n   $0 bob\n  {"${bill}".pad_start(3)} cy\n+")
+    quit("cy")
+    _ = send("cy", "join cy\n")
+    join_show("cy", bill, ["ann", "bob"])
+
+    for name in ["ann", "bob"] { quit(name) }
+    expect receive("cy").contains("Take a bow, cy: you win!")
+    _ = send("cy", "start\n")
+    _ = send("dee", "join dee\n")
+    join_show("dee", 0, ["cy"])
+  })
+}
+
+test "latecomers leave the clock alone, and only this show has them in their order" with scenarios {
+  with_server(() => {
+    _ = start_show(["ann", "bob"])
+    hand_on("ann")
+    start = checkpoint().at
+    gather(["cy", "dee"])
+    wait_until(start, 50s)
+    join_show("dee", 0, ["ann", "bob", "cy"])
+    join_show("cy", 0, ["ann", "bob", "dee"])
+    expect_at(start, 100s, "bob", "The audience is restless.")
+    expect_at(start, 120s, "bob", "bob is charged")
+
+    // Each in turn challenges whatever wobbles, and otherwise starts a plate.
+    names = ["dee", "cy", "ann", "bob"]
+    for turn in 0..100 {
+      name = names[turn % 4]
+      _ = receive(name)
+      view = send(name, "look\n")
+      is_calm = read_scene(view, name).wobbling.is_empty()
+      screen = send(name, if is_calm { "go {empty_pole(view)}\n" } else { "challenge\n" })
+      if screen.contains("The curtain falls.") { break }
+    }
+
+    expect send("dee", "start\n").contains("The curtain rises on ann, bob, cy, dee.\n")
+    for name in ["ann", "bob", "cy", "dee"] { hand_on(name) }
+  })
+}
+
+test "seven can join a show against the understudy, who stays in it" with scenarios {
+  with_server(() => {
+    _ = start_show(["ann"])
+    gather(["bob", "c", "d", "e", "f", "g", "h"])
+    hand_on("ann")
+    latecomers = ["h", "c", "bob", "g", "d", "f", "e"]
+    for name in latecomers { _ = send(name, "play\n") }
+    screen = send("ann", "look\n")
+    bills = latecomers.map(name => "   $0 {name}\n").join("")
+    expect screen.contains("Bills:\n   $0 ann\n   $0 Wobbles\n{bills}+")
+    _ = read_scene(screen, "Wobbles")
+
+    for name in ["ann", "c", "d", "e", "f", "g", "h"] { quit(name) }
+    wait(3s)
+    rest = send("bob", "look\n")
+    expect rest.contains("Bills:\n   $0 Wobbles\n   $0 bob\n+") and not rest.contains("curtain")
+    hand_on("bob")
+    wait(3s)
+    expect receive("bob").starts_with("\nWobbles ")
+  })
+}
+
+test "`play` is refused outside a room, with no show on, and from a player" with scenarios {
+  with_server(() => {
+    expect dial("ann", "play\n")
+      == "Type `join NAME`, or `join NAME ROOM` for a room of your own.\n"
+    gather(["ann"])
+    expect send("ann", "PLAY\n") == "No show is on. Type `start` to begin one.\n"
+    _ = send("ann", "start\n")
+    expect send("ann", "play\n") == already_playing
+
+    gather(["bob"])
+    join_show("bob", 0, ["ann"])
+    view = send("ann", "look\n")
+    expect send("bob", "play\n") == already_playing
+    expect send("ann", "look\n") == view
+  })
+}
+
+test "a latecomer's place is kept if they're cut off, and a watcher's isn't" with scenarios {
+  with_server(() => {
+    _ = start_show(["ann", "bob"])
+    line = send("cy", "join cy\n").lines().first_where(text => text.starts_with("back "))
+      else panic("no key was sent")
+    gather(["dee"])
+    expect dial("second", back_line("dee")).contains(invitation)
+    hand_on("ann")
+    _ = receive("cy")
+    join_show("cy", 0, ["ann", "bob", "second"])
+    close("cy")
+    expect receive("ann") == "cy {cut_notice}"
+    close("second")
+    expect receive("ann") == "dee leaves.\n"
+    expect receive("bob") == "cy {cut_notice}dee leaves.\n"
+
+    expect dial("cy", "{line}\n")
+      .contains("\nA show is on.\nBills:\n   $0 ann\n   $0 bob\n   $0 cy\n+")
+    for name in ["bob", "cy"] { hand_on(name) }
   })
 }

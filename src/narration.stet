@@ -41,6 +41,7 @@ pub fn help() -> Text {
       join NAME [ROOM]     enter a room
       back NAME ROOM KEY   return to your place from a new connection
       start                begin a show with everyone in the room
+      play                 join the show that's on, at its largest bill so far
       look                 see the stage and the bills
       key                  see your `back` line again
       quit                 leave, and forfeit your place in the show

@@ -9,6 +9,7 @@ import ./understudy
 
 const warning_time = 20s
 const miss_warning = "Miss your next turn too and you'll lose your place."
+const no_show = "No show is on. Type `start` to begin one."
 const understudy_pause = 2s  // Time to read one turn before the next scrolls in.
 const away_time = 3m         // Players read this in words, with their key and in the help.
 const max_members = 8
@@ -96,7 +97,7 @@ pub fn Room.join(edit self, name: Str) -> MemberId fails JoinError {
   member = @connect()
   @seats[name] = Seat { presence: :connected(member), key: Key.new(), silence: new_silence() }
   @tell_key(name)
-  @tell(name, @view())
+  @tell(name, @view(name))
   member
 }
 
@@ -130,7 +131,7 @@ pub fn Room.come_back(edit self, name: Str, key: Key) -> MemberId fails NoPlace 
     @tell(other, if other == name { "Welcome back, {name}." } else { "{name} is back." })
   }
 
-  @tell(name, @view())
+  @tell(name, @view(name))
   if @seat(name).miss is not :clear { @tell(name, miss_warning) }
   if @show is some(show) and show.holder() == name {
     @tell(name, narration.prompt(show.stage))
@@ -249,20 +250,22 @@ pub fn Room.act(edit self, member: MemberId, action: Action) {
 
   name = @name_of(member) else return  // They lost their place while this line was on its way.
   match action {
-    :look => @tell(name, @view())
+    :look => @tell(name, @view(name))
     :key => @tell_key(name)
     :start => @start(name)
+    :play => @join_show(name)
     :go(route) => @play(name, :take_over(route))
     :challenge => @play(name, :challenge)
   }
 }
 
-fn Room.view(self) -> Text {
+fn Room.view(self, viewer: Str) -> Text {
   names = @seats.map((name, seat) => if seat.presence is :away(_) { "{name} (away)" } else { name })
   members = "In this room: {names.join(", ")}."
   show = @show
     else return "{members}\nType `start` when everyone is here. If you're alone, you'll play {understudy.name}."
-  "{members}\nA show is on. Latecomers watch until the next.\n{narration.bills(show)}\n{narration.scene(show)}"
+  invitation = if @is_playing(viewer) { "" } else { " Type `play` to join it." }
+  "{members}\nA show is on.{invitation}\n{narration.bills(show)}\n{narration.scene(show)}"
 }
 
 fn Room.start(edit self, name: Str) {
@@ -272,6 +275,13 @@ fn Room.start(edit self, name: Str) {
   @show = Show.new(cast, fresh_seed())
   @announce("The curtain rises on {cast.join(", ")}.")
   @next_scene()
+}
+
+fn Room.join_show(edit self, name: Str) {
+  if @is_playing(name) { return @tell(name, "You're already in the show.") }
+  edit show = @show else return @tell(name, no_show)
+  bill = show.admit(name)
+  @announce("{name} joins the show, owing ${bill}.")
 }
 
 fn fresh_seed() -> Int { Random.below(Int.max_value()) }
@@ -289,10 +299,10 @@ fn Room.play(edit self, name: Str, move: Move) {
       and every player in after.cast { player.name == name or before.cast.has(player) }
   }
 
-  edit show = @show else return @tell(name, "No show is on. Type `start` to begin one.")
+  edit show = @show else return @tell(name, no_show)
   giver = show.handed_on_by
 
-  // allow(slow-guard): checking that the show isn't over looks at eight bills at most.
+  // allow(slow-guard): checking that the show isn't over looks at nine bills at most.
   report = show.play(name, move) catch reason { return @tell(name, narration.refusal(reason)) }
   var story = "\n" + narration.move(name, giver, report)
   if report.charge is not none {
