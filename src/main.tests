@@ -340,12 +340,36 @@ test "a watcher who stops reading is disconnected, and holds nobody up" with sce
 
 type Ending = handed_on | dropped | rescued | unsavable
 
-// Plays a show to its end under the referee's eye, and notes how each move ended.
-fn play_refereed_show(edit rng: random.Rng, edit endings: Set<Ending>) {
-  var queue: List<Text> = ["ann", "bob", "cat", "dan"][..rng.between(2, 4)].map(name => Text(name))
-  var bills = Map.of(queue, name => (Text(name), 0))
+// Plays a show to its end under the referee's eye, and notes how each move ended. Before each move,
+// `churn` is the chance that one more player comes or goes.
+fn play_refereed_show(edit rng: random.Rng, edit endings: Set<Ending>, churn: F64) {
+  names: List<Text> = ["ann", "bob", "cat", "dan"]
+  var queue = copy names[..rng.between(2, 4)]
+  var bills = Map.of(queue, name => (Text(name), 0)), largest_bill = 0
   var scene = read_scene(start_watched_show(queue), "ann"), giver = ""
   loop {
+    while rng.chance(churn) {
+      name = names[rng.below(4)]
+      if not queue.has(name) {
+        _ = send(name, "join {name}\n")
+        join_show(name, largest_bill, (queue + ["eve"]).map(other => other[..]))
+        last_place = queue.find(bills.keys().last() else panic("a show has players"))
+          else panic("every player has a turn")
+        queue.insert(last_place + 1, name)
+        bills[name] = largest_bill
+      } else if queue.size > 2 {
+        quit(name)
+        queue.retain(other => other != name)
+        bills.retain((other, _) => other != name)
+        is_called_off = not scene.wobbling.is_empty() and (giver == name or giver == queue[0])
+        expect receive("eve").contains("The round is called off.") == is_called_off
+        later = read_scene(send("eve", "look\n"), queue[0])
+        expect if is_called_off { later.wobbling.is_empty() } else { later == scene }
+        scene = later
+        for other in queue { _ = receive(other) }
+      }
+    }
+
     player = copy queue[0]
     is_challenge = not scene.wobbling.is_empty() and rng.chance(0.4)
     route = careless_route(scene, edit rng)
@@ -365,6 +389,7 @@ fn play_refereed_show(edit rng: random.Rng, edit endings: Set<Ending>) {
       endings.add(:dropped)
     }
 
+    for _, bill in bills { largest_bill = max(largest_bill, bill) }
     if bills.any((_, bill) => bill >= 40) {
       for name, bill in bills {
         expect screen.contains("Take a bow, {name}:") == bills.all((_, other) => bill <= other)
@@ -379,16 +404,23 @@ fn play_refereed_show(edit rng: random.Rng, edit endings: Set<Ending>) {
   for name in queue + ["eve"] { close(name) }
 }
 
+fn referee_every_ending(seed: u32, churn: F64) {
+  var rng = random.new(seed), endings = Set<Ending>()
+  for _ in 0..20 {
+    if endings.size < 4 { play_refereed_show(edit rng, edit endings, churn) }
+  }
+
+  expect endings.size == 4
+}
+
 test "every verdict, name and charge in a show follows from the stage that was drawn" (seed: u32)
     with scenarios {
-  with_server(() => {
-    var rng = random.new(seed), endings = Set<Ending>()
-    for _ in 0..20 {
-      if endings.size < 4 { play_refereed_show(edit rng, edit endings) }
-    }
+  with_server(() => referee_every_ending(seed, churn: 0.0))
+}
 
-    expect endings.size == 4
-  })
+test "the referee agrees with a show that players leave and join between its moves" (seed: u32)
+    with scenarios {
+  with_server(() => referee_every_ending(seed, churn: 0.5))
 }
 
 // Four players start plates and respin none, until a stage is handed on that nobody could save.
@@ -1232,5 +1264,63 @@ test "a latecomer's place is kept if they're cut off, and a watcher's isn't" wit
     expect dial("cy", "{line}\n")
       .contains("\nA show is on.\nBills:\n   $0 ann\n   $0 bob\n   $0 cy\n+")
     for name in ["bob", "cy"] { hand_on(name) }
+  })
+}
+
+test "watchers who type `play` twice at once each join once, in the order that's announced"
+    with scenarios {
+  with_server(() => {
+    _ = start_show(["ann", "bob"])
+    names = ["cy", "dee", "eve"]
+    gather(names)
+    _ = receive("ann")
+    replies = simulate(only: [], () => tasks.map(names, name => send(name, "play\nplay\n")))
+    expect replies.all(reply => reply.count(already_playing) == 1)
+    order = receive("ann").lines().map(line => Text(line.trim_suffix(" joins the show, owing $0.")))
+    expect order.sorted() == ["cy", "dee", "eve"]
+    bills = order.map(name => "   $0 {name}\n").join("")
+    expect send("ann", "look\n").contains("Bills:\n   $0 ann\n   $0 bob\n{bills}+")
+  })
+}
+
+test "a `play` that races a challenge isn't charged, and owes any bill that came first"
+    with scenarios {
+  with_server(() => {
+    (scene, queue) = reach_doomed_stage()
+    bills = send("eve", "look\n")
+      .lines()
+      .filter(line => line.trim().starts_with("$"))
+      .map(line => line.trim()[1..].cut(' ').0.to_int() else panic("that isn't a bill"))
+    giver = ["ann", "bob", "cat", "dan"].find(queue[3]) else panic("the giver is playing")
+    var lines = [(queue[0], "challenge\n"), ("eve", "play\n")]
+    if each(false, true) { lines.reverse() }
+    _ = simulate(only: [], () => tasks.map(lines, ((name, line)) => send(name, line)))
+
+    screen = receive(queue[2])
+    expect screen.count(" is charged ") == 1 and screen.contains("\n{queue[3]} is charged ")
+    largest = bills.max() else panic("there are four bills")
+    if not screen.starts_with("eve joins the show, owing ${largest}.\n") {
+      owed = max(largest, bills[giver] + scene.stage.worth())
+      expect screen.ends_with(".\neve joins the show, owing ${owed}.\n")
+    }
+  })
+}
+
+test "a `play` that races the curtain either keeps the show going or is refused" with scenarios {
+  with_server(() => {
+    _ = start_watched_show(["ann", "bob"])
+    var lines = [("eve", "play\n"), ("bob", "quit\n")]
+    if each(false, true) { lines.reverse() }
+    _ = simulate(only: [], () => tasks.map(lines, ((name, line)) => send(name, line)))
+
+    screen = receive("ann")
+    view = send("ann", "look\n")
+    if screen.starts_with("eve joins") {
+      expect screen == "eve joins the show, owing $0.\nbob leaves.\n"
+      expect view.contains("Bills:\n   $0 ann\n   $0 eve\n+")
+    } else {
+      expect screen.ends_with("ann: you win!\nType `start` for another show.\n")
+      expect not view.contains("A show is on.")
+    }
   })
 }

@@ -334,6 +334,8 @@ data Guest {
 
 const notices: List<Text> = ["Miss your next", "You missed two", "Still there?", "You were silent"]
 const absences: List<Text> = ["came back", "came back on their turn", "stayed away"]
+const arrivals: List<Text> = ["joined late"]
+const things_to_see = notices.size + absences.size + arrivals.size
 
 fn Model.forget(edit self, name: Str) { @guests.retain((other, _) => other != name) }
 
@@ -450,6 +452,13 @@ fn Model.send(edit self, edit room: Room, name: Str, action: Action?) {
     guest.is_warned = false
   }
 
+  is_latecomer = action is some(:play) and had_show and not guest.is_playing
+  expect reply.contains("{name} joins the show") == is_latecomer
+  if is_latecomer {
+    guest.is_playing = true
+    @seen.add("joined late")
+  }
+
   if action is some(:start) and not had_show {
     for _, edit player in @guests { player.is_playing = true }
   }
@@ -460,7 +469,7 @@ fn Model.send(edit self, edit room: Room, name: Str, action: Action?) {
 test "members are warned, kept and put out just when a slow model says" (seed: u32) {
   var rng = random.new(seed), room = Room.new("main"), model = Model {}
   for step in 0..20_000 {
-    if step >= 1500 and model.seen.size == notices.size + absences.size { break }
+    if step >= 1500 and model.seen.size == things_to_see { break }
     anyone = ["ann", "bob", "cy", "dee"][rng.below(4)]
     name = if rng.chance(0.5) and room.show is some(show) { show.holder() } else { Text(anyone) }
     if name == "Wobbles" or rng.chance(0.1) {
@@ -482,16 +491,17 @@ test "members are warned, kept and put out just when a slow model says" (seed: u
       model.forget(name)
       model.check(edit room, Map())
     } else {
-      model.send(edit room, name, match rng.below(21) {
+      model.send(edit room, name, match rng.below(22) {
         0 => :start
         1 | 2 => none
         3 | 4 => :look
         5..=7 => :challenge
         8 => :key
+        9 => :play
         else => :go(rng.sample(poles_where(_ => true), rng.between(1, 2)))
       })
     }
   }
 
-  expect model.seen.size == notices.size + absences.size
+  expect model.seen.size == things_to_see
 }

@@ -9,6 +9,7 @@ const least_memory: Setting = "16M"  // About 150 connections fill a server that
 
 fn main() {
   with_server("1G", port => { _ = tasks.map_index(25, room => play_full_room(port, room)) })
+  with_server(least_memory, port => play_cast_of_nine(port))
 
   // Neither strangers, members nor watchers can make the server hold more than it has allowed for.
   for line in ["help", "look", "join"] {
@@ -64,6 +65,31 @@ fn play_full_room(port: net.Port, room: Int) {
   players = List.filled_by(8, seat => join(port, "longestpossible{seat}", "room{room}"))
   players[0].add("start\n".bytes)
   play_to_the_end(players)
+}
+
+// Seven latecomers join a show against the understudy, which is then played to its end.
+fn play_cast_of_nine(port: net.Port) {
+  var players: List<net.Conn> = [join(port, "longestpossible0", "main")]
+  players[0].add("start\n".bytes)
+  _ = read_until(players[0], ["> Type `go`"])
+  for seat in 1..8 {
+    players.push(join(port, "longestpossible{seat}", "main"))
+    players[seat].add("play\n".bytes)
+    for player in players {
+      _ = read_until(player, ["{seat} joins the show, owing $0.\n"])
+    }
+  }
+
+  for player in players { player.add("look\n".bytes) }
+  var turn = 0
+  loop {
+    prompt = "Your plates now, longestpossible{turn}!"
+    screens = players.map(player => read_until(player, [prompt, "you win!"]))
+    if screens.all(screen => screen.contains("you win!")) { return }
+    latest = screens[turn].split_text("Wobbles!").last() else panic("a split has a part")
+    players[turn].add("{choose_move(latest)}\n".bytes)
+    turn = (turn + 1) % players.size
+  }
 }
 
 // Two players finish a show, while a crowd takes every other connection. Each of the crowd sends a
