@@ -82,6 +82,18 @@ spec fn gains_nothing(before: Room, after: Room) -> Bool {
     }
 }
 
+// That player has been added in the last place, at the largest bill so far, and the turn goes on.
+spec fn joins_late(before: Show, after: Show, name: Str) -> Bool {
+  after.cast.last() is some(latecomer)
+    and latecomer.name == name
+    and latecomer.bill == before.largest_bill
+    and after.cast == before.cast + [latecomer]
+    and after.turn == before.turn
+    and after.stage == before.stage
+    and after.next_plate == before.next_plate
+    and after.handed_on_by == before.handed_on_by
+}
+
 pub type JoinError = name_taken | room_full
 pub data NoPlace {}
 
@@ -278,6 +290,14 @@ fn Room.start(edit self, name: Str) {
 }
 
 fn Room.join_show(edit self, name: Str) {
+  // The turn clock and everyone's place are left alone, and so is a show that refuses them.
+  claim identical(self, Room { ..old self, show: @show, outboxes: @outboxes })
+  claim if old @show is some(before) and not before.cast.map(player => player.name).has(name) {
+    @show is some(after) and joins_late(before, after, name)
+  } else {
+    identical(@show, old @show)
+  }
+
   if @is_playing(name) { return @tell(name, "You're already in the show.") }
   edit show = @show else return @tell(name, no_show)
   bill = show.admit(name)

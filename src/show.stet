@@ -21,7 +21,7 @@ pub type Show {
   pub readonly stage: Stage,
   pub readonly next_plate: Crockery,
   pub readonly handed_on_by: Text? = none,  // Whoever walked last in this round.
-  largest_bill: Int = 0,                    // Anyone's, even if they've left.
+  pub readonly largest_bill: Int = 0,       // Anyone's, even if they've left.
   rng: random.Rng,
 }
   claim @turn < @cast.size
@@ -36,6 +36,10 @@ pub type Show {
   }
 
   claim if wobbles(@stage) and @cast.size >= 2 { @handed_on_by != @cast[@turn].name }
+
+  // So nobody has ever owed more in this show than `largest_bill`.
+  claim every player in @cast { player.bill <= @largest_bill }
+  claim every method { @largest_bill >= old @largest_bill }
 
 spec fn wobbles(stage: Stage) -> Bool {
   any pole: Pole { 0 < stage.beats_left(pole) <= rescue.wobble_beats }
@@ -72,7 +76,7 @@ pub fn Show.new(names: [Text], seed: Int) -> Show {
   require names.size >= 2
   require every at, name in names { not names[..at].has(name) }
   claim result.turn == 0 and is_opening(result.stage) and not wobbles(result.stage)
-  claim result.cast == names.map(name => Player { name, bill: 0 })
+  claim result.cast == names.map(name => Player { name, bill: 0 }) and result.largest_bill == 0
 
   var rng = random.new(seed)
   stage = opening_stage(edit rng)
@@ -239,6 +243,9 @@ pub fn Show.play(edit self, name: Str, move: Move) -> Report fails Refusal {
         and @cast[seat].bill == player.bill + charge.dollars)
   }
 
+  // The largest bill only rises to one that somebody really owes.
+  claim @largest_bill == old @largest_bill or any player in @cast { player.bill == @largest_bill }
+
   if name != @holder() { fail Refusal.not_your_turn }
   match move {
     :take_over(route) => @take_over(route)
@@ -300,6 +307,7 @@ fn Show.lose_round(edit self, seat: Size, take outcome: Outcome) -> Report {
     and is_opening(@stage)
     and not wobbles(@stage)
     and result.outcome == outcome
+  claim @largest_bill == max(old @largest_bill, @cast[seat].bill)
 
   plates = @stage.plates.count(plate => plate is not none)
   charge = Charge { loser: @cast[seat].name, plates, dollars: @stage.worth() }
@@ -314,6 +322,13 @@ fn Show.lose_round(edit self, seat: Size, take outcome: Outcome) -> Report {
 // Gives a latecomer the last place in the order of turns, and returns what they owe.
 pub fn Show.admit(edit self, name: Str) -> Int {
   require not @is_over() and @cast.all(player => player.name != name)
+
+  // Everyone else keeps their order and their bill, and the turn goes on as it was.
+  claim @cast == old @cast + [Player { name, bill: result }]
+  claim identical(self, Show { ..old self, cast: @cast })
+
+  // Arriving late is no way to get ahead of anyone.
+  claim result == old @largest_bill and every player in @cast { player.bill <= result }
 
   @cast.push(Player { name, bill: @largest_bill })
   @largest_bill
@@ -342,13 +357,14 @@ pub fn Show.withdraw(edit self, name: Str) -> Bool {
     @stage == old @stage and @handed_on_by == old @handed_on_by
   }
 
-  claim @next_plate == old @next_plate
+  claim @next_plate == old @next_plate and @largest_bill == old @largest_bill
 
   seat = @cast.find_where(player => player.name == name) else return false
+  returns_to_giver = seat == @turn and @cast.size > 2 and @handed_on_by == @cast[@next_seat()].name
+  has_no_target = @handed_on_by == name or returns_to_giver
+  is_called_off = has_no_target and not rescue.wobbling(@stage).is_empty()
   _ = @cast.remove(seat)
   @turn = if seat < @turn { @turn - 1 } else { @turn % @cast.size }
-  has_no_target = @handed_on_by == name or (@handed_on_by == @holder() and @cast.size >= 2)
-  is_called_off = has_no_target and not rescue.wobbling(@stage).is_empty()
   if is_called_off {
     @stage = opening_stage(edit @rng)
     @handed_on_by = none
