@@ -300,6 +300,8 @@ fn Room.join_show(edit self, name: Str) {
 
   if @is_playing(name) { return @tell(name, "You're already in the show.") }
   edit show = @show else return @tell(name, no_show)
+
+  // allow(slow-guard): checking that they can join looks at eight players at most.
   bill = show.admit(name)
   @announce("{name} joins the show, owing ${bill}.")
 }
