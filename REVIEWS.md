@@ -1,5 +1,41 @@
 # Reviews
 
+## 2027-01-09, second review, at 9a97fb7
+I found one bug.
+
+### A player whose link dies is put out by a warning that never reached them
+**Input.** This is case 5 of the ticket on coming back (9d628fc), except that bob's link dies without a
+hang-up, as when Wi-Fi drops. ann and bob play, and ann hands on. 110 seconds into bob's first turn, his
+socket starts to drop every packet (I used `SO_ATTACH_FILTER`): call that time 0. He's charged at 10
+seconds, and ann hands on at 15. At 150 he sends his `back` line on a new connection.
+
+**The right answer.** He's charged again at 135 and stays, and at 150 he gets `Welcome back, bob.` and the
+warning. That's what happens if he hangs up at time 0. He was told that he had three minutes. NOTES.md
+says that nobody is put out without being warned first (rule 10), and that "a warning that's still waiting
+behind a stalled connection hasn't been sent".
+
+**What it did.** At 135 ann saw the charge, `bob leaves.` and `Take a bow, ann: you win!` At 150 bob got
+`No place is kept under that key.` The warning never reached his socket. At 130 seconds, all that he'd
+been told since time 0 was still in the server's send queue.
+
+It also happens with an ordinary socket, if at time 0 bob sends `help` 100, 150 or 200 times and stops
+reading. In two of three runs with 200, the server itself dropped him for not reading, ann saw
+`bob is cut off. Their place is kept.` at 70 seconds, and he was still put out at 135. With 250 or more he
+kept his place, as he does in the test "a player who is dropped for not reading is away, and hasn't been
+warned". Those counts will vary with the size of a machine's socket buffers.
+
+### What else I tried, on the built server
+- 14,000 people playing Wobbles at once for 150 seconds: 125,000 shows, and 900,000 of its moves. No show
+  broke, no `look` took over 0.2 seconds, and all 14,000 got the goodbye at a shutdown.
+- A full server. Players kept their connections, even in mid-line, and only a stranger who had sent nothing
+  made way for a newcomer.
+- In real time: a stranger's five minutes, half a line left waiting for nine, the minute for not reading, a
+  slow reader, and a server paused for a minute past a turn's deadline, with the move already sent.
+- Floods of blank lines, refused `join`, `back` and `play`, seven players typing a whole show ahead, and
+  4,000 connections that each join or come back and hang up at once. Nobody else was dropped or held up.
+- Typing a byte at a time, closing only the sending side, lines after `quit`, HTTP and telnet openings,
+  malformed keys and routes, the name `wobbles`, IPv6, bad addresses and a port that's in use.
+
 ## 2027-01-09, at 91859c5
 I found no bug.
 
