@@ -1324,3 +1324,92 @@ test "a `play` that races the curtain either keeps the show going or is refused"
     }
   })
 }
+
+// ann and bob play, and bob has ten seconds left of his first turn. Returns his `back` line, and
+// the time.
+fn let_bob_dawdle() -> (Text, Int) {
+  _ = start_show(["ann", "bob"])
+  line = back_line("bob")
+  hand_on("ann")
+  wait(110s)
+  _ = receive("bob")
+  (line, checkpoint().at)
+}
+
+// A scene can't lose packets, so these replies fill the player's machine instead. The server sees
+// the same thing: its writes succeed, and nothing more arrives. slow/dead_link.py loses real ones.
+fn block_link(name: Str) { _ = write_bytes(name, "help\n".repeat(25), 0s) }
+
+// bob is charged ten seconds after `start`, and ann hands on five seconds later.
+fn see_first_miss(start: Int) {
+  expect_at(start, 10s, "ann", "bob is charged")
+  wait_until(start, 15s)
+  hand_on("ann")
+}
+
+// Returns what ann sees as bob's turn runs out, that long after `start`.
+fn see_miss_at(start: Int, elapsed: Duration) -> Text {
+  wait_until(start, elapsed - 2s)
+  expect not receive("ann").contains("bob is charged")
+  wait_until(start, elapsed + 2s)
+  screen = receive("ann")
+  expect screen.count("\nbob is charged ") == 1
+  screen
+}
+
+test "a player whose warning never arrives is cut off, and can come back to it" with scenarios {
+  with_server(() => {
+    (line, cut) = let_bob_dawdle()
+    block_link("bob")
+    see_first_miss(cut)
+    expect see_miss_at(cut, 135s).ends_with("\nbob {cut_notice}")
+    wait_until(cut, 140s)
+    hand_on("ann")
+
+    wait_until(cut, 150s)
+    welcome = dial("second", line)
+    expect welcome.starts_with("Welcome back, bob.\n") and welcome.contains(miss_warning)
+    expect see_miss_at(cut, 260s).contains("\nbob leaves.\n")
+    _ = read_to_goodbye("second", miss_goodbye)
+  })
+}
+
+test "a player who is cut off for a lost warning has three minutes, and no more" with scenarios {
+  with_server(() => {
+    (_, cut) = let_bob_dawdle()
+    block_link("bob")
+    see_first_miss(cut)
+    _ = see_miss_at(cut, 135s)
+    wait_until(cut, 140s)
+    hand_on("ann")
+    screen = see_miss_at(cut, 260s)
+    expect not screen.contains("bob leaves.") and not screen.contains(cut_notice)
+    expect_at(cut, 315s, "ann", "bob leaves.\n\nThe curtain falls.\nTake a bow, ann: you win!\n")
+  })
+}
+
+test "a warning that arrives late counts, even if the link then dies" with scenarios {
+  with_server(() => {
+    (line, cut) = let_bob_dawdle()
+    block_link("bob")
+    see_first_miss(cut)
+    wait_until(cut, each(30s, 132s))
+    expect receive("bob").contains(miss_warning)
+    if each(false, true) { block_link("bob") }
+    expect see_miss_at(cut, 135s).contains("\nbob leaves.\n")
+    expect dial("second", line) == no_place
+  })
+}
+
+test "a warning that's stuck behind replies doesn't count, however many they are" with scenarios {
+  with_server(() => {
+    (line, cut) = let_bob_dawdle()
+    _ = write_bytes("bob", "help\n".repeat(each(20, 30, 34, 35, 36, 37, 38, 40, 100, 200)), 0s)
+    see_first_miss(cut)
+    wait_until(cut, 140s)
+    expect receive("ann").count("bob {cut_notice}") == 1
+    wait_until(cut, 150s)
+    welcome = dial("second", line)
+    expect welcome.starts_with("Welcome back, bob.\n") and welcome.ends_with(miss_warning)
+  })
+}
