@@ -1413,3 +1413,56 @@ test "a warning that's stuck behind replies doesn't count, however many they are
     expect welcome.starts_with("Welcome back, bob.\n") and welcome.ends_with(miss_warning)
   })
 }
+
+const machine_buffer = 32 << 10  // How much a simulated machine takes in that hasn't been read.
+
+// What a player does between two missed turns.
+type Sequel = waits | hangs_up | reads | reads_and_hangs_up | reads_and_stalls | returns_and_stalls
+
+test "a second miss costs a place just if the warning has reached the player's machine" (seed: u32)
+    with scenarios {
+  with_server(() => {
+    var rng = random.new(seed)
+    help = dial("stranger", "help\n")
+    (line, start) = let_bob_dawdle()
+
+    // Often the backlog leaves just enough room for the warning, or not quite.
+    helps = if rng.chance(0.5) { rng.below(45) } else { machine_buffer / help.size - 1 }
+    typos = rng.below(50)
+    backlog = helps * help.size + typos * send("bob", "dance\n").size
+    _ = write_bytes("bob", "help\n".repeat(helps) + "dance\n".repeat(typos), 0s)
+    story = write_bytes_until("ann", "", 12s, so_far => so_far.contains("> Type `go`"))
+      .bytes()
+      .cut_bytes("> Type `go`").0.size
+    var has_arrived = backlog + story + miss_warning.size <= machine_buffer
+
+    if rng.chance(0.5) { wait_until(start, 50s) }
+    sequel = Sequel.all[rng.below(Sequel.all.size)]
+    if sequel is :reads | :reads_and_hangs_up | :reads_and_stalls {
+      expect receive("bob").contains(miss_warning)
+      has_arrived = true
+    }
+
+    match sequel {
+      :waits | :reads => {}
+      :hangs_up | :reads_and_hangs_up => close("bob")
+      :reads_and_stalls => _ = write_bytes("bob", "help\n".repeat(rng.below(80)), 0s)
+      :returns_and_stalls => {
+        _ = write_bytes("second", line + "help\n".repeat(rng.below(80)), 0s)
+        has_arrived = true
+      }
+    }
+
+    hand_on("ann")
+    wait(121s)
+    screen = receive("ann")
+    expect screen.count("\nbob is charged ") == 1
+    expect screen.contains("\nbob leaves.\n") == has_arrived
+    if has_arrived {
+      expect dial("third", line) == no_place
+    } else {
+      expect send("ann", "look\n").starts_with("In this room: ann, bob (away).\n")
+      expect dial("third", line).ends_with(miss_warning)
+    }
+  })
+}
