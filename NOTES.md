@@ -19,7 +19,8 @@
    joined the show.
 8. A client that doesn't read what it's sent can't cost me my connection.
 9. If I play each of my turns in time, I'm never put out during the show.
-10. I'm never put out for missed turns or for silence in a room without being warned first.
+10. I'm never put out for missed turns unless the warning has reached my machine, or for silence in a
+    room without being sent a warning first.
 11. Putting someone out adds nothing to anyone else's bill.
 12. Nobody else is ever sent my key, nobody takes my place without it, and only one connection at a
     time plays for me.
@@ -48,10 +49,14 @@
 - When a challenge succeeds, the most-urgent-first route is shown failing.
 - A player is warned with 20 seconds left, and loses the round when the time runs out. That's a
   missed turn. Unless it ends the show, they alone are then told that another will cost them their place.
-- A player who has been sent that warning and misses again is charged, and then put out, even if
-  they're away. For the others it's as if they had quit just after the charge, so a show that the charge
-  ends has its winners settled first. Only a `go` or `challenge` that's played, or the end of the show,
-  clears a miss. A warning that's still waiting behind a stalled connection hasn't been sent.
+- A player whom that warning has reached, read or not, and who misses again is charged, and then put
+  out, even if they're away. For the others it's as if they had quit just after the charge, so a show that
+  the charge ends has its winners settled first. Only a `go` or `challenge` that's played, or the end of
+  the show, clears a miss.
+- A warning has reached a player once their machine acknowledges it, while that connection is still theirs.
+- A player who misses again before then is charged, and then cut off unless they're away already. Their
+  connection is told `You fell too far behind. Goodbye.` and closed, and it's as if they had hung up just
+  after the charge. So they leave at once if the charge ended the show, or if 1,000 are away already.
 - A member who isn't playing in a show is warned after nine minutes of silence, and put out a minute
   after the warning. The silence begins when they join, and again with any whole line that they send,
   when they come back, and when a show that they were playing in ends. It never puts out a player.

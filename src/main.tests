@@ -1340,11 +1340,16 @@ fn let_bob_dawdle() -> (Text, Int) {
 // the same thing: its writes succeed, and nothing more arrives. slow/dead_link.py loses real ones.
 fn block_link(name: Str) { _ = write_bytes(name, "help\n".repeat(25), 0s) }
 
+// ann's move is made that long after `start`. She listens for a second first.
+fn hand_on_at(start: Int, elapsed: Duration) {
+  wait_until(start, elapsed - 1s)
+  hand_on("ann")
+}
+
 // bob is charged ten seconds after `start`, and ann hands on five seconds later.
 fn see_first_miss(start: Int) {
   expect_at(start, 10s, "ann", "bob is charged")
-  wait_until(start, 15s)
-  hand_on("ann")
+  hand_on_at(start, 15s)
 }
 
 // Returns what ann sees as bob's turn runs out, that long after `start`.
@@ -1363,8 +1368,7 @@ test "a player whose warning never arrives is cut off, and can come back to it" 
     block_link("bob")
     see_first_miss(cut)
     expect see_miss_at(cut, 135s).ends_with("\nbob {cut_notice}")
-    wait_until(cut, 140s)
-    hand_on("ann")
+    hand_on_at(cut, 140s)
 
     wait_until(cut, 150s)
     welcome = dial("second", line)
@@ -1380,8 +1384,7 @@ test "a player who is cut off for a lost warning has three minutes, and no more"
     block_link("bob")
     see_first_miss(cut)
     _ = see_miss_at(cut, 135s)
-    wait_until(cut, 140s)
-    hand_on("ann")
+    hand_on_at(cut, 140s)
     screen = see_miss_at(cut, 260s)
     expect not screen.contains("bob leaves.") and not screen.contains(cut_notice)
     expect_at(cut, 315s, "ann", "bob leaves.\n\nThe curtain falls.\nTake a bow, ann: you win!\n")

@@ -9,6 +9,7 @@ import ./understudy
 
 const warning_time = 20s
 const miss_warning = "Miss your next turn too and you'll lose your place."
+const too_far_behind = "You fell too far behind. Goodbye."
 const no_show = "No show is on. Type `start` to begin one."
 const understudy_pause = 2s  // Time to read one turn before the next scrolls in.
 const away_time = 3m         // Players read this in words, with their key and in the help.
@@ -38,6 +39,12 @@ pub type Room {
   show: Show? = none,
   alarm: Alarm? = none,
 }
+  // Nobody counts as warned of a miss until the room is told that their warning has arrived.
+  claim every method except [confirm_warning, seat, outbox] {
+    every name, seat in @seats {
+      if seat.miss is :warned { (old @seats).get(name)?.miss == :warned }
+    }
+  }
 
 data Seat { presence: Presence, key: Key, silence: Silence, miss: Miss = :clear }
 
@@ -46,8 +53,9 @@ type Presence = connected(MemberId) | away(until: MonotonicTime)
 
 fn Seat.is_overdue(self, now: MonotonicTime) -> Bool { @presence is :away(until) and until <= now }
 
-// Whether a player missed their last turn, and if so whether they've been sent the warning yet.
-type Miss = clear | unwarned | warned
+// Whether a player missed their last turn, and if so how far the warning has got. It's `sent` once
+// a connection has taken it, and they're `warned` once it has reached their machine.
+type Miss = clear | unsent | sent | warned
 
 // What happens next in a show if nobody moves.
 data Alarm { at: MonotonicTime, cue: Cue }
@@ -60,6 +68,11 @@ spec fn has_place(room: Room, member: MemberId) -> Bool {
 // Whether a seat that has gone was an away player's, whose show is now over.
 spec fn left_with_curtain(seat: Seat, after: Room) -> Bool {
   seat.presence is :away(_) and after.show is none
+}
+
+// Whether a player who has missed a turn already is connected, but hasn't had the warning.
+spec fn is_out_of_reach(seat: Seat) -> Bool {
+  seat.presence is :connected(_) and seat.miss is :unsent | :sent
 }
 
 // That member has gone, nobody else has unless they left with the curtain, and no bill has changed.
@@ -182,6 +195,10 @@ fn Room.name_of(self, member: MemberId) -> Text? {
   none
 }
 
+pub fn Room.connection_of(self, name: Str) -> MemberId? {
+  if @seats.get(name)?.presence is some(:connected(member)) { member } else { none }
+}
+
 fn Room.is_playing(self, name: Str) -> Bool {
   @show is some(show) and show.cast.any(player => player.name == name)
 }
@@ -194,7 +211,7 @@ pub fn Room.leave(edit self, member: MemberId) {
 
 pub fn Room.away_count(self) -> Size { @seats.count((_, seat) => seat.presence is :away(_)) }
 
-// Called when a connection ends. Only a player's place is kept, and only if the server has room.
+// Called when a connection ends.
 pub fn Room.cut_off(edit self, member: MemberId, can_keep: Bool) {
   // A player whose place is kept gains nothing by it.
   claim if can_keep
@@ -210,9 +227,13 @@ pub fn Room.cut_off(edit self, member: MemberId, can_keep: Bool) {
     identical(self, Room { ..old self, outboxes: @outboxes })
   }
 
-  name = @name_of(member) else return @leave(member)
-  if not (can_keep and @is_playing(name)) { return @leave(member) }
   @outboxes.swap_remove(member)
+  if @name_of(member) is some(name) { @disconnect(name, can_keep) }
+}
+
+// Only a player's place is kept, and only if the server has room.
+fn Room.disconnect(edit self, name: Str, can_keep: Bool) {
+  if not (can_keep and @is_playing(name)) { return @unseat(name) }
   @seat(name).presence = :away(Clock.monotonic() + away_time)
   @announce("{name} is cut off. Their place is kept.")
 }
@@ -221,9 +242,14 @@ pub fn Room.cut_off(edit self, member: MemberId, can_keep: Bool) {
 fn Room.put_out(edit self, name: Str, goodbye: Str) {
   claim leaves_alone(old self, self, name)
 
+  @say_goodbye(name, goodbye)
+  @unseat(name)
+}
+
+// Their connection ends once it has sent this.
+fn Room.say_goodbye(edit self, name: Str, goodbye: Str) {
   @tell(name, goodbye)
   if @seat(name).presence is :connected(member) { @outbox(member).is_last = true }
-  @unseat(name)
 }
 
 fn Room.announce_exit(edit self, name: Str) { @announce("{name} leaves.") }
@@ -315,6 +341,10 @@ fn Room.play(edit self, name: Str, move: Move) {
       or (not @seats.has(other) and left_with_curtain(seat, self))
   }
 
+  claim if old @show is some(before) and @show is some(after) {
+    after.cast.map(player => player.name) == before.cast.map(player => player.name)
+  }
+
   // A missed turn changes nobody else's bill.
   claim if move is :freeze and @show is some(after) {
     old @show is some(before)
@@ -337,11 +367,16 @@ fn Room.play(edit self, name: Str, move: Move) {
   @next_scene()
 }
 
-fn Room.miss_turn(edit self, name: Str) {
-  // Only this player can be put out, and they are just if they've been warned.
+fn Room.miss_turn(edit self, name: Str, can_keep: Bool) {
+  proved require @show?.holder() == name
+
+  // Only this player can be put out, and they are just if they've been warned. If the warning
+  // hasn't reached them, they're cut off, and their place is kept whenever anyone's would be.
   claim every other, seat in old @seats {
     if other == name and seat.miss is :warned {
       not @seats.has(other)
+    } else if other == name and is_out_of_reach(seat) {
+      if can_keep and @show is not none { @seats.get(other)?.presence is some(:away(_)) }
     } else {
       @seats.has(other) or left_with_curtain(seat, self)
     }
@@ -352,8 +387,7 @@ fn Room.miss_turn(edit self, name: Str) {
     every player in after.cast { player.name == name or before.cast.has(player) }
   }
 
-  was_warned = @seat(name).miss is :warned
-  @seat(name).miss = :unwarned
+  earlier_miss = replace(edit @seat(name).miss, :unsent)
   @play(name, :freeze)
   prove every other, seat in old @seats {
     @seats.get(other)?.presence == seat.presence
@@ -361,15 +395,25 @@ fn Room.miss_turn(edit self, name: Str) {
   }
 
   if not @seats.has(name) { return }  // They were away, and left with the curtain.
-  if was_warned {
-    return @put_out(name, "You missed two turns in a row. Goodbye.")
+  match earlier_miss {
+    :clear => if @show is not none { @tell(name, miss_warning) }
+    :unsent | :sent => if @seat(name).presence is :connected(_) {
+      @say_goodbye(name, too_far_behind)
+      @disconnect(name, can_keep)
+    }
+    :warned => @put_out(name, "You missed two turns in a row. Goodbye.")
   }
-
-  if @show is not none { @tell(name, miss_warning) }
 }
 
 // Begins the next turn, or ends the show.
 fn Room.next_scene(edit self) {
+  claim @show is none or (identical(@show, old @show) and identical(@seats, old @seats))
+  claim every name, _ in @seats { (old @seats).has(name) }
+  claim every name, seat in old @seats {
+    @seats.get(name)?.presence == seat.presence
+      or (not @seats.has(name) and left_with_curtain(seat, self))
+  }
+
   show = @show else panic("only a show has scenes")
   if show.is_over() { return @end_show(narration.curtain(show)) }
   @announce("\n{narration.scene(show)}")
@@ -423,9 +467,9 @@ pub fn Room.is_due(self, now: MonotonicTime) -> Bool {
 }
 
 // Checks each deadline again, since a member may have acted after the room came due.
-pub fn Room.catch_up(edit self) {
+pub fn Room.catch_up(edit self, can_keep: Bool) {
   now = Clock.monotonic()
-  if @is_alarm_due(now) { @ring_alarm() }
+  if @is_alarm_due(now) { @ring_alarm(can_keep) }
   while @first_overdue(now) is some(name) { @unseat(name) }
   for name in @seats.keys() { @check_silence(name, now) }
 }
@@ -477,12 +521,15 @@ fn Room.check_silence(edit self, name: Str, now: MonotonicTime) {
 
 fn Room.is_alarm_due(self, now: MonotonicTime) -> Bool { @alarm is some(alarm) and alarm.at <= now }
 
-fn Room.ring_alarm(edit self) {
-  // The turn clock only puts out a holder whose time is up, and who has been warned.
+fn Room.ring_alarm(edit self, can_keep: Bool) {
+  // The turn clock only puts out a holder whose time is up, and who has been warned. One whom it
+  // cuts off only leaves if there's no show left, or no room to keep their place.
   claim every name, seat in old @seats {
     @seats.has(name)
       or left_with_curtain(seat, self)
-      or (seat.miss is :warned and old @show?.holder() == name and old @alarm?.cue == :freeze)
+      or (old @show?.holder() == name
+        and old @alarm?.cue == :freeze
+        and (seat.miss is :warned or (is_out_of_reach(seat) and (@show is none or not can_keep))))
   }
 
   alarm = @alarm else panic("only an alarm that's set can ring")
@@ -492,7 +539,7 @@ fn Room.ring_alarm(edit self) {
       @tell(show.holder(), "The audience is restless. You have {warning_time.seconds()} seconds.")
       @set_alarm(warning_time, :freeze)
     }
-    :freeze => @miss_turn(show.holder())
+    :freeze => @miss_turn(show.holder(), can_keep)
     :understudy_moves => {
       var rng = random.new(fresh_seed())
       @play(understudy.name, understudy.choose_move(show.stage, show.next_plate, edit rng))
@@ -519,7 +566,13 @@ fn Room.announce(edit self, message: Str) {
 fn Outbox.add(edit self, message: Str) {
   if @is_last { return }
   @is_last = @text.size + message.size >= max_outbox_size
-  @text.add(if @is_last { "You fell too far behind. Goodbye.\n" } else { "{message}\n" })
+  @text.add("{if @is_last { too_far_behind } else { message }}\n")
+}
+
+// How much of the text has to arrive for the player to have been warned of a missed turn.
+pub fn Outbox.warning_end(self) -> Size? {
+  start = try @text.find_bytes(miss_warning)
+  start + miss_warning.size + 1
 }
 
 pub fn Room.has_output(self, member: MemberId) -> Bool {
@@ -528,21 +581,32 @@ pub fn Room.has_output(self, member: MemberId) -> Bool {
 }
 
 pub fn Room.take_output(edit self, member: MemberId) -> Outbox {
-  // A player is only marked as warned when their own connection is handed the warning.
+  // Nobody counts as warned yet, and a warning is only on its way on the player's own connection.
   claim every name, before in old @seats {
     @seats.get(name)?.miss == before.miss
-      or (before.miss is :unwarned
+      or (before.miss is :unsent
+        and @seats.get(name)?.miss == :sent
         and before.presence == :connected(member)
         and result.text.contains(miss_warning))
   }
 
   edit outbox = @outboxes.get(member) else return replaced
-
-  // A warning only counts from here, since a stalled connection may end with it still waiting.
   for _, edit seat in @seats {
-    is_owed = seat.miss is :unwarned and seat.presence == :connected(member)
-    if is_owed and outbox.text.contains(miss_warning) { seat.miss = :warned }
+    is_owed = seat.miss is :unsent and seat.presence == :connected(member)
+    if is_owed and outbox.text.contains(miss_warning) { seat.miss = :sent }
   }
 
   replace(edit outbox, Outbox {})
+}
+
+// Called when the last warning that this connection took has reached the player's machine.
+pub fn Room.confirm_warning(edit self, member: MemberId) {
+  claim every name, before in old @seats {
+    is_theirs = before.miss is :sent and before.presence == :connected(member)
+    @seats.get(name)?.miss == if is_theirs { :warned } else { before.miss }
+  }
+
+  for _, edit seat in @seats {
+    if seat.miss is :sent and seat.presence == :connected(member) { seat.miss = :warned }
+  }
 }

@@ -25,7 +25,7 @@ test "an alarm that came due just before a move doesn't cost the next player the
   bob = room.join("bob")
   room.act(ann, :start)
   _ = tasks.sleep(100s)
-  room.catch_up()
+  room.catch_up(can_keep: true)
   _ = tasks.sleep(20s)
   expect room.is_due(Clock.monotonic())
 
@@ -33,7 +33,7 @@ test "an alarm that came due just before a move doesn't cost the next player the
   stage = room.show?.stage else panic("no show is on")
   room.act(ann, :go(empty_poles(stage).first_items(1)))
   expect room.take_output(bob).text.contains("Your plates now, bob!")
-  room.catch_up()
+  room.catch_up(can_keep: true)
   expect not room.has_output(bob)
 }
 
@@ -56,7 +56,7 @@ fn Room.current_show(self) -> edit Show { @show else panic("no show is on") }
 fn Room.sit_out_turn(edit self) {
   for delay in [100s, 20s] {
     _ = tasks.sleep(delay)
-    @catch_up()
+    @catch_up(can_keep: true)
   }
 }
 
@@ -69,6 +69,7 @@ fn Room.run_up_bills(edit self, turns: Int) {
 fn Room.expect_warning(edit self, member: MemberId) {
   expect @take_output(member).text
     .ends_with("Miss your next turn too and you'll lose your place.\n")
+  @confirm_warning(member)
 }
 
 test "a first miss that ends the show brings no warning, and isn't counted in the next" {
@@ -122,7 +123,7 @@ test "someone who is put out has no hold on their name while the goodbye is stil
   room.sit_out_turn()
   room.expect_warning(earlier)
   _ = tasks.sleep(understudy_pause)
-  room.catch_up()
+  room.catch_up(can_keep: true)
   room.sit_out_turn()
   expect not room.is_empty()
 
@@ -156,7 +157,7 @@ test "the player after one who is put out has two whole minutes" {
   _ = tasks.sleep(100s - 1ms)
   expect not room.is_due(Clock.monotonic())
   _ = tasks.sleep(1ms)
-  room.catch_up()
+  room.catch_up(can_keep: true)
   expect not room.is_due(Clock.monotonic() + 20s - 1ms) and room.is_due(Clock.monotonic() + 20s)
 }
 
@@ -164,14 +165,14 @@ test "a warning that comes late still leaves a whole minute" {
   var room = Room.new("main")
   ann = room.join("ann")
   _ = tasks.sleep(1h)
-  room.catch_up()
+  room.catch_up(can_keep: true)
   _ = tasks.sleep(1m - 1ms)
-  room.catch_up()
+  room.catch_up(can_keep: true)
   outbox = room.take_output(ann)
   expect outbox.text.ends_with("to keep your place.\n") and not outbox.is_last
 
   _ = tasks.sleep(1ms)
-  room.catch_up()
+  room.catch_up(can_keep: true)
   expect room.take_output(ann).is_last
 }
 
@@ -205,7 +206,7 @@ test "the seconds that are left are rounded down, before and after the hurry" {
     (120.2s, "0 seconds"),
   )
   _ = tasks.sleep(min(elapsed, 100s))
-  room.catch_up()
+  room.catch_up(can_keep: true)
   _ = tasks.sleep(elapsed - min(elapsed, 100s))
   ann = room.return_of("ann")
   expect room.take_output(ann).text.ends_with(" in it.\nYou have {left} left.\n")
@@ -242,8 +243,56 @@ test "a warning that never left the outbox doesn't count, until it's sent on com
 
   later = room.return_of("ann")
   expect room.take_output(later).text.contains(miss_warning)
+  room.confirm_warning(later)
   room.sit_out_turn()
   expect room.take_output(later).text.ends_with("You missed two turns in a row. Goodbye.\n")
+}
+
+// ann misses a turn, and her connection takes the warning. Then it's her turn again.
+fn send_ann_a_warning(edit room: Room, turns_between: Int) -> (MemberId, MemberId) {
+  ann = room.join("ann")
+  bob = room.join("bob")
+  room.act(ann, :start)
+  room.sit_out_turn()
+  expect room.take_output(ann).text.ends_with("{miss_warning}\n")
+  room.run_up_bills(turns_between)
+  (ann, bob)
+}
+
+test "a connection that's cut off for a lost warning plays no more, and its end changes nothing" {
+  var room = Room.new("main")
+  (ann, _) = send_ann_a_warning(edit room, turns_between: 1)
+  room.sit_out_turn()
+  outbox = room.take_output(ann)
+  expect outbox.is_last and outbox.text.ends_with("\nYou fell too far behind. Goodbye.\n")
+
+  before = copy room
+  _ = tasks.sleep(1s)
+  room.confirm_warning(ann)
+  room.act(ann, :look)
+  room.cut_off(ann, can_keep: true)
+  expect room.seats == before.seats and room.away_count() == 1
+}
+
+test "a player whose warning is lost leaves after the curtain, like anyone who is cut off" {
+  var room = Room.new("main")
+  (ann, bob) = send_ann_a_warning(edit room, turns_between: 11)
+  room.sit_out_turn()
+  expect room.take_output(bob).text.ends_with("Type `start` for another show.\nann leaves.\n")
+  expect room.take_output(ann).text.ends_with("show.\nYou fell too far behind. Goodbye.\n")
+}
+
+test "a warning that arrives after its miss was made up for doesn't count for the next" {
+  var room = Room.new("main")
+  (ann, _) = send_ann_a_warning(edit room, turns_between: 1)
+  room.act(ann, :go(empty_poles(room.current_show().stage).first_items(1)))
+  for _ in 0..2 {
+    room.run_up_bills(1)
+    room.sit_out_turn()
+    room.confirm_warning(ann)
+  }
+
+  expect room.away_count() == 1
 }
 
 test "an away player can win, and leaves just after the curtain" {
@@ -284,7 +333,7 @@ test "a place is gone after exactly three minutes, even before the clock's next 
   room.cut_off(room.return_of("ann"), can_keep: true)
   _ = tasks.sleep(3m)
   expect room.return_of("ann") fails NoPlace {}
-  room.catch_up()
+  room.catch_up(can_keep: true)
   expect room.is_empty()
 }
 
@@ -300,7 +349,7 @@ test "of two players who are cut off within a tick, the later outlasts the other
   }
 
   _ = tasks.sleep(3m)
-  room.catch_up()
+  room.catch_up(can_keep: true)
   expect room.take_output(eve).text.ends_with("""
     {players[0].0} leaves.
 
@@ -328,20 +377,22 @@ data Guest {
   is_playing: Bool = false,
   has_miss: Bool = false,
   is_warned: Bool = false,
+  has_dead_link: Bool = false,
   silent_seconds: Int = 0,
   away_seconds: Int? = none,
 }
 
-const notices: List<Text> = ["Miss your next", "You missed two", "Still there?", "You were silent"]
+const goodbyes: List<Text> = ["You missed two", "You fell too far", "You were silent"]
+const notices: List<Text> = goodbyes + ["Miss your next", "Still there?"]
 const absences: List<Text> = ["came back", "came back on their turn", "stayed away"]
-const arrivals: List<Text> = ["joined late"]
+const arrivals: List<Text> = ["joined late", "was warned late"]
 const things_to_see = notices.size + absences.size + arrivals.size
 
 fn Model.forget(edit self, name: Str) { @guests.retain((other, _) => other != name) }
 
 // Expects each guest to have been sent just the notice that's due and nobody else's key, and lets
 // go of those put out.
-fn Model.check(edit self, edit room: Room, due: Map<Text, Text>) {
+fn Model.check(edit self, edit room: Room, due: Map<Text, Text>, can_keep: Bool = true) {
   for name in @guests.keys() {
     guest = copy @guests[name]
     notice = due.get(name) else ""
@@ -357,11 +408,12 @@ fn Model.check(edit self, edit room: Room, due: Map<Text, Text>) {
     }
 
     expect @guests.all((other, owner) => other == name or not outbox.text.contains(owner.key))
-    expect outbox.is_last == (notice == "You missed two" or notice == "You were silent")
+    expect outbox.is_last == goodbyes.has(notice)
     if notice != "" { @seen.add(notice) }
-    if notice == "Miss your next" { @guests[name].is_warned = true }
+    if notice == "Miss your next" and not guest.has_dead_link { @restore_link(edit room, name) }
     if outbox.is_last {
-      @forget(name)
+      is_kept = notice == "You fell too far" and can_keep and room.show is not none
+      if is_kept { @guests[name].away_seconds = 0 } else { @forget(name) }
       room.cut_off(guest.id, can_keep: true)
     }
   }
@@ -378,10 +430,19 @@ fn Model.check(edit self, edit room: Room, due: Map<Text, Text>) {
   @turn = turn
 }
 
-fn Model.pass_ten_seconds(edit self, edit room: Room) {
+// All that the guest's connection has taken reaches their machine.
+fn Model.restore_link(edit self, edit room: Room, name: Str) {
+  edit guest = @guests[name]
+  room.confirm_warning(guest.id)
+  if guest.has_dead_link and guest.has_miss and not guest.is_warned { @seen.add("was warned late") }
+  guest.has_dead_link = false
+  guest.is_warned = guest.has_miss
+}
+
+fn Model.pass_ten_seconds(edit self, edit room: Room, can_keep: Bool) {
   before = copy room.show
   _ = tasks.sleep(10s)
-  if room.is_due(Clock.monotonic()) { room.catch_up() }
+  if room.is_due(Clock.monotonic()) { room.catch_up(can_keep) }
 
   @turn_seconds += 10
   var due = Map<Text, Text>()
@@ -392,9 +453,11 @@ fn Model.pass_ten_seconds(edit self, edit room: Room) {
       if guest.silent_seconds == 540 { due[name] = "Still there?" }
       if guest.silent_seconds == 600 { due[name] = "You were silent" }
     } else if before is some(show) and show.holder() == name and @turn_seconds == 120 {
-      guest.has_miss = true
+      had_miss = replace(edit guest.has_miss, true)
       if guest.is_warned {
         due[name] = "You missed two"
+      } else if had_miss {
+        due[name] = "You fell too far"
       } else if show.cast[show.turn].bill + show.stage.worth() < 40 {
         due[name] = "Miss your next"
       }
@@ -409,7 +472,7 @@ fn Model.pass_ten_seconds(edit self, edit room: Room) {
     }
   }
 
-  @check(edit room, due)
+  @check(edit room, due, can_keep)
 }
 
 fn Model.hang_up(edit self, edit room: Room, name: Str, can_keep: Bool) {
@@ -474,7 +537,7 @@ test "members are warned, kept and put out just when a slow model says" (seed: u
     name = if rng.chance(0.5) and room.show is some(show) { show.holder() } else { Text(anyone) }
     if name == "Wobbles" or rng.chance(0.1) {
       for _ in 0..rng.below(if rng.chance(0.2) { 70 } else { 14 }) {
-        model.pass_ten_seconds(edit room)
+        model.pass_ten_seconds(edit room, can_keep: rng.chance(0.9))
       }
     } else if not model.guests.has(name) {
       id = room.join(name)
@@ -482,6 +545,10 @@ test "members are warned, kept and put out just when a slow model says" (seed: u
       model.check(edit room, Map())
     } else if model.guests[name].away_seconds is not none {
       if rng.chance(0.2) { model.come_back(edit room, name) }
+    } else if model.guests[name].has_dead_link and rng.chance(0.1) {
+      model.restore_link(edit room, name)
+    } else if rng.chance(0.05) {
+      model.guests[name].has_dead_link = true
     } else if rng.chance(0.02) {
       model.come_back(edit room, name)
     } else if rng.chance(0.05) {

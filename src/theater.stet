@@ -3,6 +3,7 @@
 import shared_state { SharedState, Table, Tx, Visitor }
 import tasks
 import ./command { Action }
+import ./delivery { Delivery }
 import ./key { Key }
 import ./room { JoinError, MemberId, NoPlace, Outbox, Room, replaced }
 
@@ -16,9 +17,17 @@ pub type State {
   rooms: Table<Text, Room> = Table(),
   away_count: Size = 0,  // In all the rooms.
   last_id: Int = 0,      // The highest that a room had given out when it closed.
+
+  // The warnings of missed turns that are on their way, by room and connection.
+  warnings: Table<(Text, MemberId), Delivery> = Table(),
 }
 
-fn State.visit_tables(edit self, edit visitor: Visitor) { @rooms.visit(edit visitor) }
+fn State.visit_tables(edit self, edit visitor: Visitor) {
+  @rooms.visit(edit visitor)
+  @warnings.visit(edit visitor)
+}
+
+fn State.can_keep_place(self) -> Bool { @away_count < max_away }
 
 pub fn new() -> SharedState<State> { shared_state.new(State {}, State.visit_tables) }
 
@@ -32,12 +41,16 @@ pub fn join(room: Str, name: Str) -> Member fails JoinError {
 
 pub fn come_back(room: Str, name: Str, typed_key: Str) -> Member fails NoPlace {
   key = Key.parse(typed_key) else fail NoPlace {}
+  earlier = shared_state.read(Theater, state => state.rooms.get(room)?.connection_of(name))
+  if earlier is some(id) { check_warning(room, id) }
   Member { room, id: change_room(room, state => state.come_back(name, key)) }
 }
 
 fn cut_off(name: Str, id: MemberId) {
+  check_warning(name, id)
   shared_state.change(Theater, (state, tx) => {
-    can_keep = state.away_count < max_away
+    state.warnings.remove((name, id))
+    can_keep = state.can_keep_place()
     state.change_room(edit tx, name, room => room.cut_off(id, can_keep))
   })
 }
@@ -92,16 +105,55 @@ pub fn Member.take_output(self) -> Outbox {
   })
 }
 
+// Call it between taking a warning and writing it, with no wait after taking it.
+pub fn Member.follow_warning(self, delivery: Delivery) {
+  shared_state.change(Theater, (state, _) => state.warnings.put((@room, @id), delivery))
+}
+
+pub fn Member.note_flush(self) {
+  delivery = warning_on_its_way(@room, @id) else return
+  @follow_warning(delivery.after_flush())
+  check_warning(@room, @id)
+}
+
+fn warning_on_its_way(name: Str, id: MemberId) -> Delivery? {
+  shared_state.read(Theater, state => state.warnings.get((name, id)))
+}
+
+// Nothing says when a warning arrives, so this asks: after each write, before each tick of the turn
+// clock, and as the connection ends or is replaced.
+fn check_warning(name: Str, id: MemberId) {
+  claim before Room.confirm_warning(_, _) { last Delivery.has_arrived returned true }
+
+  delivery = warning_on_its_way(name, id) else return
+  if not delivery.has_arrived() { return }
+  shared_state.change(Theater, (state, _) => {
+    state.warnings.remove((name, id))
+    if edit state.rooms.get_to_edit(name) is some(room) { room.confirm_warning(id) }
+  })
+}
+
 // Runs each room's turn clock and limits on silence, until the server stops.
 pub fn keep_time() {
   while tasks.sleep(clock_tick) is :woke {
+    for (name, id) in shared_state.read(Theater, state => state.warnings.keys()) {
+      check_warning(name, id)
+    }
+
     now = Clock.monotonic()
     due = shared_state.read(Theater, state => state.rooms.keys_where((_, room) => room.is_due(now)))
     for name in due {
-      tasks.isolated(() => change_room(name, room => room.catch_up())) catch why {
+      tasks.isolated(() => catch_up(name)) catch why {
         Log.line("a show was stopped: {why}")
         change_room(name, room => room.end_show("Something broke backstage, so the show is off."))
       }
     }
   }
+}
+
+fn catch_up(name: Str) {
+  shared_state.change(Theater, (state, tx) => {
+    can_keep = state.can_keep_place()
+    state.change_room(edit tx, name, room => room.catch_up(can_keep))
+  })
 }

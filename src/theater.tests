@@ -1,3 +1,6 @@
+import fake_net
+import net
+
 fn room_count() -> Int { shared_state.read(Theater, state => state.rooms.size()) }
 
 fn visit(room: Str, rooms_while_there: Int) {
@@ -55,4 +58,36 @@ test "a kept place is free again, however its player goes" with Theater = new() 
   _ = tasks.within(181s, keep_time)
   expect away_count() == 0 and room_count() == 0
   expect is_kept("later")
+}
+
+test "a player who is cut off for a lost warning needs one of the 1,000 places"
+    with Theater = new() {
+  ann = join("main", "ann")
+  ann.act(:start)
+  _ = tasks.within(4m, keep_time)  // She misses a turn, and her connection takes nothing.
+  others = each(999, 1000)
+  for i in 0..others { expect is_kept("r{i}") }
+
+  _ = tasks.within(5s, keep_time)
+  expect ann.take_output().is_last and away_count() == 1000
+  expect shared_state.read(Theater, state => state.rooms.at("main").away_count()) == 1000 - others
+}
+
+test "a warning that arrives just before its connection is replaced still counts"
+    with fake_net, Theater = new() {
+  listener = net.listen("127.0.0.1", 8090)
+  _player = net.connect("127.0.0.1", 8090)
+  :ok(socket) = Net.accept(listener) else panic("nobody connected")
+  first = join("main", "ann")
+  first.act(:start)
+  _ = tasks.within(121s, keep_time)
+  outbox = first.take_output()
+  delivery = Delivery(socket.id(), outbox.warning_end() else panic("she wasn't warned"))
+  socket.add(outbox.text)
+  first.follow_warning(delivery.after_flush())
+
+  second = come_back("main", "ann", outbox.text.lines()[1].last_bytes(12))
+  _ = tasks.within(125s, keep_time)
+  expect second.take_output().text.ends_with("You missed two turns in a row. Goodbye.\n")
+  expect shared_state.read(Theater, state => state.warnings.is_empty())
 }
