@@ -1,5 +1,6 @@
 import random
 import tasks
+import ./show { nine_dollar_show }
 import ./stage { Pole, Stage, poles_where }
 
 fn empty_poles(stage: Stage) -> List<Pole> { poles_where(pole => stage.plates[pole] is none) }
@@ -359,6 +360,88 @@ test "of two players who are cut off within a tick, the later outlasts the other
     {players[1].0} leaves.
 
     """)
+}
+
+// Seats ann, bob and cy in that show.
+fn room_playing(show: Show) -> Room {
+  var room = Room.new("main")
+  members = show.cast.map(player => room.join(player.name))
+  room.act(members[0], :start)
+  room.show = show
+  room
+}
+
+fn Room.member(self, name: Str) -> MemberId {
+  @connection_of(name) else panic("{name} isn't connected")
+}
+
+// Returns what each member is sent when one of them does that, in the order of joining.
+fn Room.hear_all(edit self, name: Str, action: Action) -> List<Text> {
+  members = @seats.keys().map(seated => @member(seated))
+  for member in members { _ = @take_output(member) }
+  @act(@member(name), action)
+  members.map(member => @take_output(member).text)
+}
+
+test "a latecomer starts at what a leaver would have owed for their wobbling stage" {
+  (leaver, turn, beats_left, is_called_off, owed) = each(
+    ("cy", 0, 5, true, 22),
+    ("cy", 2, 5, false, 22),
+    ("cy", 0, 14, true, 22),
+    ("cy", 0, 15, false, 13),
+    ("cy", 2, 15, false, 13),
+    ("cy", 1, 5, false, 13),
+    ("bob", 1, 5, false, 13),
+    ("bob", 2, 5, true, 13),
+    ("ann", 0, 5, false, 15),
+  )
+  before = nine_dollar_show(13, turn, beats_left)
+  var room = room_playing(before)
+  member = room.member(leaver)
+  match each("quits", "has no place kept", "stays away") {
+    "quits" => room.leave(member)
+    "has no place kept" => room.cut_off(member, can_keep: false)
+    else => {
+      room.cut_off(member, can_keep: true)
+      _ = tasks.sleep(3m)
+      room.catch_up(can_keep: true)  // The turn clock runs late, so it only hurries the holder.
+    }
+  }
+
+  expect (room.current_show().stage != before.stage) == is_called_off
+  expect room.current_show().cast == before.cast.filter(player => player.name != leaver)
+  name = each("zed", leaver)
+  _ = room.join(name)
+  expect room.hear_all(name, :play) == List.filled(3, "{name} joins the show, owing ${owed}.\n")
+}
+
+test "it's too late to join a show once a latecomer would owe $40, but not the next show" {
+  cy_bill = each(30, 31, 39)
+  var room = room_playing(nine_dollar_show(cy_bill, 0, 5))
+  room.leave(room.member("cy"))
+  welcome = room.take_output(room.join("zed")).text
+  if cy_bill == 30 {
+    expect welcome.contains("\nA show is on. Type `play` to join it.\nBills:")
+    expect room.hear_all("zed", :play) == List.filled(3, "zed joins the show, owing $39.\n")
+    return
+  }
+
+  before = copy room
+  expect room.hear_all("zed", :play) == ["", "", "It's too late to join this show.\n"]
+  expect room.view("zed") == before.view("zed")
+    and room.alarm == before.alarm
+    and room.seats == before.seats
+  expect room.hear_all("ann", :play) == ["You're already in the show.\n", "", ""]
+  for view in [welcome, room.hear_all("zed", :look)[2]] {
+    expect view.contains("\nA show is on.\nBills:\n   $6 ann\n   $0 bob\n+")
+  }
+
+  route = empty_poles(room.current_show().stage).first_items(1)
+  expect room.hear_all("ann", :go(route))[2].contains("Your plates now, bob!")
+  room.leave(room.member("bob"))
+  room.act(room.member("ann"), :start)
+  _ = room.join("dee")
+  expect room.hear_all("dee", :play) == List.filled(3, "dee joins the show, owing $0.\n")
 }
 
 // A slow model of who keeps their place, which counts seconds and missed turns. It only asks the

@@ -1,8 +1,29 @@
 import ./samples { bowls, random_stage }
+import ./stage { Beats }
 
 // It's ann's turn, and cat handed on the stage.
 fn show_on(stage: Stage) -> Show {
   Show { ..Show.new(["ann", "bob", "cat"], 1), stage, handed_on_by: "cat" }
+}
+
+// ann, bob and cy owe $6, $0 and that much. The player before the holder has handed on a stage
+// that's worth $9, and whose most urgent plate has that many beats left.
+pub fn nine_dollar_show(cy_bill: Int, turn: Size, beats_left: Beats) -> Show {
+  names: List<Text> = ["ann", "bob", "cy"]
+  var stage = bowls(0, [(11, beats_left), (1, 20), (2, 22)])
+  stage.plates[0] = Plate.fresh(:platter)
+  Show {
+    ..Show.new(names, 1),
+    cast: [
+      Player { name: "ann", bill: 6 },
+      Player { name: "bob" },
+      Player { name: "cy", bill: cy_bill },
+    ],
+    turn,
+    stage,
+    handed_on_by: names[(turn + 2) % 3],
+    largest_bill: max(cy_bill, 6),
+  }
 }
 
 fn Show.bills(self) -> List<Int> { @cast.map(player => player.bill) }
