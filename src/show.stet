@@ -41,8 +41,24 @@ pub type Show {
   claim every player in @cast { player.bill <= @largest_bill }
   claim every method { @largest_bill >= old @largest_bill }
 
+  // Nobody gets away from a stage that they answer for, and back in for less than it would cost
+  // them.
+  claim every method {
+    every leaver in old @cast {
+      if answers_for_stage(old self, leaver.name)
+          and not @cast.any(player => player.name == leaver.name) {
+        @largest_bill >= leaver.bill + (old @stage).worth()
+      }
+    }
+  }
+
 spec fn wobbles(stage: Stage) -> Bool {
   any pole: Pole { 0 < stage.beats_left(pole) <= rescue.wobble_beats }
+}
+
+// Whether the stage is wobbling, and a challenge could cost that player the round.
+spec fn answers_for_stage(show: Show, name: Str) -> Bool {
+  wobbles(show.stage) and (show.cast[show.turn].name == name or show.handed_on_by == name)
 }
 
 // Whether a stage has one plate of each kind, at full speed.
