@@ -4,8 +4,6 @@
 - Should a wobbling stage ever come back to the player who handed it on? Say bob hands one to ann, cy
   joins the show, and ann leaves. bob is next, and would pay for his own challenge even if he was right,
   against rule 1. For now that round is called off. Its stage could go to cy instead.
-- Should someone who has left a show be able to `play` in it again? For now they can, at the largest
-  bill. So whoever already owes the most can dodge a charge for nothing, by `quit`, `join` and `play`.
 
 ## Rules that must always hold
 1. My challenge wins exactly when no route reaches all the wobbling plates in time.
@@ -29,6 +27,8 @@
 15. When someone joins the show, it's still the same player's turn, with the same stage and the same
     time left, and the others keep their order and their bills.
 16. Nobody joins a show owing less than anyone has owed in it.
+17. Leaving a wobbling stage that I answer for, and then joining again, never costs me less than losing
+    that round.
 
 ## Other rules that a player would notice
 - Beats pass only while a route is walked, and not while a player thinks.
@@ -68,8 +68,11 @@
 - `play` gives a watcher the last place in this show's order, after Wobbles if it's playing, and the
   largest bill that anyone has reached in this show, even someone who has left. The room is told that
   in one line, and the turn goes on. From then on they're a player like any other.
-- `play` is refused, and changes nothing, with no show on or from a player. `join`, `look` and `back`
-  only suggest it to a watcher.
+- A player answers for a wobbling stage if it's their turn or they handed it on. If they leave it, in any
+  way, every later latecomer to that show starts at no less than their bill plus the stage's worth. Nobody
+  in the show is charged for it. Someone who has left may `play` again, like any latecomer.
+- `play` is refused, and changes nothing, with no show on, from a player, or if a latecomer would start at
+  $40 or more. `join`, `look` and `back` only suggest it to a watcher, and not once it's too late.
 - Leaving forfeits the show, and the last player left wins it. If the leaver had just handed on a
   wobbling stage, the round is called off and nobody pays. A route that arrives just after is judged on
   the new stage. If it was the leaver's turn, the next player inherits the stage. But if the show goes

@@ -3,7 +3,7 @@ import random
 import tasks
 import server/scenarios { checkpoint, close, send_sigterm, wait, write_bytes, write_bytes_until }
 import ./models { walk_slowly }
-import ./referee { Scene, letter, read_scene }
+import ./referee { Scene, letter, read_scene, worth }
 import ./rescue
 import ./stage { Pole, Stage, poles_where }
 
@@ -338,6 +338,14 @@ test "a watcher who stops reading is disconnected, and holds nobody up" with sce
   })
 }
 
+// The watcher's `play` is refused, and nobody else is told. Then they quit.
+fn expect_turned_away(name: Str, refusal: Str, others: [Text]) {
+  for other in others { _ = receive(other) }
+  expect send(name, "play\n") == refusal
+  quit(name)
+  for other in others { expect receive(other) == "{name} leaves.\n" }
+}
+
 type Ending = handed_on | dropped | rescued | unsavable
 
 // Plays a show to its end under the referee's eye, and notes how each move ended. Before each move,
@@ -345,19 +353,28 @@ type Ending = handed_on | dropped | rescued | unsavable
 fn play_refereed_show(edit rng: random.Rng, edit endings: Set<Ending>, churn: F64) {
   names: List<Text> = ["ann", "bob", "cat", "dan"]
   var queue = copy names[..rng.between(2, 4)]
-  var bills = Map.of(queue, name => (Text(name), 0)), largest_bill = 0
+  var bills = Map.of(queue, name => (Text(name), 0)), latecomer_bill = 0
   var scene = read_scene(start_watched_show(queue), "ann"), giver = ""
   loop {
     while rng.chance(churn) {
       name = names[rng.below(4)]
       if not queue.has(name) {
-        _ = send(name, "join {name}\n")
-        join_show(name, largest_bill, (queue + ["eve"]).map(other => other[..]))
+        expect send(name, "join {name}\n").contains(invitation) == (latecomer_bill < 40)
+        if latecomer_bill >= 40 {
+          expect_turned_away(name, too_late, queue + ["eve"])
+          continue
+        }
+
+        join_show(name, latecomer_bill, (queue + ["eve"]).map(other => other[..]))
         last_place = queue.find(bills.keys().last() else panic("a show has players"))
           else panic("every player has a turn")
         queue.insert(last_place + 1, name)
-        bills[name] = largest_bill
+        bills[name] = latecomer_bill
       } else if queue.size > 2 {
+        if not scene.wobbling.is_empty() and (name == queue[0] or name == giver) {
+          latecomer_bill = max(latecomer_bill, bills[name] + worth(scene.stage))
+        }
+
         quit(name)
         queue.retain(other => other != name)
         bills.retain((other, _) => other != name)
@@ -389,7 +406,7 @@ fn play_refereed_show(edit rng: random.Rng, edit endings: Set<Ending>, churn: F6
       endings.add(:dropped)
     }
 
-    for _, bill in bills { largest_bill = max(largest_bill, bill) }
+    for _, bill in bills { latecomer_bill = max(latecomer_bill, bill) }
     if bills.any((_, bill) => bill >= 40) {
       for name, bill in bills {
         expect screen.contains("Take a bow, {name}:") == bills.all((_, other) => bill <= other)
@@ -1134,6 +1151,7 @@ test "a player who is dropped for not reading is away, and hasn't been warned" w
 }
 
 const invitation = "\nA show is on. Type `play` to join it.\nBills:\n"
+const too_late = "It's too late to join this show.\n"
 const already_playing = "You're already in the show.\n"
 
 // The watcher types `play`. They and the others in the room have to be told that, and nothing more.
@@ -1283,25 +1301,47 @@ test "watchers who type `play` twice at once each join once, in the order that's
   })
 }
 
+fn read_bills(view: Str) -> Map<Text, Int> {
+  Map.of(view.lines().filter(line => line.trim().starts_with("$")), line => {
+    [bill, name] = line.words().list() else panic("{line} isn't a bill")
+    (Text(name), bill[1..].to_int() else panic("{line} isn't a bill"))
+  })
+}
+
 test "a `play` that races a challenge isn't charged, and owes any bill that came first"
     with scenarios {
   with_server(() => {
     (scene, queue) = reach_doomed_stage()
-    bills = send("eve", "look\n")
-      .lines()
-      .filter(line => line.trim().starts_with("$"))
-      .map(line => line.trim()[1..].cut(' ').0.to_int() else panic("that isn't a bill"))
-    giver = ["ann", "bob", "cat", "dan"].find(queue[3]) else panic("the giver is playing")
+    bills = read_bills(send("eve", "look\n"))
     var lines = [(queue[0], "challenge\n"), ("eve", "play\n")]
     if each(false, true) { lines.reverse() }
     _ = simulate(only: [], () => tasks.map(lines, ((name, line)) => send(name, line)))
 
     screen = receive(queue[2])
     expect screen.count(" is charged ") == 1 and screen.contains("\n{queue[3]} is charged ")
-    largest = bills.max() else panic("there are four bills")
+    largest = bills.values().max() else panic("there are four bills")
     if not screen.starts_with("eve joins the show, owing ${largest}.\n") {
-      owed = max(largest, bills[giver] + scene.stage.worth())
+      owed = max(largest, bills[queue[3]] + scene.stage.worth())
       expect screen.ends_with(".\neve joins the show, owing ${owed}.\n")
+    }
+  })
+}
+
+test "quitting a doomed stage for a second connection's `play` saves nothing" with scenarios {
+  with_server(() => {
+    (scene, queue) = reach_doomed_stage()
+    leaver = queue[each(0, 3)]
+    bills = read_bills(send("eve", "look\n"))
+    largest = bills.values().max() else panic("there are four bills")
+    var lines = [(leaver, "quit\n"), ("eve", "play\n")]
+    if each(false, true) { lines.reverse() }
+    _ = simulate(only: [], () => tasks.map(lines, ((name, line)) => send(name, line)))
+
+    // Whoever joins before the leaver has gone counts as another person.
+    screen = receive(queue[2])
+    if not screen.starts_with("eve joins the show, owing ${largest}.\n{leaver} leaves.\n") {
+      owed = max(largest, bills[leaver] + worth(scene.stage))
+      expect screen.ends_with("\neve joins the show, owing ${owed}.\n")
     }
   })
 }

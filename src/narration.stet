@@ -1,7 +1,7 @@
 // Everything that players read about a show. It's plain ASCII, for any client.
 import ./rescue { max_wobbling, wobble_beats }
 import ./route { Event, Mistake, max_respins }
-import ./show { Charge, Outcome, Refusal, Report, Show, final_bill, turn_time }
+import ./show { Charge, NotAdmitted, Outcome, Refusal, Report, Show, final_bill, turn_time }
 import ./silence { silence_limit }
 import ./stage { Crockery, Pole, Stage, columns, rows }
 
@@ -41,7 +41,7 @@ pub fn help() -> Text {
       join NAME [ROOM]     enter a room
       back NAME ROOM KEY   return to your place from a new connection
       start                begin a show with everyone in the room
-      play                 join the show that's on, at its largest bill so far
+      play                 join the show that's on, at its largest bill or more
       look                 see the stage and the bills
       key                  see your `back` line again
       quit                 leave, and forfeit your place in the show
@@ -164,6 +164,12 @@ pub fn refusal(reason: Refusal) -> Text {
     :not_your_turn => "It isn't your turn."
     :nothing_wobbles => "Nothing is wobbling, so there's nothing to challenge."
     :bad_route(mistake) => correction(mistake)
+  }
+}
+
+pub fn not_admitted(reason: NotAdmitted) -> Text {
+  match reason {
+    :too_late => "It's too late to join this show."
   }
 }
 

@@ -16,7 +16,7 @@ fn read_number(word: Str) -> Int {
   word.trim_chars(ascii_set("~:")).to_int() else panic("{word} isn't a number")
 }
 
-fn worth(stage: Stage) -> Int {
+pub fn worth(stage: Stage) -> Int {
   stage.plates.sum(plate => match plate?.kind {
     none => 0
     some(:saucer) => 1

@@ -95,11 +95,11 @@ spec fn gains_nothing(before: Room, after: Room) -> Bool {
     }
 }
 
-// That player has been added in the last place, at the largest bill so far, and the turn goes on.
+// That player has been added in the last place, at a latecomer's bill, and the turn goes on.
 spec fn joins_late(before: Show, after: Show, name: Str) -> Bool {
   after.cast.last() is some(latecomer)
     and latecomer.name == name
-    and latecomer.bill == before.largest_bill
+    and latecomer.bill == before.latecomer_bill
     and after.cast == before.cast + [latecomer]
     and after.turn == before.turn
     and after.stage == before.stage
@@ -302,7 +302,8 @@ fn Room.view(self, viewer: Str) -> Text {
   members = "In this room: {names.join(", ")}."
   show = @show
     else return "{members}\nType `start` when everyone is here. If you're alone, you'll play {understudy.name}."
-  invitation = if @is_playing(viewer) { "" } else { " Type `play` to join it." }
+  is_invited = not (@is_playing(viewer) or show.is_too_late_to_join())
+  invitation = if is_invited { " Type `play` to join it." } else { "" }
   "{members}\nA show is on.{invitation}\n{narration.bills(show)}\n{narration.scene(show)}"
 }
 
@@ -318,7 +319,9 @@ fn Room.start(edit self, name: Str) {
 fn Room.join_show(edit self, name: Str) {
   // The turn clock and everyone's place are left alone, and so is a show that refuses them.
   claim identical(self, Room { ..old self, show: @show, outboxes: @outboxes })
-  claim if old @show is some(before) and not before.cast.map(player => player.name).has(name) {
+  claim if old @show is some(before)
+      and not before.cast.map(player => player.name).has(name)
+      and before.latecomer_bill < 40 {
     @show is some(after) and joins_late(before, after, name)
   } else {
     identical(@show, old @show)
@@ -328,7 +331,7 @@ fn Room.join_show(edit self, name: Str) {
   edit show = @show else return @tell(name, no_show)
 
   // allow(slow-guard): checking that they can join looks at eight players at most.
-  bill = show.admit(name)
+  bill = show.admit(name) catch reason { return @tell(name, narration.not_admitted(reason)) }
   @announce("{name} joins the show, owing ${bill}.")
 }
 

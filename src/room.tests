@@ -598,7 +598,8 @@ fn Model.send(edit self, edit room: Room, name: Str, action: Action?) {
     guest.is_warned = false
   }
 
-  is_latecomer = action is some(:play) and had_show and not guest.is_playing
+  is_open = room.show is some(show) and show.latecomer_bill < 40
+  is_latecomer = action is some(:play) and is_open and not guest.is_playing
   expect reply.contains("{name} joins the show") == is_latecomer
   if is_latecomer {
     guest.is_playing = true

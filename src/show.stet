@@ -21,7 +21,7 @@ pub type Show {
   pub readonly stage: Stage,
   pub readonly next_plate: Crockery,
   pub readonly handed_on_by: Text? = none,  // Whoever walked last in this round.
-  pub readonly largest_bill: Int = 0,       // Anyone's, even if they've left.
+  pub readonly latecomer_bill: Int = 0,     // What anyone who joined now would owe.
   rng: random.Rng,
 }
   claim @turn < @cast.size
@@ -37,9 +37,9 @@ pub type Show {
 
   claim if wobbles(@stage) and @cast.size >= 2 { @handed_on_by != @cast[@turn].name }
 
-  // So nobody has ever owed more in this show than `largest_bill`.
-  claim every player in @cast { player.bill <= @largest_bill }
-  claim every method { @largest_bill >= old @largest_bill }
+  // So nobody has ever owed more in this show than `latecomer_bill`.
+  claim every player in @cast { player.bill <= @latecomer_bill }
+  claim every method { @latecomer_bill >= old @latecomer_bill }
 
   // Nobody gets away from a stage that they answer for, and back in for less than it would cost
   // them.
@@ -47,7 +47,7 @@ pub type Show {
     every leaver in old @cast {
       if answers_for_stage(old self, leaver.name)
           and not @cast.any(player => player.name == leaver.name) {
-        @largest_bill >= leaver.bill + (old @stage).worth()
+        @latecomer_bill >= leaver.bill + (old @stage).worth()
       }
     }
   }
@@ -78,6 +78,8 @@ pub type Move = take_over(List<Pole>) | challenge | freeze
 
 pub type Refusal = not_your_turn | nothing_wobbles | bad_route(Mistake)
 
+pub type NotAdmitted = too_late
+
 pub type Outcome =
   | handed_on(List<Event>)
   | dropped(List<Event>)
@@ -92,7 +94,7 @@ pub fn Show.new(names: [Text], seed: Int) -> Show {
   require names.size >= 2
   require every at, name in names { not names[..at].has(name) }
   claim result.turn == 0 and is_opening(result.stage) and not wobbles(result.stage)
-  claim result.cast == names.map(name => Player { name, bill: 0 }) and result.largest_bill == 0
+  claim result.cast == names.map(name => Player { name, bill: 0 }) and result.latecomer_bill == 0
 
   var rng = random.new(seed)
   stage = opening_stage(edit rng)
@@ -259,8 +261,9 @@ pub fn Show.play(edit self, name: Str, move: Move) -> Report fails Refusal {
         and @cast[seat].bill == player.bill + charge.dollars)
   }
 
-  // The largest bill only rises to one that somebody really owes.
-  claim @largest_bill == old @largest_bill or any player in @cast { player.bill == @largest_bill }
+  // A move only raises a latecomer's bill to one that somebody really owes.
+  claim @latecomer_bill == old @latecomer_bill
+    or any player in @cast { player.bill == @latecomer_bill }
 
   if name != @holder() { fail Refusal.not_your_turn }
   match move {
@@ -323,31 +326,41 @@ fn Show.lose_round(edit self, seat: Size, take outcome: Outcome) -> Report {
     and is_opening(@stage)
     and not wobbles(@stage)
     and result.outcome == outcome
-  claim @largest_bill == max(old @largest_bill, @cast[seat].bill)
+  claim @latecomer_bill == max(old @latecomer_bill, @cast[seat].bill)
 
   plates = @stage.plates.count(plate => plate is not none)
   charge = Charge { loser: @cast[seat].name, plates, dollars: @stage.worth() }
   @cast[seat].bill += charge.dollars
-  @largest_bill = max(@largest_bill, @cast[seat].bill)
+  @latecomer_bill = max(@latecomer_bill, @cast[seat].bill)
   @stage = opening_stage(edit @rng)
   @handed_on_by = none
   @turn = @next_seat()
   Report { outcome, charge }
 }
 
+// A latecomer's bill would end the show as they joined it.
+pub fn Show.is_too_late_to_join(self) -> Bool { @latecomer_bill >= final_bill }
+
 // Gives a latecomer the last place in the order of turns, and returns what they owe.
-pub fn Show.admit(edit self, name: Str) -> Int {
+pub fn Show.admit(edit self, name: Str) -> Int fails NotAdmitted {
   require not @is_over() and @cast.all(player => player.name != name)
+  claim if old @latecomer_bill >= 40 { fails :too_late } else { succeeds }
+  claim if fails { identical(self, old self) }
 
   // Everyone else keeps their order and their bill, and the turn goes on as it was.
-  claim @cast == old @cast + [Player { name, bill: result }]
+  claim if succeeds { @cast == old @cast + [Player { name, bill: result }] }
   claim identical(self, Show { ..old self, cast: @cast })
 
-  // Arriving late is no way to get ahead of anyone.
-  claim result == old @largest_bill and every player in @cast { player.bill <= result }
+  // Arriving late is no way to get ahead of anyone, or to end the show.
+  claim if succeeds {
+    result == old @latecomer_bill and every player in @cast { player.bill <= result }
+  }
 
-  @cast.push(Player { name, bill: @largest_bill })
-  @largest_bill
+  claim not @is_over()
+
+  if @is_too_late_to_join() { fail NotAdmitted.too_late }
+  @cast.push(Player { name, bill: @latecomer_bill })
+  @latecomer_bill
 }
 
 // Takes a player out of the cast, if they're in it. Returns true if that calls off the round,
@@ -373,12 +386,26 @@ pub fn Show.withdraw(edit self, name: Str) -> Bool {
     @stage == old @stage and @handed_on_by == old @handed_on_by
   }
 
-  claim @next_plate == old @next_plate and @largest_bill == old @largest_bill
+  claim @next_plate == old @next_plate
+
+  // A latecomer's bill rises no further than the leaver's would have for losing this round.
+  claim @latecomer_bill == old @latecomer_bill or any leaver in old @cast {
+    leaver.name == name
+      and answers_for_stage(old self, name)
+      and @latecomer_bill == leaver.bill + (old @stage).worth()
+  }
 
   seat = @cast.find_where(player => player.name == name) else return false
   returns_to_giver = seat == @turn and @cast.size > 2 and @handed_on_by == @cast[@next_seat()].name
   has_no_target = @handed_on_by == name or returns_to_giver
-  is_called_off = has_no_target and not rescue.wobbling(@stage).is_empty()
+  is_wobbling = not rescue.wobbling(@stage).is_empty()
+  is_called_off = has_no_target and is_wobbling
+
+  // Any latecomer may be this player under a new name, so they owe what the round could have cost.
+  if is_wobbling and (seat == @turn or @handed_on_by == name) {
+    @latecomer_bill = max(@latecomer_bill, @cast[seat].bill + @stage.worth())
+  }
+
   _ = @cast.remove(seat)
   @turn = if seat < @turn { @turn - 1 } else { @turn % @cast.size }
   if is_called_off {

@@ -22,7 +22,7 @@ pub fn nine_dollar_show(cy_bill: Int, turn: Size, beats_left: Beats) -> Show {
     turn,
     stage,
     handed_on_by: names[(turn + 2) % 3],
-    largest_bill: max(cy_bill, 6),
+    latecomer_bill: max(cy_bill, 6),
   }
 }
 
