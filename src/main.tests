@@ -1509,3 +1509,55 @@ test "a second miss costs a place just if the warning has reached the player's m
     }
   })
 }
+
+const first_turn_refusal = "Type `play` again when this turn is over.\n"
+
+// The watcher's `play` is refused for now, and the others are told nothing.
+fn expect_put_off(name: Str, others: [Str]) {
+  for other in others { _ = receive(other) }
+  _ = receive(name)
+  view = send(name, "look\n")
+  expect send(name, "play\n") == first_turn_refusal
+  for other in others { expect receive(other) == "" }
+  expect send(name, "look\n") == view and view.contains(invitation)
+}
+
+test "nobody joins on a latecomer's first turn, whose clock runs on" with scenarios {
+  with_server(() => {
+    _ = start_show(["ann", "bob"])
+    hand_on("ann")
+    gather(["x0", "x1"])
+    join_show("x0", 0, ["ann", "bob", "x1"])
+    hand_on("bob")
+    start = checkpoint().at
+    wait_until(start, 50s)
+    expect_put_off("x1", ["ann", "bob", "x0"])
+    expect_at(start, 100s, "x0", "The audience is restless.")
+
+    quit("x0")
+    expect receive("x1").contains("Your plates now, ann!")
+    join_show("x1", 0, ["ann", "bob"])
+  })
+}
+
+test "an inherited turn can be a latecomer's first, and their second is like anyone's"
+    with scenarios {
+  with_server(() => {
+    _ = start_show(["ann", "bob"])
+    hand_on("ann")
+    gather(["cy", "dee", "eve"])
+    join_show("cy", 0, ["ann", "bob", "dee", "eve"])
+    join_show("dee", 0, ["ann", "bob", "cy", "eve"])
+    hand_on("bob")
+    expect send("dee", "play\n").ends_with(".\n{already_playing}")
+    expect_put_off("eve", ["ann", "bob", "cy", "dee"])
+
+    quit("cy")
+    expect_put_off("eve", ["ann", "bob", "dee"])
+    for name in ["dee", "ann", "bob"] { hand_on(name) }
+    _ = receive("eve")
+    join_show("eve", 0, ["ann", "bob", "dee"])
+    hand_on("dee")
+    expect receive("eve").contains("Your plates now, eve!")
+  })
+}
