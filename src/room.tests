@@ -444,6 +444,50 @@ test "it's too late to join a show once a latecomer would owe $40, but not the n
   expect room.hear_all("dee", :play) == List.filled(3, "dee joins the show, owing $0.\n")
 }
 
+// The holder makes a move without a thought for the plates, so some drop them.
+fn Room.move_carelessly(edit self, edit rng: random.Rng) {
+  show = copy @current_show()
+  is_challenge =
+    rng.chance(0.2) and show.stage.plates.any(plate => plate?.beats_left is some(..=14))
+  pole = rng.choice(empty_poles(show.stage)) else 0
+  @act(@member(show.holder()), if is_challenge { :challenge } else { :go([pole]) })
+}
+
+// The most that a fair order could put before ann's next turn is one for each other player, and
+// one for each newcomer that the room can hold.
+test "however the others join and leave, ann's turn comes round" (seed: u32) {
+  var rng = random.new(seed), room = Room.new("main"), turns_left = 0
+  ann = room.join("ann")
+  (eagerness, loyalty) = (rng.float(), rng.float())
+  for step in 0..300 {
+    while room.seats.size < 2 or (room.seats.size < max_members and rng.chance(eagerness)) {
+      _ = room.join(
+        ["a", "b", "c", "d", "e", "f", "g"].first_where(name => not room.seats.has(name))
+          else panic("a name is free")
+      )
+    }
+
+    if room.show is none { room.act(ann, :start) }
+    for name in room.seats.keys() {
+      if rng.chance(eagerness) { room.act(room.member(name), :play) }
+    }
+
+    holder = room.current_show().holder()
+    others = room.seats.keys().filter(name => name != "ann")
+    if holder == "ann" { turns_left = room.current_show().cast.size + max_members - 1 }
+    if rng.chance(0.1) {
+      room.leave(room.member(others[rng.below(others.size)]))
+    } else {
+      if holder == "ann" or rng.chance(0.5) { room.move_carelessly(edit rng) }
+      if holder != "ann" and not rng.chance(loyalty) { room.leave(room.member(holder)) }
+    }
+
+    if room.show is some(show) and show.holder() != holder { turns_left -= 1 }
+    expect turns_left >= 0
+    for name in room.seats.keys() { _ = room.take_output(room.member(name)) }
+  }
+}
+
 // A slow model of who keeps their place, which counts seconds and missed turns. It only asks the
 // room what the show looks like, and whether one is on.
 type Model {
