@@ -1,10 +1,5 @@
 # Notes
 
-## Open questions
-- Should a wobbling stage ever come back to the player who handed it on? Say bob hands one to ann, cy
-  joins the show, and ann leaves. bob is next, and would pay for his own challenge even if he was right,
-  against rule 1. For now that round is called off. Its stage could go to cy instead.
-
 ## Rules that must always hold
 1. My challenge wins exactly when no route reaches all the wobbling plates in time.
 2. A challenge is judged on the plates that were announced as wobbling, which are the most urgent,
@@ -29,6 +24,7 @@
 16. Nobody joins a show owing less than anyone has owed in it.
 17. Leaving a wobbling stage that I answer for, and then joining again, never costs me less than losing
     that round.
+18. Nobody can keep my turn from coming round by joining and leaving.
 
 ## Other rules that a player would notice
 - Beats pass only while a route is walked, and not while a player thinks.
@@ -73,6 +69,8 @@
   in the show is charged for it. Someone who has left may `play` again, like any latecomer.
 - `play` is refused, and changes nothing, with no show on, from a player, or if a latecomer would start at
   $40 or more. `join`, `look` and `back` only suggest it to a watcher, and not once it's too late.
+- Otherwise a watcher's `play` is refused during a latecomer's first turn, even an inherited one, and
+  changes nothing. That turn ends when they move, miss it or leave, but not when a round is called off.
 - Leaving forfeits the show, and the last player left wins it. If the leaver had just handed on a
   wobbling stage, the round is called off and nobody pays. A route that arrives just after is judged on
   the new stage. If it was the leaver's turn, the next player inherits the stage. But if the show goes

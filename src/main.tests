@@ -355,13 +355,15 @@ fn play_refereed_show(edit rng: random.Rng, edit endings: Set<Ending>, churn: F6
   var queue = copy names[..rng.between(2, 4)]
   var bills = Map.of(queue, name => (Text(name), 0)), latecomer_bill = 0
   var scene = read_scene(start_watched_show(queue), "ann"), giver = ""
+  var yet_to_move = Set<Text>()
   loop {
     while rng.chance(churn) {
       name = names[rng.below(4)]
       if not queue.has(name) {
         expect send(name, "join {name}\n").contains(invitation) == (latecomer_bill < 40)
-        if latecomer_bill >= 40 {
-          expect_turned_away(name, too_late, queue + ["eve"])
+        if latecomer_bill >= 40 or yet_to_move.has(queue[0]) {
+          refusal = if latecomer_bill >= 40 { too_late } else { first_turn_refusal }
+          expect_turned_away(name, refusal, queue + ["eve"])
           continue
         }
 
@@ -370,6 +372,7 @@ fn play_refereed_show(edit rng: random.Rng, edit endings: Set<Ending>, churn: F6
           else panic("every player has a turn")
         queue.insert(last_place + 1, name)
         bills[name] = latecomer_bill
+        yet_to_move.add(name)
       } else if queue.size > 2 {
         if not scene.wobbling.is_empty() and (name == queue[0] or name == giver) {
           latecomer_bill = max(latecomer_bill, bills[name] + worth(scene.stage))
@@ -388,6 +391,7 @@ fn play_refereed_show(edit rng: random.Rng, edit endings: Set<Ending>, churn: F6
     }
 
     player = copy queue[0]
+    yet_to_move.swap_remove(player)
     is_challenge = not scene.wobbling.is_empty() and rng.chance(0.4)
     route = careless_route(scene, edit rng)
     screen =
@@ -1522,6 +1526,12 @@ fn expect_put_off(name: Str, others: [Str]) {
   expect send(name, "look\n") == view and view.contains(invitation)
 }
 
+// What a latecomer will owe once that holder has left, in a show where nobody owes anything yet.
+fn bill_after_leaving(holder: Str) -> Int {
+  scene = read_scene(send("ann", "look\n"), holder)
+  if scene.wobbling.is_empty() { 0 } else { worth(scene.stage) }
+}
+
 test "nobody joins on a latecomer's first turn, whose clock runs on" with scenarios {
   with_server(() => {
     _ = start_show(["ann", "bob"])
@@ -1534,9 +1544,10 @@ test "nobody joins on a latecomer's first turn, whose clock runs on" with scenar
     expect_put_off("x1", ["ann", "bob", "x0"])
     expect_at(start, 100s, "x0", "The audience is restless.")
 
+    owed = bill_after_leaving("x0")
     quit("x0")
     expect receive("x1").contains("Your plates now, ann!")
-    join_show("x1", 0, ["ann", "bob"])
+    join_show("x1", owed, ["ann", "bob"])
   })
 }
 
@@ -1552,12 +1563,31 @@ test "an inherited turn can be a latecomer's first, and their second is like any
     expect send("dee", "play\n").ends_with(".\n{already_playing}")
     expect_put_off("eve", ["ann", "bob", "cy", "dee"])
 
+    owed = bill_after_leaving("cy")
     quit("cy")
     expect_put_off("eve", ["ann", "bob", "dee"])
     for name in ["dee", "ann", "bob"] { hand_on(name) }
     _ = receive("eve")
-    join_show("eve", 0, ["ann", "bob", "dee"])
+    join_show("eve", owed, ["ann", "bob", "dee"])
     hand_on("dee")
     expect receive("eve").contains("Your plates now, eve!")
+  })
+}
+
+test "a `play` that races the start of a latecomer's first turn gets in only before it"
+    with scenarios {
+  with_server(() => {
+    _ = start_show(["ann", "bob"])
+    hand_on("ann")
+    gather(["x0", "x1"])
+    join_show("x0", 0, ["ann", "bob", "x1"])
+    var lines = [("bob", "go {empty_pole(send("bob", "look\n"))}\n"), ("x1", "play\n")]
+    if each(false, true) { lines.reverse() }
+    replies = simulate(only: [], () => tasks.map(lines, ((name, line)) => send(name, line)))
+
+    (before, after) = receive("ann").cut_text("Your plates now, x0!")
+    expect after is some(rest) and not rest.contains("x1")
+    has_joined = before.starts_with("x1 joins the show, owing $0.\n")
+    expect replies.any(reply => reply.contains(first_turn_refusal)) == not has_joined
   })
 }

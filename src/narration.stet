@@ -170,6 +170,7 @@ pub fn refusal(reason: Refusal) -> Text {
 pub fn not_admitted(reason: NotAdmitted) -> Text {
   match reason {
     :too_late => "It's too late to join this show."
+    :during_debut => "Type `play` again when this turn is over."
   }
 }
 

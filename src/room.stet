@@ -321,7 +321,8 @@ fn Room.join_show(edit self, name: Str) {
   claim identical(self, Room { ..old self, show: @show, outboxes: @outboxes })
   claim if old @show is some(before)
       and not before.cast.map(player => player.name).has(name)
-      and before.latecomer_bill < 40 {
+      and before.latecomer_bill < 40
+      and before.turn < before.veteran_count {
     @show is some(after) and joins_late(before, after, name)
   } else {
     identical(@show, old @show)

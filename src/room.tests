@@ -502,6 +502,7 @@ data Guest {
   id: MemberId,
   key: Text,
   is_playing: Bool = false,
+  is_yet_to_move: Bool = false,  // Only for a latecomer.
   has_miss: Bool = false,
   is_warned: Bool = false,
   has_dead_link: Bool = false,
@@ -512,7 +513,7 @@ data Guest {
 const goodbyes: List<Text> = ["You missed two", "You fell too far", "You were silent"]
 const notices: List<Text> = goodbyes + ["Miss your next", "Still there?"]
 const absences: List<Text> = ["came back", "came back on their turn", "stayed away"]
-const arrivals: List<Text> = ["joined late", "was warned late"]
+const arrivals: List<Text> = ["joined late", "was put off", "was warned late"]
 const things_to_see = notices.size + absences.size + arrivals.size
 
 fn Model.forget(edit self, name: Str) { @guests.retain((other, _) => other != name) }
@@ -580,6 +581,7 @@ fn Model.pass_ten_seconds(edit self, edit room: Room, can_keep: Bool) {
       if guest.silent_seconds == 540 { due[name] = "Still there?" }
       if guest.silent_seconds == 600 { due[name] = "You were silent" }
     } else if before is some(show) and show.holder() == name and @turn_seconds == 120 {
+      guest.is_yet_to_move = false
       had_miss = replace(edit guest.has_miss, true)
       if guest.is_warned {
         due[name] = "You missed two"
@@ -631,6 +633,7 @@ fn Model.come_back(edit self, edit room: Room, name: Str) {
 
 // The guest sends a line, which is a blank one if there's no action.
 fn Model.send(edit self, edit room: Room, name: Str, action: Action?) {
+  is_first_turn = room.show is some(on) and @guests.get(on.holder())?.is_yet_to_move == true
   edit guest = @guests[name]
   guest.silent_seconds = 0
   room.hear(guest.id)
@@ -640,13 +643,18 @@ fn Model.send(edit self, edit room: Room, name: Str, action: Action?) {
   if reply.contains("{name} takes over") or reply.contains("{name} challenges") {
     guest.has_miss = false
     guest.is_warned = false
+    guest.is_yet_to_move = false
   }
 
   is_open = room.show is some(show) and show.latecomer_bill < 40
-  is_latecomer = action is some(:play) and is_open and not guest.is_playing
+  wants_in = action is some(:play) and is_open and not guest.is_playing
+  is_latecomer = wants_in and not is_first_turn
+  expect reply.contains("Type `play` again") == (wants_in and is_first_turn)
+  if wants_in and is_first_turn { @seen.add("was put off") }
   expect reply.contains("{name} joins the show") == is_latecomer
   if is_latecomer {
     guest.is_playing = true
+    guest.is_yet_to_move = true
     @seen.add("joined late")
   }
 
@@ -685,6 +693,8 @@ test "members are warned, kept and put out just when a slow model says" (seed: u
       room.leave(model.guests[name].id)
       model.forget(name)
       model.check(edit room, Map())
+    } else if room.show is not none and not model.guests[name].is_playing and rng.chance(0.5) {
+      model.send(edit room, name, :play)
     } else {
       model.send(edit room, name, match rng.below(22) {
         0 => :start

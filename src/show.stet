@@ -22,9 +22,12 @@ pub type Show {
   pub readonly next_plate: Crockery,
   pub readonly handed_on_by: Text? = none,  // Whoever walked last in this round.
   pub readonly latecomer_bill: Int = 0,     // What anyone who joined now would owe.
+
+  // The players after this many are latecomers who have yet to finish their first turn.
+  pub readonly veteran_count: Size,
   rng: random.Rng,
 }
-  claim @turn < @cast.size
+  claim @turn < @cast.size and @turn <= @veteran_count <= @cast.size
   claim every a, one in @cast {
     every b, other in @cast { a == b or one.name != other.name }
   }
@@ -52,6 +55,33 @@ pub type Show {
     }
   }
 
+  // A waiting player's turn comes round. No veteran is ever added ahead of them, and anyone else
+  // only during a veteran's turn.
+  claim every method {
+    every was, before in old @cast {
+      every seat, after in @cast {
+        if before.name == after.name and was != old @turn {
+          veterans_ahead(self, seat) <= veterans_ahead(old self, was)
+            and (players_ahead(self, seat) <= players_ahead(old self, was)
+              or old @turn < old @veteran_count)
+        }
+      }
+    }
+  }
+
+// How many take their turn before that seat's next, counting the holder.
+spec fn players_ahead(show: Show, seat: Int) -> Int {
+  if seat >= show.turn { seat - show.turn } else { show.cast.size - show.turn + seat }
+}
+
+spec fn veterans_ahead(show: Show, seat: Int) -> Int {
+  if seat >= show.turn {
+    min(seat, show.veteran_count) - show.turn
+  } else {
+    show.veteran_count - show.turn + seat
+  }
+}
+
 spec fn wobbles(stage: Stage) -> Bool {
   any pole: Pole { 0 < stage.beats_left(pole) <= rescue.wobble_beats }
 }
@@ -78,7 +108,7 @@ pub type Move = take_over(List<Pole>) | challenge | freeze
 
 pub type Refusal = not_your_turn | nothing_wobbles | bad_route(Mistake)
 
-pub type NotAdmitted = too_late
+pub type NotAdmitted = too_late | during_debut
 
 pub type Outcome =
   | handed_on(List<Event>)
@@ -95,11 +125,13 @@ pub fn Show.new(names: [Text], seed: Int) -> Show {
   require every at, name in names { not names[..at].has(name) }
   claim result.turn == 0 and is_opening(result.stage) and not wobbles(result.stage)
   claim result.cast == names.map(name => Player { name, bill: 0 }) and result.latecomer_bill == 0
+  claim result.veteran_count == names.size
 
   var rng = random.new(seed)
   stage = opening_stage(edit rng)
   next_plate = draw_plate(edit rng)
-  Show { cast: names.map(name => Player { name }), turn: 0, stage, next_plate, rng }
+  cast = names.map(name => Player { name })
+  Show { cast, turn: 0, stage, next_plate, veteran_count: names.size, rng }
 }
 
 fn opening_stage(edit rng: random.Rng) -> Stage {
@@ -119,6 +151,9 @@ fn draw_plate(edit rng: random.Rng) -> Crockery { Crockery.all[rng.below(Crocker
 pub fn Show.holder(self) -> Text { @cast[@turn].name }
 
 fn Show.next_seat(self) -> Size { (@turn + 1) % @cast.size }
+
+// Whether this is a latecomer's first turn.
+fn Show.is_debut(self) -> Bool { @turn >= @veteran_count }
 
 pub fn Show.is_over(self) -> Bool {
   claim result == (@cast.size == 1 or any player in @cast { player.bill >= 40 })
@@ -175,6 +210,11 @@ pub fn Show.play(edit self, name: Str, move: Move) -> Report fails Refusal {
   claim if name != (old @cast)[old @turn].name { fails }
   claim if fails { identical(self, old self) }
   claim if succeeds { @turn == (old @turn + 1) % @cast.size }
+
+  // Any move ends the first turn of the latecomer who makes it, and nobody else's.
+  claim if succeeds {
+    @veteran_count == old @veteran_count + if old @turn == old @veteran_count { 1 } else { 0 }
+  }
 
   // A panic would get a player out of a verdict. What's left unproved is that the stack has room
   // for a search of five levels.
@@ -282,6 +322,7 @@ fn Show.take_over(edit self, route: [Pole]) -> Report fails Refusal {
   }
 
   walker = @holder()
+  if @is_debut() { @veteran_count += 1 }
   @turn = @next_seat()
   @stage = stage
   @handed_on_by = walker
@@ -327,6 +368,7 @@ fn Show.lose_round(edit self, seat: Size, take outcome: Outcome) -> Report {
     and not wobbles(@stage)
     and result.outcome == outcome
   claim @latecomer_bill == max(old @latecomer_bill, @cast[seat].bill)
+  claim @veteran_count == max(old @veteran_count, old @turn + 1)
 
   plates = @stage.plates.count(plate => plate is not none)
   charge = Charge { loser: @cast[seat].name, plates, dollars: @stage.worth() }
@@ -334,6 +376,7 @@ fn Show.lose_round(edit self, seat: Size, take outcome: Outcome) -> Report {
   @latecomer_bill = max(@latecomer_bill, @cast[seat].bill)
   @stage = opening_stage(edit @rng)
   @handed_on_by = none
+  if @is_debut() { @veteran_count += 1 }
   @turn = @next_seat()
   Report { outcome, charge }
 }
@@ -344,7 +387,14 @@ pub fn Show.is_too_late_to_join(self) -> Bool { @latecomer_bill >= final_bill }
 // Gives a latecomer the last place in the order of turns, and returns what they owe.
 pub fn Show.admit(edit self, name: Str) -> Int fails NotAdmitted {
   require not @is_over() and @cast.all(player => player.name != name)
-  claim if old @latecomer_bill >= 40 { fails :too_late } else { succeeds }
+  claim if old @latecomer_bill >= 40 {
+    fails :too_late
+  } else if old @turn == old @veteran_count {
+    fails :during_debut
+  } else {
+    succeeds
+  }
+
   claim if fails { identical(self, old self) }
 
   // Everyone else keeps their order and their bill, and the turn goes on as it was.
@@ -359,6 +409,7 @@ pub fn Show.admit(edit self, name: Str) -> Int fails NotAdmitted {
   claim not @is_over()
 
   if @is_too_late_to_join() { fail NotAdmitted.too_late }
+  if @is_debut() { fail NotAdmitted.during_debut }
   @cast.push(Player { name, bill: @latecomer_bill })
   @latecomer_bill
 }
@@ -388,6 +439,13 @@ pub fn Show.withdraw(edit self, name: Str) -> Bool {
 
   claim @next_plate == old @next_plate
 
+  // A latecomer who inherits a turn has still to finish their first.
+  claim every was, before in old @cast {
+    every seat, after in @cast {
+      if before.name == after.name { (seat < @veteran_count) == (was < old @veteran_count) }
+    }
+  }
+
   // A latecomer's bill rises no further than the leaver's would have for losing this round.
   claim @latecomer_bill == old @latecomer_bill or any leaver in old @cast {
     leaver.name == name
@@ -407,6 +465,7 @@ pub fn Show.withdraw(edit self, name: Str) -> Bool {
   }
 
   _ = @cast.remove(seat)
+  if seat < @veteran_count { @veteran_count -= 1 }
   @turn = if seat < @turn { @turn - 1 } else { @turn % @cast.size }
   if is_called_off {
     @stage = opening_stage(edit @rng)

@@ -131,7 +131,20 @@ test "a latecomer comes last, owing the most that anyone has owed" {
   expect show.bills() == [2, 0, 6, 6] and show.holder() == "cat"
 
   for _ in 0..2 { _ = show.play(show.holder(), :freeze) }
+  expect show.admit("eve") fails :during_debut
+  _ = show.play("bob", :freeze)
   expect show.admit("eve") == 12
+}
+
+test "a first turn outlasts a round that's called off, and being too late is said first" {
+  (cy_bill, refusal): (Int, NotAdmitted) = each((13, :during_debut), (31, :too_late))
+  var show = nine_dollar_show(cy_bill, 2, 14)
+  _ = show.admit("dee")
+  show.stage.plates[1] = none  // cy starts this bowl again, so the stage is still worth $9.
+  show.next_plate = :bowl
+  expect show.play("cy", :take_over([1])).outcome is :handed_on(_)
+  expect show.withdraw("cy") and show.holder() == "dee"
+  expect show.admit("eve") fails reason and reason == refusal
 }
 
 test "a latecomer doesn't end a show that's a dollar from its end, and can win it" {
