@@ -40,3 +40,14 @@ test "neither a write that's blocked nor closing the socket makes text arrive" {
   Net.close(server)
   expect not delivery.has_arrived()
 }
+
+test "text that was stuck when the player hung up hasn't arrived" {
+  (server, player) = connect()
+  write(server, 32_982)
+  unwritten = Delivery(server.id(), 52)
+  write(server, 52)
+  delivery = unwritten.after_flush()
+  Net.close(player)
+  _ = tasks.sleep(each(0s, 1s))
+  expect not delivery.has_arrived()
+}
