@@ -16,7 +16,9 @@ pub fn Delivery.after_flush(self) -> Delivery {
   Delivery { ..self, written: Net.bytes_written(@socket) }
 }
 
-// A socket that this side has closed reports nothing as unacknowledged, whatever became of it.
+// A socket that's been closed or reset may report nothing as unacknowledged, whatever became of it.
 pub fn Delivery.has_arrived(self) -> Bool {
-  Net.is_open(@socket) and @written - Net.unacked_bytes(@socket) >= @end
+  @written - Net.unacked_bytes(@socket) >= @end
+    and Net.is_open(@socket)
+    and Net.peek(@socket) is not :broken
 }
