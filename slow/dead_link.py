@@ -1,6 +1,6 @@
 #!/usr/bin/env python3
-# Loses real packets on the way to a player, which a scene can't do. It needs Linux, and takes five
-# and a half minutes:
+# Loses real packets on the way to a player, which a scene can't do. It needs Linux, and takes seven
+# minutes:
 #
 #     stet build && slow/dead_link.py tmp/main
 #
