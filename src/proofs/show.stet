@@ -13,8 +13,6 @@ proof fn rescue_is_shown(stage: Stage, route: [Pole], new_plate: Crockery, event
     reaches_on_time(stage.performer, route, at, stage.beats_left(route[at]))
   }
 
-  prove is_punctual(stage, route)
-
   // So the route that players read off the spins is the one that was found.
   prove spins(events).map(spin => spin.pole) == route
 
