@@ -412,7 +412,10 @@ fn Room.miss_turn(edit self, name: Str, can_keep: Bool) {
 // Begins the next turn, or ends the show.
 fn Room.next_scene(edit self) {
   claim @show is none or (identical(@show, old @show) and identical(@seats, old @seats))
-  claim every name, _ in @seats { (old @seats).has(name) }
+  claim every name, seat in @seats {
+    (old @seats).has(name) and (@show is not none or seat.miss is :clear)
+  }
+
   claim every name, seat in old @seats {
     @seats.get(name)?.presence == seat.presence
       or (not @seats.has(name) and left_with_curtain(seat, self))
