@@ -50,6 +50,7 @@
   the charge ends has its winners settled first. Only a `go` or `challenge` that's played, or the end of
   the show, clears a miss.
 - A warning has reached a player once their machine acknowledges it, while that connection is still theirs.
+  It may not count if the connection is reset within the next quarter of a second.
 - A player who misses again before then is charged, and then cut off unless they're away already. Their
   connection is told `You fell too far behind. Goodbye.` and closed, and it's as if they had hung up just
   after the charge. So they leave at once if the charge ended the show, or if 1,000 are away already.
