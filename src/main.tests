@@ -1,4 +1,5 @@
 // These tests run the real main on a simulated network and clock.
+import net
 import random
 import tasks
 import server/scenarios { checkpoint, close, send_sigterm, wait, write_bytes, write_bytes_until }
@@ -76,6 +77,78 @@ test "a member's typo is forgiven, but a stranger's or an overlong line isn't" w
   })
 }
 
+const how_to_join = "Type `join NAME`, or `join NAME ROOM` for a room of your own.\n"
+const name_hint = "Type `join NAME` or `join NAME ROOM`, each of up to 16 letters or digits.\n"
+const farewell = "Mind the crockery on your way out.\n"
+
+// The line gets just that reply, and then the connection is closed.
+fn expect_last_reply(connection: Str, line: Str, goodbye: Str) {
+  reply = write_bytes(connection, line, 1s)
+  expect reply.is_closed() and reply.bytes().utf8_lossy() == goodbye
+}
+
+test "a stranger is told how to join, and may quit" with scenarios {
+  with_server(() => {
+    _ = receive("stranger")
+    for (line, reply) in [
+      ("", ""),
+      ("look", how_to_join),
+      ("go a", how_to_join),
+      ("go z", "The poles are A to L, as in `go A F G`.\n"),
+      ("join", name_hint),
+      ("join a b c", name_hint),
+    ] {
+      expect send("stranger", "{line}\n") == reply
+    }
+
+    expect_last_reply("stranger", "quit\n", farewell)
+  })
+}
+
+test "a command with a word too many closes a stranger's connection, but not a member's"
+    with scenarios {
+  with_server(() => {
+    gather(["ann", "bob"])
+    _ = receive("stranger")
+    advice = "That isn't a command. Connect again, and begin with `join NAME`.\n"
+    expect_last_reply("stranger", "help me\n", advice)
+
+    for line in ["look now", "start now", "quit now"] {
+      expect send("ann", "{line}\n") == "That isn't a command. Type `help` for the list.\n"
+    }
+
+    expect send("ann", "join a!\n") == name_hint
+    expect send("ann", "join cy\n") == "You've already joined.\n"
+    expect send("ann", "look\n").starts_with("In this room: ann, bob.\nType `start`")
+    expect receive("bob") == ""
+  })
+}
+
+test "a line may have 256 bytes, whichever way it ends" with scenarios {
+  with_server(() => {
+    gather(["ann", "bob"])
+    end = each("\n", "\r\n")
+    expect send("ann", "look".pad_end(256) + end).starts_with("In this room: ann, bob.\n")
+    expect_last_reply("ann", "look".pad_end(257) + end, "That line is too long. Goodbye.\n")
+    expect receive("bob") == "ann leaves.\n"
+  })
+}
+
+test "half a line outlasts a notice, and no line after `quit` is played" with scenarios {
+  with_server(() => {
+    gather(["ann", "bob"])
+    expect send("ann", "lo") == ""
+    gather(["cy"])
+    expect receive("ann") == "cy arrives.\n"
+    expect send("ann", "ok\n").starts_with("In this room: ann, bob, cy.\nType `start`")
+
+    _ = receive("bob")
+    expect_last_reply("ann", "quit\nstart\n", farewell)
+    for name in ["bob", "cy"] { expect receive(name) == "ann leaves.\n" }
+    expect send("bob", "look\n").starts_with("In this room: bob, cy.\nType `start`")
+  })
+}
+
 test "five minutes of silence closes a stranger's connection, but not a member's" with scenarios {
   with_server(() => {
     gather(["ann"])
@@ -96,6 +169,30 @@ test "a shutdown doesn't wait for an idle player" with scenarios {
     expect since.exit_codes() == [0]
     elapsed_ms = checkpoint().at - since.at
     expect elapsed_ms < 1000
+  })
+}
+
+test "a shutdown says goodbye to everyone, and no place outlasts it" with scenarios {
+  with_server(() => {
+    _ = start_watched_show(["ann", "bob"])
+    line = back_line("ann")
+    _ = receive("stranger")
+    send_sigterm()
+    for name in ["ann", "bob", "eve", "stranger"] {
+      _ = read_to_goodbye(name, "The theater is closing. Goodbye.\n")
+    }
+
+    scenarios.start([])
+    expect dial("ann", line) == no_place
+  })
+}
+
+test "a second server on the same port says so and exits, and the first carries on" with scenarios {
+  with_server(() => {
+    second = scenarios.run_command("--listen 127.0.0.1:8090")
+    expect second.exit_code == 1 and second.stdout == ""
+    expect second.stderr.contains("already in use")
+    expect receive("ann").starts_with("YOUR PLATES NOW\n")
   })
 }
 
@@ -174,6 +271,27 @@ test "a player who stalls is warned, and loses the round after two minutes" with
     wait(15s)
     expect receive("bob").contains("ann is charged $6 for 3 pieces of crockery.")
     expect send("ann", "go a\n").ends_with("It isn't your turn.\n")
+  })
+}
+
+test "a missed turn is told with its charge and the bills, and then the new stage" with scenarios {
+  with_server(() => {
+    _ = start_show(["ann", "bob"])
+    wait(2m)
+    (story, rest) = receive("bob").cut('+')
+    expect story == """
+
+      ann freezes in the spotlight, and everything comes down. CRASH!
+      ann is charged $6 for 3 pieces of crockery.
+      Bills:
+         $6 ann
+         $0 bob
+
+      The stage is swept for a new round.
+
+
+      """
+    expect worth(read_scene("+{rest else ""}".cut('>').0, "bob").stage) == 6
   })
 }
 
@@ -1094,6 +1212,21 @@ test "each cut has its own three minutes, whatever ends the connection" with sce
     _ = send("dee", "a".repeat(300))
     expect receive("cy").ends_with("dee {cut_notice}dee is back.\ndee {cut_notice}")
     expect_at(cut, 3m, "cy", "dee leaves.\n")
+  })
+}
+
+test "a `quit` with no line end isn't a line, so closing the sending side keeps the place"
+    with scenarios {
+  with_server(() => {
+    ann = net.connect("127.0.0.1", 8090)  // A named connection can't close just one side.
+    ann.add("join ann\n")
+    wait(1s)
+    gather(["bob"])
+    expect send("bob", "start\n").starts_with("The curtain rises on ann, bob.\n")
+    ann.add("quit")
+    Net.shutdown(ann)
+    expect receive("bob") == "ann {cut_notice}"
+    expect receive("bob") == ""
   })
 }
 
