@@ -4,8 +4,19 @@ import ./route { Event, Mistake, max_respins }
 import ./show { Charge, NotAdmitted, Outcome, Refusal, Report, Show, final_bill, turn_time }
 import ./silence { silence_limit }
 import ./stage { Crockery, Pole, Stage, columns, rows }
+import ./understudy
 
 const cell_width = 19
+
+pub const how_to_start =
+  "Type `start` when everyone is here. If you're alone, you'll play {understudy.name}."
+
+pub const no_show = "No show is on. Type `start` to begin one."
+pub const already_on = "A show is already on."
+pub const already_playing = "You're already in the show."
+pub const miss_warning = "Miss your next turn too and you'll lose your place."
+pub const called_off = "The round is called off."
+pub const breakdown = "Something broke backstage, so the show is off."
 
 pub fn help() -> Text {
   kinds = Crockery.all.map(
@@ -50,6 +61,17 @@ pub fn help() -> Text {
 
 fn letter(pole: Pole) -> Text { "{Char(u8(pole) + 'A')}" }
 
+pub fn opening(cast: [Text]) -> Text { "The curtain rises on {cast.join(", ")}." }
+
+pub fn latecomer(name: Str, bill: Int) -> Text { "{name} joins the show, owing ${bill}." }
+
+// What someone sees who looks in on a show.
+pub fn overview(show: Show, is_watcher: Bool) -> Text {
+  is_invited = is_watcher and not show.is_too_late_to_join()
+  invitation = if is_invited { " Type `play` to join it." } else { "" }
+  "A show is on.{invitation}\n{bills(show)}\n{scene(show)}"
+}
+
 // The stage, what's wobbling, and whose turn it is.
 pub fn scene(show: Show) -> Text {
   stage = show.stage
@@ -72,6 +94,14 @@ pub fn prompt(stage: Stage) -> Text {
 
   choice = if rescue.wobbling(stage).is_empty() { "" } else { ", or `challenge`" }
   "> Type `go` and a route {sort}{choice}."
+}
+
+pub fn hurry(left: Duration) -> Text {
+  "The audience is restless. You have {left.seconds()} seconds."
+}
+
+pub fn time_left(left: Duration) -> Text {
+  "You have {left.seconds().with_noun("second", "seconds")} left."
 }
 
 fn drawing(stage: Stage) -> Text {
@@ -102,10 +132,21 @@ fn announcement(stage: Stage) -> Text {
   if plates.is_empty() { "Nothing is wobbling." } else { "Wobbling: {plates.join(", ")}." }
 }
 
+// A move, and the bills that it leaves if it ended the round.
+pub fn story(player: Str, giver: Str?, report: Report, after: Show) -> Text {
+  var text = "\n" + move(player, giver, report)
+  if report.charge is not none {
+    text.add("\n{bills(after)}")
+    if not after.is_over() { text.add("\n\nThe stage is swept for a new round.") }
+  }
+
+  text
+}
+
 // What came of a move by `player`, who was handed the stage by `giver` unless it opened the round.
-pub fn move(player: Str, giver: Str?, report: Report) -> Text {
-  story = outcome(player, giver, report.outcome)
-  if report.charge is some(charge) { "{story}\n{invoice(charge)}" } else { story }
+fn move(player: Str, giver: Str?, report: Report) -> Text {
+  text = outcome(player, giver, report.outcome)
+  if report.charge is some(charge) { "{text}\n{invoice(charge)}" } else { text }
 }
 
 fn outcome(player: Str, giver: Str?, ending: Outcome) -> Text {
@@ -150,7 +191,7 @@ fn invoice(charge: Charge) -> Text {
   "{charge.loser} is charged ${charge.dollars} for {charge.plates} pieces of crockery."
 }
 
-pub fn bills(show: Show) -> Text {
+fn bills(show: Show) -> Text {
   "Bills:" + show.cast.map(player => "\n  {"${player.bill}".pad_start(3)} {player.name}").join("")
 }
 

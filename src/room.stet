@@ -2,15 +2,13 @@
 import random
 import ./command { Action }
 import ./key { Key }
-import ./narration
+import ./narration { miss_warning }
+import ./notices
 import ./show { Move, Show, turn_time }
 import ./silence { Silence }
 import ./understudy
 
 const warning_time = 20s
-const miss_warning = "Miss your next turn too and you'll lose your place."
-const too_far_behind = "You fell too far behind. Goodbye."
-const no_show = "No show is on. Type `start` to begin one."
 const understudy_pause = 2s  // Time to read one turn before the next scrolls in.
 const away_time = 3m         // Players read this in words, with their key and in the help.
 const max_members = 8
@@ -22,10 +20,7 @@ pub data Outbox { text: Text = "", is_last: Bool = false }
 // What's left for a connection whose place has been taken over. The room keeps nothing for it,
 // since one member could otherwise pile up any number of stalled ones, which each change would
 // copy.
-pub const replaced = Outbox {
-  text: "You've come back on another connection. Goodbye.\n",
-  is_last: true,
-}
+pub const replaced = Outbox { text: "{notices.replaced}\n", is_last: true }
 
 // Stands for one connection's stay in a room. Unlike a name, it's never given to a later one, even
 // if the room has closed and opened again.
@@ -118,7 +113,7 @@ pub fn Room.is_empty(self) -> Bool { @seats.is_empty() and @outboxes.is_empty() 
 pub fn Room.join(edit self, name: Str) -> MemberId fails JoinError {
   if @seats.has(name) { fail JoinError.name_taken }
   if @seats.size >= max_members { fail JoinError.room_full }
-  @announce("{name} arrives.")
+  @announce(notices.arrives(name))
   member = @connect()
   @seats[name] = Seat { presence: :connected(member), key: Key.new(), silence: new_silence() }
   @tell_key(name)
@@ -153,14 +148,14 @@ pub fn Room.come_back(edit self, name: Str, key: Key) -> MemberId fails NoPlace 
   @seat(name).presence = :connected(member)
   @seat(name).silence = new_silence()
   for other in @seats.keys() {
-    @tell(other, if other == name { "Welcome back, {name}." } else { "{name} is back." })
+    @tell(other, if other == name { notices.welcome_back(name) } else { notices.is_back(name) })
   }
 
   @tell(name, @view(name))
   if @seat(name).miss is not :clear { @tell(name, miss_warning) }
   if @show is some(show) and show.holder() == name {
     @tell(name, narration.prompt(show.stage))
-    @tell(name, "You have {@turn_time_left().seconds().with_noun("second", "seconds")} left.")
+    @tell(name, narration.time_left(@turn_time_left()))
   }
 
   member
@@ -181,8 +176,8 @@ fn Room.connect(edit self) -> MemberId {
 }
 
 fn Room.tell_key(edit self, name: Str) {
-  @tell(name, "If you're cut off in a show, connect again within three minutes and type:")
-  @tell(name, "back {name} {@name} {@seat(name).key.text()}")
+  @tell(name, notices.key_advice)
+  @tell(name, notices.back_line(name, @name, @seat(name).key))
 }
 
 fn new_silence() -> Silence { Silence { since: Clock.monotonic() } }
@@ -235,7 +230,7 @@ pub fn Room.cut_off(edit self, member: MemberId, can_keep: Bool) {
 fn Room.disconnect(edit self, name: Str, can_keep: Bool) {
   if not (can_keep and @is_playing(name)) { return @unseat(name) }
   @seat(name).presence = :away(Clock.monotonic() + away_time)
-  @announce("{name} is cut off. Their place is kept.")
+  @announce(notices.is_cut_off(name))
 }
 
 // The place and the name are free at once, however long the goodbye takes to send.
@@ -252,19 +247,17 @@ fn Room.say_goodbye(edit self, name: Str, goodbye: Str) {
   if @seat(name).presence is :connected(member) { @outbox(member).is_last = true }
 }
 
-fn Room.announce_exit(edit self, name: Str) { @announce("{name} leaves.") }
-
 fn Room.unseat(edit self, name: Str) {
   claim leaves_alone(old self, self, name)
 
   @seats.retain((seated, _) => seated != name)
-  @announce_exit(name)
+  @announce(notices.leaves(name))
   if not @is_playing(name) { return }
   edit show = @show else panic("a player has a show")
   had_turn = show.holder() == name
   is_called_off = show.withdraw(name)
   has_scene_changed = had_turn or is_called_off or show.is_over()
-  if is_called_off { @announce("The round is called off.") }
+  if is_called_off { @announce(narration.called_off) }
   if has_scene_changed { @next_scene() }
 }
 
@@ -298,21 +291,20 @@ pub fn Room.act(edit self, member: MemberId, action: Action) {
 }
 
 fn Room.view(self, viewer: Str) -> Text {
-  names = @seats.map((name, seat) => if seat.presence is :away(_) { "{name} (away)" } else { name })
-  members = "In this room: {names.join(", ")}."
-  show = @show
-    else return "{members}\nType `start` when everyone is here. If you're alone, you'll play {understudy.name}."
-  is_invited = not (@is_playing(viewer) or show.is_too_late_to_join())
-  invitation = if is_invited { " Type `play` to join it." } else { "" }
-  "{members}\nA show is on.{invitation}\n{narration.bills(show)}\n{narration.scene(show)}"
+  members = notices.members(@seats.map((name, seat) => {
+    if seat.presence is :away(_) { notices.marked_away(name) } else { name }
+  }))
+
+  show = @show else return "{members}\n{narration.how_to_start}"
+  "{members}\n{narration.overview(show, is_watcher: not @is_playing(viewer))}"
 }
 
 fn Room.start(edit self, name: Str) {
-  if @show is not none { return @tell(name, "A show is already on.") }
+  if @show is not none { return @tell(name, narration.already_on) }
   var cast = @seats.keys()
   if cast.size == 1 { cast.push(understudy.name) }
   @show = Show.new(cast, fresh_seed())
-  @announce("The curtain rises on {cast.join(", ")}.")
+  @announce(narration.opening(cast))
   @next_scene()
 }
 
@@ -328,12 +320,12 @@ fn Room.join_show(edit self, name: Str) {
     identical(@show, old @show)
   }
 
-  if @is_playing(name) { return @tell(name, "You're already in the show.") }
-  edit show = @show else return @tell(name, no_show)
+  if @is_playing(name) { return @tell(name, narration.already_playing) }
+  edit show = @show else return @tell(name, narration.no_show)
 
   // allow(slow-guard): checking that they can join looks at eight players at most.
   bill = show.admit(name) catch reason { return @tell(name, narration.not_admitted(reason)) }
-  @announce("{name} joins the show, owing ${bill}.")
+  @announce(narration.latecomer(name, bill))
 }
 
 fn fresh_seed() -> Int { Random.below(Int.max_value()) }
@@ -355,17 +347,12 @@ fn Room.play(edit self, name: Str, move: Move) {
       and every player in after.cast { player.name == name or before.cast.has(player) }
   }
 
-  edit show = @show else return @tell(name, no_show)
+  edit show = @show else return @tell(name, narration.no_show)
   giver = show.handed_on_by
 
   // allow(slow-guard): checking that the show isn't over looks at nine bills at most.
   report = show.play(name, move) catch reason { return @tell(name, narration.refusal(reason)) }
-  var story = "\n" + narration.move(name, giver, report)
-  if report.charge is not none {
-    story.add("\n{narration.bills(show)}")
-    if not show.is_over() { story.add("\n\nThe stage is swept for a new round.") }
-  }
-
+  story = narration.story(name, giver, report, show)
   if name != understudy.name and move is not :freeze { @seat(name).miss = :clear }
   @announce(story)
   @next_scene()
@@ -402,10 +389,10 @@ fn Room.miss_turn(edit self, name: Str, can_keep: Bool) {
   match earlier_miss {
     :clear => if @show is not none { @tell(name, miss_warning) }
     :unsent | :sent => if @seat(name).presence is :connected(_) {
-      @say_goodbye(name, too_far_behind)
+      @say_goodbye(name, notices.too_far_behind)
       @disconnect(name, can_keep)
     }
-    :warned => @put_out(name, "You missed two turns in a row. Goodbye.")
+    :warned => @put_out(name, notices.missed_two_turns)
   }
 }
 
@@ -460,7 +447,7 @@ fn Room.dismiss_absent(edit self) {
 
   absent = @seats.keys().filter(name => @seat(name).presence is :away(_))
   @seats.retain((_, seat) => seat.presence is :connected(_))
-  for name in absent { @announce_exit(name) }
+  for name in absent { @announce(notices.leaves(name)) }
 }
 
 fn Room.set_alarm(edit self, delay: Duration, cue: Cue) {
@@ -519,10 +506,10 @@ fn Room.check_silence(edit self, name: Str, now: MonotonicTime) {
   step = @seat(name).silence.due(now) else return
   match step {
     :warn => {
-      @tell(name, "Still there? Press Enter within a minute to keep your place.")
+      @tell(name, notices.silence_warning)
       @seat(name).silence.warned_at = now
     }
-    :put_out => @put_out(name, "You were silent for too long. Goodbye.")
+    :put_out => @put_out(name, notices.silent_too_long)
   }
 }
 
@@ -543,7 +530,7 @@ fn Room.ring_alarm(edit self, can_keep: Bool) {
   show = @show else panic("an alarm ends with its show")
   match alarm.cue {
     :hurry => {
-      @tell(show.holder(), "The audience is restless. You have {warning_time.seconds()} seconds.")
+      @tell(show.holder(), narration.hurry(warning_time))
       @set_alarm(warning_time, :freeze)
     }
     :freeze => @miss_turn(show.holder(), can_keep)
@@ -573,7 +560,7 @@ fn Room.announce(edit self, message: Str) {
 fn Outbox.add(edit self, message: Str) {
   if @is_last { return }
   @is_last = @text.size + message.size >= max_outbox_size
-  @text.add("{if @is_last { too_far_behind } else { message }}\n")
+  @text.add("{if @is_last { notices.too_far_behind } else { message }}\n")
 }
 
 // How much of the text has to arrive for the player to have been warned of a missed turn.

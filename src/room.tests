@@ -511,10 +511,10 @@ data Guest {
 }
 
 const goodbyes: List<Text> = ["You missed two", "You fell too far", "You were silent"]
-const notices: List<Text> = goodbyes + ["Miss your next", "Still there?"]
+const all_notices: List<Text> = goodbyes + ["Miss your next", "Still there?"]
 const absences: List<Text> = ["came back", "came back on their turn", "stayed away"]
 const arrivals: List<Text> = ["joined late", "was put off", "was warned late"]
-const things_to_see = notices.size + absences.size + arrivals.size
+const things_to_see = all_notices.size + absences.size + arrivals.size
 
 fn Model.forget(edit self, name: Str) { @guests.retain((other, _) => other != name) }
 
@@ -531,7 +531,7 @@ fn Model.check(edit self, edit room: Room, due: Map<Text, Text>, can_keep: Bool 
     }
 
     outbox = room.take_output(guest.id)
-    for other in notices {
+    for other in all_notices {
       expect outbox.text.count(other) == if other == notice { 1 } else { 0 }
     }
 

@@ -5,6 +5,7 @@ import tasks
 import ./command { Action }
 import ./delivery { Delivery }
 import ./key { Key }
+import ./narration
 import ./room { JoinError, MemberId, NoPlace, Outbox, Room, replaced }
 
 const clock_tick = 250ms
@@ -145,7 +146,7 @@ pub fn keep_time() {
     for name in due {
       tasks.isolated(() => catch_up(name)) catch why {
         Log.line("a show was stopped: {why}")
-        change_room(name, room => room.end_show("Something broke backstage, so the show is off."))
+        change_room(name, room => room.end_show(narration.breakdown))
       }
     }
   }
