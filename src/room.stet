@@ -2,8 +2,9 @@
 import random
 import ./command { Action }
 import ./key { Key }
-import ./narration { miss_warning }
+import ./narration
 import ./notices
+import ./outbox { Outbox, replaced }
 import ./show { Move, Show, turn_time }
 import ./silence { Silence }
 import ./understudy
@@ -12,15 +13,6 @@ const warning_time = 20s
 const understudy_pause = 2s  // Time to read one turn before the next scrolls in.
 const away_time = 3m         // Players read this in words, with their key and in the help.
 const max_members = 8
-pub const max_outbox_size = 16 << 10  // A member who falls further behind is disconnected.
-
-// If `is_last` is set, the connection ends once the text is sent.
-pub data Outbox { text: Text = "", is_last: Bool = false }
-
-// What's left for a connection whose place has been taken over. The room keeps nothing for it,
-// since one member could otherwise pile up any number of stalled ones, which each change would
-// copy.
-pub const replaced = Outbox { text: "{notices.replaced}\n", is_last: true }
 
 // Stands for one connection's stay in a room. Unlike a name, it's never given to a later one, even
 // if the room has closed and opened again.
@@ -152,7 +144,7 @@ pub fn Room.come_back(edit self, name: Str, key: Key) -> MemberId fails NoPlace 
   }
 
   @tell(name, @view(name))
-  if @seat(name).miss is not :clear { @tell(name, miss_warning) }
+  if @seat(name).miss is not :clear { @warn(name) }
   if @show is some(show) and show.holder() == name {
     @tell(name, narration.prompt(show.stage))
     @tell(name, narration.time_left(@turn_time_left()))
@@ -171,7 +163,7 @@ fn Room.turn_time_left(self) -> Duration {
 fn Room.connect(edit self) -> MemberId {
   @last_id += 1
   member = MemberId(@last_id)
-  @outboxes[member] = Outbox {}
+  @outboxes[member] = Outbox()
   member
 }
 
@@ -243,8 +235,7 @@ fn Room.put_out(edit self, name: Str, goodbye: Str) {
 
 // Their connection ends once it has sent this.
 fn Room.say_goodbye(edit self, name: Str, goodbye: Str) {
-  @tell(name, goodbye)
-  if @seat(name).presence is :connected(member) { @outbox(member).is_last = true }
+  if @seat(name).presence is :connected(member) { @outbox(member).end_with(goodbye) }
 }
 
 fn Room.unseat(edit self, name: Str) {
@@ -387,13 +378,17 @@ fn Room.miss_turn(edit self, name: Str, can_keep: Bool) {
 
   if not @seats.has(name) { return }  // They were away, and left with the curtain.
   match earlier_miss {
-    :clear => if @show is not none { @tell(name, miss_warning) }
+    :clear => if @show is not none { @warn(name) }
     :unsent | :sent => if @seat(name).presence is :connected(_) {
       @say_goodbye(name, notices.too_far_behind)
       @disconnect(name, can_keep)
     }
     :warned => @put_out(name, notices.missed_two_turns)
   }
+}
+
+fn Room.warn(edit self, name: Str) {
+  if @seat(name).presence is :connected(member) { @outbox(member).add_warning() }
 }
 
 // Begins the next turn, or ends the show.
@@ -557,18 +552,6 @@ fn Room.announce(edit self, message: Str) {
   for name in @seats.keys() { @tell(name, message) }
 }
 
-fn Outbox.add(edit self, message: Str) {
-  if @is_last { return }
-  @is_last = @text.size + message.size >= max_outbox_size
-  @text.add("{if @is_last { notices.too_far_behind } else { message }}\n")
-}
-
-// How much of the text has to arrive for the player to have been warned of a missed turn.
-pub fn Outbox.warning_end(self) -> Size? {
-  start = try @text.find_bytes(miss_warning)
-  start + miss_warning.size + 1
-}
-
 pub fn Room.has_output(self, member: MemberId) -> Bool {
   outbox = @outboxes.get(member) else return true
   not outbox.text.is_empty()
@@ -581,16 +564,16 @@ pub fn Room.take_output(edit self, member: MemberId) -> Outbox {
       or (before.miss is :unsent
         and @seats.get(name)?.miss == :sent
         and before.presence == :connected(member)
-        and result.text.contains(miss_warning))
+        and result.text.contains(narration.miss_warning))
   }
 
   edit outbox = @outboxes.get(member) else return replaced
   for _, edit seat in @seats {
     is_owed = seat.miss is :unsent and seat.presence == :connected(member)
-    if is_owed and outbox.text.contains(miss_warning) { seat.miss = :sent }
+    if is_owed and outbox.warning_end is not none { seat.miss = :sent }
   }
 
-  replace(edit outbox, Outbox {})
+  replace(edit outbox, Outbox())
 }
 
 // Called when the last warning that this connection took has reached the player's machine.

@@ -1,5 +1,6 @@
 import random
 import tasks
+import ./narration { miss_warning }
 import ./show { nine_dollar_show }
 import ./stage { Pole, Stage, poles_where }
 

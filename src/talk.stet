@@ -5,7 +5,7 @@ import server/listener
 import ./command
 import ./delivery { Delivery }
 import ./narration
-import ./room { max_outbox_size }
+import ./outbox { max_outbox_size }
 import ./theater { Member }
 
 const max_line_size = 256
@@ -73,7 +73,7 @@ fn relay(edit connection: listener.Connection, member: Member) {
   loop {
     flush(edit connection, member)
     outbox = member.take_output()
-    if outbox.warning_end() is some(end) { member.follow_warning(Delivery(connection.socket, end)) }
+    if outbox.warning_end is some(end) { member.follow_warning(Delivery(connection.socket, end)) }
     connection.send(outbox.text)
     flush(edit connection, member)
     if outbox.is_last { return }

@@ -6,7 +6,8 @@ import ./command { Action }
 import ./delivery { Delivery }
 import ./key { Key }
 import ./narration
-import ./room { JoinError, MemberId, NoPlace, Outbox, Room, replaced }
+import ./outbox { Outbox, replaced }
+import ./room { JoinError, MemberId, NoPlace, Room }
 
 const clock_tick = 250ms
 const max_away = 1000

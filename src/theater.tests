@@ -82,7 +82,7 @@ test "a warning that arrives just before its connection is replaced still counts
   first.act(:start)
   _ = tasks.within(121s, keep_time)
   outbox = first.take_output()
-  delivery = Delivery(socket.id(), outbox.warning_end() else panic("she wasn't warned"))
+  delivery = Delivery(socket.id(), outbox.warning_end else panic("she wasn't warned"))
   socket.add(outbox.text)
   first.follow_warning(delivery.after_flush())
 
