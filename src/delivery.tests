@@ -17,18 +17,18 @@ test "text has arrived once its last byte has, whatever is stuck behind it" {
   (server, _player) = connect()
   (backlog, has_arrived) = each((0, true), (32_758, true), (32_759, false))
   write(server, backlog)
-  delivery = Delivery(server.id(), 10)
+  delivery = Delivery(Flushed(server.id()), 10)
   expect not delivery.has_arrived()
   write(server, 10 + each(0, 20_000))
-  expect delivery.after_flush().has_arrived() == has_arrived
+  expect delivery.after(Flushed(server.id())).has_arrived() == has_arrived
 }
 
 test "neither a write that's blocked nor closing the socket makes text arrive" {
   (server, _player) = connect()
   write(server, 40_000)
-  unwritten = Delivery(server.id(), 10)
+  unwritten = Delivery(Flushed(server.id()), 10)
   write(server, 10)
-  delivery = unwritten.after_flush()
+  delivery = unwritten.after(Flushed(server.id()))
   _ = tasks.all(
     () => tasks.within(2s, () => write(server, 200_000) catch _ {}),
     () => {
@@ -44,9 +44,9 @@ test "neither a write that's blocked nor closing the socket makes text arrive" {
 test "text that was stuck when the player hung up hasn't arrived" {
   (server, player) = connect()
   write(server, 32_982)
-  unwritten = Delivery(server.id(), 52)
+  unwritten = Delivery(Flushed(server.id()), 52)
   write(server, 52)
-  delivery = unwritten.after_flush()
+  delivery = unwritten.after(Flushed(server.id()))
   Net.close(player)
   _ = tasks.sleep(each(0s, 1s))
   expect not delivery.has_arrived()

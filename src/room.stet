@@ -1,6 +1,7 @@
 // A room: who is in it, the show that they're playing, and what each of them has yet to be sent.
 import random
 import ./command { Action }
+import ./delivery { Delivery, Flushed }
 import ./key { Key }
 import ./narration
 import ./notices
@@ -42,7 +43,7 @@ fn Seat.is_overdue(self, now: MonotonicTime) -> Bool { @presence is :away(until)
 
 // Whether a player missed their last turn, and if so how far the warning has got. It's `sent` once
 // a connection has taken it, and they're `warned` once it has reached their machine.
-type Miss = clear | unsent | sent | warned
+type Miss = clear | unsent | sent(on: MemberId, delivery: Delivery) | warned
 
 // What happens next in a show if nobody moves.
 data Alarm { at: MonotonicTime, cue: Cue }
@@ -59,7 +60,12 @@ spec fn left_with_curtain(seat: Seat, after: Room) -> Bool {
 
 // Whether a player who has missed a turn already is connected, but hasn't had the warning.
 spec fn is_out_of_reach(seat: Seat) -> Bool {
-  seat.presence is :connected(_) and seat.miss is :unsent | :sent
+  seat.presence is :connected(_) and seat.miss is :unsent | :sent(_, _)
+}
+
+// Whether that connection has taken the player's warning, and is still theirs.
+spec fn is_on_its_way(seat: Seat, member: MemberId) -> Bool {
+  seat.miss is :sent(on, _) and on == member and seat.presence == :connected(member)
 }
 
 // That member has gone, nobody else has unless they left with the curtain, and no bill has changed.
@@ -379,7 +385,7 @@ fn Room.miss_turn(edit self, name: Str, can_keep: Bool) {
   if not @seats.has(name) { return }  // They were away, and left with the curtain.
   match earlier_miss {
     :clear => if @show is not none { @warn(name) }
-    :unsent | :sent => if @seat(name).presence is :connected(_) {
+    :unsent | :sent(_, _) => if @seat(name).presence is :connected(_) {
       @say_goodbye(name, notices.too_far_behind)
       @disconnect(name, can_keep)
     }
@@ -450,9 +456,9 @@ fn Room.set_alarm(edit self, delay: Duration, cue: Cue) {
 }
 
 pub fn Room.is_due(self, now: MonotonicTime) -> Bool {
-  @is_alarm_due(now)
-    or @seats.any((_, seat) => seat.is_overdue(now))
-    or @seats.any((name, seat) => seat.silence.due(now) is not none and not @is_playing(name))
+  @is_alarm_due(now) or @seats.any((name, seat) => {
+    seat.is_overdue(now) or (seat.silence.due(now) is not none and not @is_playing(name))
+  })
 }
 
 // Checks each deadline again, since a member may have acted after the room came due.
@@ -557,33 +563,58 @@ pub fn Room.has_output(self, member: MemberId) -> Bool {
   not outbox.text.is_empty()
 }
 
-pub fn Room.take_output(edit self, member: MemberId) -> Outbox {
+// Empties the outbox. Its text has to be the next that's written after that flush.
+pub fn Room.take_output(edit self, member: MemberId, flushed: Flushed) -> Outbox {
   // Nobody counts as warned yet, and a warning is only on its way on the player's own connection.
   claim every name, before in old @seats {
     @seats.get(name)?.miss == before.miss
-      or (before.miss is :unsent
-        and @seats.get(name)?.miss == :sent
+      or (before.miss is :unsent | :sent(_, _)
+        and @seats.get(name) is some(after)
+        and is_on_its_way(after, member)
         and before.presence == :connected(member)
         and result.text.contains(narration.miss_warning))
   }
 
   edit outbox = @outboxes.get(member) else return replaced
-  for _, edit seat in @seats {
-    is_owed = seat.miss is :unsent and seat.presence == :connected(member)
-    if is_owed and outbox.warning_end is not none { seat.miss = :sent }
+  if outbox.warning_end is some(end) {
+    for _, edit seat in @seats {
+      if seat.presence == :connected(member) and seat.miss is :unsent | :sent(_, _) {
+        seat.miss = :sent(member, Delivery(flushed, end))
+      }
+    }
   }
 
   replace(edit outbox, Outbox())
 }
 
+// A warning that was sent on an earlier connection of theirs no longer counts.
+fn Seat.warning_on_its_way(self) -> (MemberId, Delivery)? {
+  if @miss is :sent(on, delivery) and @presence == :connected(on) { (on, delivery) } else { none }
+}
+
+pub fn Room.warnings_on_their_way(self) -> List<(MemberId, Delivery)> {
+  @seats.filter_map((_, seat) => seat.warning_on_its_way())
+}
+
+pub fn Room.warning_on_its_way(self, member: MemberId) -> Delivery? {
+  @warnings_on_their_way().first_where(((on, _)) => on == member)?.1
+}
+
+pub fn Room.note_flush(edit self, member: MemberId, flushed: Flushed) {
+  for _, edit seat in @seats {
+    if seat.warning_on_its_way() is some((on, delivery)) and on == member {
+      seat.miss = :sent(on, delivery.after(flushed))
+    }
+  }
+}
+
 // Called when the last warning that this connection took has reached the player's machine.
 pub fn Room.confirm_warning(edit self, member: MemberId) {
   claim every name, before in old @seats {
-    is_theirs = before.miss is :sent and before.presence == :connected(member)
-    @seats.get(name)?.miss == if is_theirs { :warned } else { before.miss }
+    @seats.get(name)?.miss == if is_on_its_way(before, member) { :warned } else { before.miss }
   }
 
   for _, edit seat in @seats {
-    if seat.miss is :sent and seat.presence == :connected(member) { seat.miss = :warned }
+    if seat.warning_on_its_way()?.0 == member { seat.miss = :warned }
   }
 }

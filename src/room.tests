@@ -1,8 +1,18 @@
+import fake_net
+import net
 import random
 import tasks
 import ./narration { miss_warning }
 import ./show { nine_dollar_show }
 import ./stage { Pole, Stage, poles_where }
+
+with fake_net
+
+// A room only stores a socket, so any will do.
+fn any_flush() -> Flushed { Flushed(net.listen("127.0.0.1", 0).id()) }
+
+// Takes what a member has been sent.
+fn Room.read(edit self, member: MemberId) -> Outbox { @take_output(member, any_flush()) }
 
 fn empty_poles(stage: Stage) -> List<Pole> { poles_where(pole => stage.plates[pole] is none) }
 
@@ -13,10 +23,10 @@ test "a member who stops reading is cut off, and the others carry on" {
   for _ in 0..1000 {
     cat = room.join("cat")
     room.leave(cat)
-    expect not room.take_output(bob).is_last
+    expect not room.read(bob).is_last
   }
 
-  unread = room.take_output(ann)
+  unread = room.read(ann)
   expect unread.is_last and unread.text.ends_with(".\nYou fell too far behind. Goodbye.\n")
   expect unread.text.size < 17_000
 }
@@ -34,7 +44,7 @@ test "an alarm that came due just before a move doesn't cost the next player the
   // The timekeeper has seen that the room is due, but ann's move gets in first.
   stage = room.show?.stage else panic("no show is on")
   room.act(ann, :go(empty_poles(stage).first_items(1)))
-  expect room.take_output(bob).text.contains("Your plates now, bob!")
+  expect room.read(bob).text.contains("Your plates now, bob!")
   room.catch_up(can_keep: true)
   expect not room.has_output(bob)
 }
@@ -45,11 +55,11 @@ test "a name's earlier owner can't act or leave for its next" {
   earlier = room.join("bob")
   room.leave(earlier)
   later = room.join("bob")
-  _ = room.take_output(later)
+  _ = room.read(later)
   room.act(earlier, :start)
   room.leave(earlier)
   room.act(later, :look)
-  expect room.take_output(later).text.starts_with("In this room: ann, bob.\nType `start`")
+  expect room.read(later).text.starts_with("In this room: ann, bob.\nType `start`")
 }
 
 fn Room.current_show(self) -> edit Show { @show else panic("no show is on") }
@@ -69,8 +79,7 @@ fn Room.run_up_bills(edit self, turns: Int) {
 }
 
 fn Room.expect_warning(edit self, member: MemberId) {
-  expect @take_output(member).text
-    .ends_with("Miss your next turn too and you'll lose your place.\n")
+  expect @read(member).text.ends_with("Miss your next turn too and you'll lose your place.\n")
   @confirm_warning(member)
 }
 
@@ -81,11 +90,11 @@ test "a first miss that ends the show brings no warning, and isn't counted in th
   room.act(ann, :start)
   room.run_up_bills(12)
   room.sit_out_turn()
-  expect room.take_output(ann).text.ends_with("bob: you win!\nType `start` for another show.\n")
+  expect room.read(ann).text.ends_with("bob: you win!\nType `start` for another show.\n")
 
   room.act(ann, :start)
   room.sit_out_turn()
-  outbox = room.take_output(ann)
+  outbox = room.read(ann)
   expect outbox.text.ends_with("you'll lose your place.\n") and not outbox.is_last
 }
 
@@ -112,8 +121,8 @@ test "when a second miss ends the show, the winners are settled before the playe
     Take a bow, cy: you win!
     Type `start` for another show.
     """
-  expect room.take_output(bob).text.ends_with("{ending}\nann leaves.\n")
-  outbox = room.take_output(ann)
+  expect room.read(bob).text.ends_with("{ending}\nann leaves.\n")
+  outbox = room.read(ann)
   expect outbox.is_last
   expect outbox.text.ends_with("{ending}\nYou missed two turns in a row. Goodbye.\n")
 }
@@ -132,9 +141,9 @@ test "someone who is put out has no hold on their name while the goodbye is stil
   later = room.join("ann")
   key = room.seat("ann").key.text()
   room.act(earlier, :start)
-  expect room.take_output(earlier).text.ends_with("You missed two turns in a row. Goodbye.\n")
+  expect room.read(earlier).text.ends_with("You missed two turns in a row. Goodbye.\n")
   room.leave(earlier)
-  expect room.take_output(later).text.lines() == [
+  expect room.read(later).text.lines() == [
     "If you're cut off in a show, connect again within three minutes and type:",
     "back ann main {key}",
     "In this room: ann.",
@@ -154,7 +163,7 @@ test "the player after one who is put out has two whole minutes" {
   room.expect_warning(ann)
   room.run_up_bills(2)
   room.sit_out_turn()
-  expect room.take_output(bob).text.ends_with("ann leaves.\n")
+  expect room.read(bob).text.ends_with("ann leaves.\n")
 
   _ = tasks.sleep(100s - 1ms)
   expect not room.is_due(Clock.monotonic())
@@ -170,12 +179,12 @@ test "a warning that comes late still leaves a whole minute" {
   room.catch_up(can_keep: true)
   _ = tasks.sleep(1m - 1ms)
   room.catch_up(can_keep: true)
-  outbox = room.take_output(ann)
+  outbox = room.read(ann)
   expect outbox.text.ends_with("to keep your place.\n") and not outbox.is_last
 
   _ = tasks.sleep(1ms)
   room.catch_up(can_keep: true)
-  expect room.take_output(ann).is_last
+  expect room.read(ann).is_last
 }
 
 fn Room.return_of(edit self, name: Str) -> MemberId { @come_back(name, @seat(name).key) }
@@ -191,7 +200,7 @@ test "a connection that's been replaced can't act or leave, and the room keeps n
   _ = tasks.sleep(1s)
   room.hear(earlier)
   room.act(earlier, each(:start, :look, :key))
-  expect room.has_output(earlier) and room.take_output(earlier) == replaced
+  expect room.has_output(earlier) and room.read(earlier) == replaced
   room.leave(earlier)
   expect room.seats == before.seats and room.outboxes == before.outboxes and room.show is none
 }
@@ -211,7 +220,7 @@ test "the seconds that are left are rounded down, before and after the hurry" {
   room.catch_up(can_keep: true)
   _ = tasks.sleep(elapsed - min(elapsed, 100s))
   ann = room.return_of("ann")
-  expect room.take_output(ann).text.ends_with(" in it.\nYou have {left} left.\n")
+  expect room.read(ann).text.ends_with(" in it.\nYou have {left} left.\n")
 }
 
 test "a miss isn't held against someone who comes back after the show" {
@@ -221,10 +230,10 @@ test "a miss isn't held against someone who comes back after the show" {
   room.act(ann, :start)
   room.sit_out_turn()
   during = room.return_of("ann")
-  expect room.take_output(during).text.ends_with(".\n{miss_warning}\n")
+  expect room.read(during).text.ends_with(".\n{miss_warning}\n")
   room.leave(bob)
   after = room.return_of("ann")
-  expect room.take_output(after).text.ends_with("you'll play Wobbles.\n")
+  expect room.read(after).text.ends_with("you'll play Wobbles.\n")
 }
 
 test "a warning that never left the outbox doesn't count, until it's sent on coming back" {
@@ -234,20 +243,20 @@ test "a warning that never left the outbox doesn't count, until it's sent on com
   room.act(ann, :start)
   if each(false, true) {  // She falls so far behind that there's no room for the warning.
     for _ in 0..100 { room.act(ann, :look) }
-    expect room.take_output(ann).is_last
+    expect room.read(ann).is_last
   }
 
   for _ in 0..2 {
     room.sit_out_turn()
     room.run_up_bills(1)
-    expect not room.take_output(bob).text.contains("ann leaves.")
+    expect not room.read(bob).text.contains("ann leaves.")
   }
 
   later = room.return_of("ann")
-  expect room.take_output(later).text.contains(miss_warning)
+  expect room.read(later).text.contains(miss_warning)
   room.confirm_warning(later)
   room.sit_out_turn()
-  expect room.take_output(later).text.ends_with("You missed two turns in a row. Goodbye.\n")
+  expect room.read(later).text.ends_with("You missed two turns in a row. Goodbye.\n")
 }
 
 // ann misses a turn, and her connection takes the warning. Then it's her turn again.
@@ -256,7 +265,7 @@ fn send_ann_a_warning(edit room: Room, turns_between: Int) -> (MemberId, MemberI
   bob = room.join("bob")
   room.act(ann, :start)
   room.sit_out_turn()
-  expect room.take_output(ann).text.ends_with("{miss_warning}\n")
+  expect room.read(ann).text.ends_with("{miss_warning}\n")
   room.run_up_bills(turns_between)
   (ann, bob)
 }
@@ -265,7 +274,7 @@ test "a connection that's cut off for a lost warning plays no more, and its end 
   var room = Room.new("main")
   (ann, _) = send_ann_a_warning(edit room, turns_between: 1)
   room.sit_out_turn()
-  outbox = room.take_output(ann)
+  outbox = room.read(ann)
   expect outbox.is_last and outbox.text.ends_with("\nYou fell too far behind. Goodbye.\n")
 
   before = copy room
@@ -280,8 +289,8 @@ test "a player whose warning is lost leaves after the curtain, like anyone who i
   var room = Room.new("main")
   (ann, bob) = send_ann_a_warning(edit room, turns_between: 11)
   room.sit_out_turn()
-  expect room.take_output(bob).text.ends_with("Type `start` for another show.\nann leaves.\n")
-  expect room.take_output(ann).text.ends_with("show.\nYou fell too far behind. Goodbye.\n")
+  expect room.read(bob).text.ends_with("Type `start` for another show.\nann leaves.\n")
+  expect room.read(ann).text.ends_with("show.\nYou fell too far behind. Goodbye.\n")
 }
 
 test "a warning that arrives after its miss was made up for doesn't count for the next" {
@@ -307,7 +316,7 @@ test "an away player can win, and leaves just after the curtain" {
   room.act(cy, :go(empty_poles(room.current_show().stage).first_items(1)))
   room.cut_off(cy, can_keep: true)
   room.sit_out_turn()
-  expect room.take_output(bob).text.ends_with(
+  expect room.read(bob).text.ends_with(
     "The curtain falls.\nTake a bow, cy: you win!\nType `start` for another show.\ncy leaves.\n"
   )
   expect room.seats.keys() == ["ann", "bob"]
@@ -323,7 +332,7 @@ test "an away player whose miss ends the show leaves once, warned or not" {
   room.run_up_bills(11)
   room.cut_off(ann, can_keep: true)
   room.sit_out_turn()
-  expect room.take_output(bob).text.ends_with("Type `start` for another show.\nann leaves.\n")
+  expect room.read(bob).text.ends_with("Type `start` for another show.\nann leaves.\n")
 }
 
 test "a place is gone after exactly three minutes, even before the clock's next tick" {
@@ -352,7 +361,7 @@ test "of two players who are cut off within a tick, the later outlasts the other
 
   _ = tasks.sleep(3m)
   room.catch_up(can_keep: true)
-  expect room.take_output(eve).text.ends_with("""
+  expect room.read(eve).text.ends_with("""
     {players[0].0} leaves.
 
     The curtain falls.
@@ -379,9 +388,9 @@ fn Room.member(self, name: Str) -> MemberId {
 // Returns what each member is sent when one of them does that, in the order of joining.
 fn Room.hear_all(edit self, name: Str, action: Action) -> List<Text> {
   members = @seats.keys().map(seated => @member(seated))
-  for member in members { _ = @take_output(member) }
+  for member in members { _ = @read(member) }
   @act(@member(name), action)
-  members.map(member => @take_output(member).text)
+  members.map(member => @read(member).text)
 }
 
 test "a latecomer starts at what a leaver would have owed for their wobbling stage" {
@@ -420,7 +429,7 @@ test "it's too late to join a show once a latecomer would owe $40, but not the n
   cy_bill = each(30, 31, 39)
   var room = room_playing(nine_dollar_show(cy_bill, 0, 5))
   room.leave(room.member("cy"))
-  welcome = room.take_output(room.join("zed")).text
+  welcome = room.read(room.join("zed")).text
   if cy_bill == 30 {
     expect welcome.contains("\nA show is on. Type `play` to join it.\nBills:")
     expect room.hear_all("zed", :play) == List.filled(3, "zed joins the show, owing $39.\n")
@@ -459,6 +468,7 @@ fn Room.move_carelessly(edit self, edit rng: random.Rng) {
 test "however the others join and leave, ann's turn comes round" (seed: u32) {
   var rng = random.new(seed), room = Room.new("main"), turns_left = 0
   ann = room.join("ann")
+  flushed = any_flush()
   (eagerness, loyalty) = (rng.float(), rng.float())
   for step in 0..300 {
     while room.seats.size < 2 or (room.seats.size < max_members and rng.chance(eagerness)) {
@@ -485,13 +495,14 @@ test "however the others join and leave, ann's turn comes round" (seed: u32) {
 
     if room.show is some(show) and show.holder() != holder { turns_left -= 1 }
     expect turns_left >= 0
-    for name in room.seats.keys() { _ = room.take_output(room.member(name)) }
+    for name in room.seats.keys() { _ = room.take_output(room.member(name), flushed) }
   }
 }
 
 // A slow model of who keeps their place, which counts seconds and missed turns. It only asks the
 // room what the show looks like, and whether one is on.
 type Model {
+  flushed: Flushed,
   guests: Map<Text, Guest> = Map(),
   turn: (Text, Stage)? = none,
   turn_seconds: Int = 0,
@@ -531,7 +542,7 @@ fn Model.check(edit self, edit room: Room, due: Map<Text, Text>, can_keep: Bool 
       continue
     }
 
-    outbox = room.take_output(guest.id)
+    outbox = room.take_output(guest.id, @flushed)
     for other in all_notices {
       expect outbox.text.count(other) == if other == notice { 1 } else { 0 }
     }
@@ -667,7 +678,7 @@ fn Model.send(edit self, edit room: Room, name: Str, action: Action?) {
 }
 
 test "members are warned, kept and put out just when a slow model says" (seed: u32) {
-  var rng = random.new(seed), room = Room.new("main"), model = Model {}
+  var rng = random.new(seed), room = Room.new("main"), model = Model { flushed: any_flush() }
   for step in 0..20_000 {
     if step >= 1500 and model.seen.size == things_to_see { break }
     anyone = ["ann", "bob", "cy", "dee"][rng.below(4)]

@@ -3,7 +3,6 @@ import net
 import tasks
 import server/listener
 import ./command
-import ./delivery { Delivery }
 import ./narration
 import ./outbox { max_outbox_size }
 import ./theater { Member }
@@ -70,14 +69,7 @@ fn admit(edit connection: listener.Connection) -> Member? {
 }
 
 fn relay(edit connection: listener.Connection, member: Member) {
-  loop {
-    flush(edit connection, member)
-    outbox = member.take_output()
-    if outbox.warning_end is some(end) { member.follow_warning(Delivery(connection.socket, end)) }
-    connection.send(outbox.text)
-    flush(edit connection, member)
-    if outbox.is_last { return }
-
+  while member.send_output(edit connection) {
     connection.mark_idle()
     line = connection.read_line_or(max_line_size, member.output_notify(), () => member.has_output())
       else continue
@@ -98,12 +90,6 @@ fn relay(edit connection: listener.Connection, member: Member) {
       }
     }
   }
-}
-
-// Every write to a member ends with this, so that it's known how much follows their warning.
-fn flush(edit connection: listener.Connection, member: Member) {
-  connection.flush()
-  member.note_flush()
 }
 
 // While more lines are waiting, `send` holds back up to 64 KB, which is more than

@@ -2,8 +2,9 @@
 // limit on connections, together with `max_away`, also limits this state.
 import shared_state { SharedState, Table, Tx, Visitor }
 import tasks
+import server/listener
 import ./command { Action }
-import ./delivery { Delivery }
+import ./delivery { Delivery, Flushed }
 import ./key { Key }
 import ./narration
 import ./outbox { Outbox, replaced }
@@ -19,15 +20,9 @@ pub type State {
   rooms: Table<Text, Room> = Table(),
   away_count: Size = 0,  // In all the rooms.
   last_id: Int = 0,      // The highest that a room had given out when it closed.
-
-  // The warnings of missed turns that are on their way, by room and connection.
-  warnings: Table<(Text, MemberId), Delivery> = Table(),
 }
 
-fn State.visit_tables(edit self, edit visitor: Visitor) {
-  @rooms.visit(edit visitor)
-  @warnings.visit(edit visitor)
-}
+fn State.visit_tables(edit self, edit visitor: Visitor) { @rooms.visit(edit visitor) }
 
 fn State.can_keep_place(self) -> Bool { @away_count < max_away }
 
@@ -51,7 +46,6 @@ pub fn come_back(room: Str, name: Str, typed_key: Str) -> Member fails NoPlace {
 fn cut_off(name: Str, id: MemberId) {
   check_warning(name, id)
   shared_state.change(Theater, (state, tx) => {
-    state.warnings.remove((name, id))
     can_keep = state.can_keep_place()
     state.change_room(edit tx, name, room => room.cut_off(id, can_keep))
   })
@@ -85,12 +79,14 @@ fn State.change_room<R: Owned, E>(
   answer
 }
 
-// Nobody is told anything, so nobody is woken.
-pub fn Member.note_line(self) {
+// For a change that tells nobody anything, so that nobody has to be woken.
+fn change_room_quietly(name: Str, change: fn(edit Room)) {
   shared_state.change(Theater, (state, _) => {
-    if edit state.rooms.get_to_edit(@room) is some(room) { room.hear(@id) }
+    if edit state.rooms.get_to_edit(name) is some(room) { change(edit room) }
   })
 }
+
+pub fn Member.note_line(self) { change_room_quietly(@room, room => room.hear(@id)) }
 
 pub fn Member.act(self, action: Action) { change_room(@room, room => room.act(@id, action)) }
 
@@ -100,26 +96,36 @@ pub fn Member.has_output(self) -> Bool {
   shared_state.read(Theater, state => state.rooms.get(@room)?.has_output(@id) else true)
 }
 
-pub fn Member.take_output(self) -> Outbox {
+// Writes any reply that the connection is holding back, and then all that the room has for the
+// member. Returns false if that was the last of it.
+pub fn Member.send_output(self, edit connection: listener.Connection) -> Bool {
+  outbox = @take_output(@flush(edit connection))
+  connection.send(outbox.text)
+  _ = @flush(edit connection)
+  not outbox.is_last
+}
+
+fn Member.take_output(self, flushed: Flushed) -> Outbox {
   shared_state.change(Theater, (state, _) => {
     edit room = state.rooms.get_to_edit(@room) else return replaced
-    room.take_output(@id)
+    room.take_output(@id, flushed)
   })
 }
 
-// Call it between taking a warning and writing it, with no wait after taking it.
-pub fn Member.follow_warning(self, delivery: Delivery) {
-  shared_state.change(Theater, (state, _) => state.warnings.put((@room, @id), delivery))
-}
+// If a warning is on its way, the room is told how much has now been written behind it.
+fn Member.flush(self, edit connection: listener.Connection) -> Flushed {
+  connection.flush()
+  flushed = Flushed(connection.socket)
+  if warning_on_its_way(@room, @id) is not none {
+    change_room_quietly(@room, room => room.note_flush(@id, flushed))
+    check_warning(@room, @id)
+  }
 
-pub fn Member.note_flush(self) {
-  delivery = warning_on_its_way(@room, @id) else return
-  @follow_warning(delivery.after_flush())
-  check_warning(@room, @id)
+  flushed
 }
 
 fn warning_on_its_way(name: Str, id: MemberId) -> Delivery? {
-  shared_state.read(Theater, state => state.warnings.get((name, id)))
+  shared_state.read(Theater, state => state.rooms.get(name)?.warning_on_its_way(id))
 }
 
 // Nothing says when a warning arrives, so this asks: after each write, before each tick of the turn
@@ -128,22 +134,15 @@ fn check_warning(name: Str, id: MemberId) {
   claim before Room.confirm_warning(_, _) { last Delivery.has_arrived returned true }
 
   delivery = warning_on_its_way(name, id) else return
-  if not delivery.has_arrived() { return }
-  shared_state.change(Theater, (state, _) => {
-    state.warnings.remove((name, id))
-    if edit state.rooms.get_to_edit(name) is some(room) { room.confirm_warning(id) }
-  })
+  if delivery.has_arrived() { change_room_quietly(name, room => room.confirm_warning(id)) }
 }
 
 // Runs each room's turn clock and limits on silence, until the server stops.
 pub fn keep_time() {
   while tasks.sleep(clock_tick) is :woke {
-    for (name, id) in shared_state.read(Theater, state => state.warnings.keys()) {
-      check_warning(name, id)
-    }
-
     now = Clock.monotonic()
-    due = shared_state.read(Theater, state => state.rooms.keys_where((_, room) => room.is_due(now)))
+    (warnings, due) = shared_state.read(Theater, state => state.agenda(now))
+    for (name, id) in warnings { check_warning(name, id) }
     for name in due {
       tasks.isolated(() => catch_up(name)) catch why {
         Log.line("a show was stopped: {why}")
@@ -151,6 +150,17 @@ pub fn keep_time() {
       }
     }
   }
+}
+
+// The connections that have a warning on its way and the rooms that are due, in one pass.
+fn State.agenda(self, now: MonotonicTime) -> (List<(Text, MemberId)>, List<Text>) {
+  var warnings = List<(Text, MemberId)>(), due = List<Text>()
+  @rooms.each((name, room) => {
+    for (id, _) in room.warnings_on_their_way() { warnings.push((name, id)) }
+    if room.is_due(now) { due.push(name) }
+  })
+
+  (warnings, due)
 }
 
 fn catch_up(name: Str) {

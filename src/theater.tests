@@ -1,6 +1,11 @@
 import fake_net
 import net
 
+with fake_net
+
+// Takes what a member has been sent, and writes it nowhere.
+fn Member.read(self) -> Outbox { @take_output(Flushed(net.listen("127.0.0.1", 0).id())) }
+
 fn room_count() -> Int { shared_state.read(Theater, state => state.rooms.size()) }
 
 fn visit(room: Str, rooms_while_there: Int) {
@@ -28,7 +33,7 @@ fn away_count() -> Int { shared_state.read(Theater, state => state.away_count) }
 fn start_and_hang_up(room: Str) -> Text {
   member = join(room, "ann")
   member.act(:start)
-  member.take_output().text.lines()[1].last_bytes(12)
+  member.read().text.lines()[1].last_bytes(12)
 }
 
 fn is_kept(room: Str) -> Bool {
@@ -69,25 +74,26 @@ test "a player who is cut off for a lost warning needs one of the 1,000 places"
   for i in 0..others { expect is_kept("r{i}") }
 
   _ = tasks.within(5s, keep_time)
-  expect ann.take_output().is_last and away_count() == 1000
+  expect ann.read().is_last and away_count() == 1000
   expect shared_state.read(Theater, state => state.rooms.at("main").away_count()) == 1000 - others
 }
 
 test "a warning that arrives just before its connection is replaced still counts"
-    with fake_net, Theater = new() {
+    with Theater = new() {
   listener = net.listen("127.0.0.1", 8090)
   _player = net.connect("127.0.0.1", 8090)
   :ok(socket) = Net.accept(listener) else panic("nobody connected")
   first = join("main", "ann")
   first.act(:start)
   _ = tasks.within(121s, keep_time)
-  outbox = first.take_output()
-  delivery = Delivery(socket.id(), outbox.warning_end else panic("she wasn't warned"))
+  outbox = first.take_output(Flushed(socket.id()))
   socket.add(outbox.text)
-  first.follow_warning(delivery.after_flush())
+  flushed = Flushed(socket.id())
+  change_room_quietly("main", room => room.note_flush(first.id, flushed))
+  expect warning_on_its_way("main", first.id) is not none
 
   second = come_back("main", "ann", outbox.text.lines()[1].last_bytes(12))
   _ = tasks.within(125s, keep_time)
-  expect second.take_output().text.ends_with("You missed two turns in a row. Goodbye.\n")
-  expect shared_state.read(Theater, state => state.warnings.is_empty())
+  expect second.read().text.ends_with("You missed two turns in a row. Goodbye.\n")
+  expect shared_state.read(Theater, state => state.agenda(Clock.monotonic()).0.is_empty())
 }
