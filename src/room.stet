@@ -282,8 +282,8 @@ pub fn Room.act(edit self, member: MemberId, action: Action) {
     :key => @tell_key(name)
     :start => @start(name)
     :play => @join_show(name)
-    :go(route) => @play(name, :take_over(route))
-    :challenge => @play(name, :challenge)
+    :go(route) => @take_turn(name, :take_over(route))
+    :challenge => @take_turn(name, :challenge)
   }
 }
 
@@ -327,7 +327,13 @@ fn Room.join_show(edit self, name: Str) {
 
 fn fresh_seed() -> Int { Random.below(Int.max_value()) }
 
-fn Room.play(edit self, name: Str, move: Move) {
+// Only a move of their own that's played makes up for a player's missed turn.
+fn Room.take_turn(edit self, name: Str, move: Move) {
+  if @play(name, move) { @seat(name).miss = :clear }
+}
+
+// Returns false if the move is refused.
+fn Room.play(edit self, name: Str, move: Move) -> Bool {
   // Everyone stays as they were, connected or away, unless the curtain falls while they're away.
   claim every other, seat in old @seats {
     @seats.get(other)?.presence == seat.presence
@@ -344,15 +350,22 @@ fn Room.play(edit self, name: Str, move: Move) {
       and every player in after.cast { player.name == name or before.cast.has(player) }
   }
 
-  edit show = @show else return @tell(name, narration.no_show)
+  edit show = @show else {
+    @tell(name, narration.no_show)
+    return false
+  }
+
   giver = show.handed_on_by
 
   // allow(slow-guard): checking that the show isn't over looks at nine bills at most.
-  report = show.play(name, move) catch reason { return @tell(name, narration.refusal(reason)) }
-  story = narration.story(name, giver, report, show)
-  if name != understudy.name and move is not :freeze { @seat(name).miss = :clear }
-  @announce(story)
+  report = show.play(name, move) catch reason {
+    @tell(name, narration.refusal(reason))
+    return false
+  }
+
+  @announce(narration.story(name, giver, report, show))
   @next_scene()
+  true
 }
 
 fn Room.miss_turn(edit self, name: Str, can_keep: Bool) {
@@ -375,8 +388,8 @@ fn Room.miss_turn(edit self, name: Str, can_keep: Bool) {
     every player in after.cast { player.name == name or before.cast.has(player) }
   }
 
-  earlier_miss = replace(edit @seat(name).miss, :unsent)
-  @play(name, :freeze)
+  earlier_miss = @seat(name).miss  // If this charge ends the show, the curtain clears it.
+  _ = @play(name, :freeze)
   prove every other, seat in old @seats {
     @seats.get(other)?.presence == seat.presence
       or (not @seats.has(other) and left_with_curtain(seat, self))
@@ -384,7 +397,10 @@ fn Room.miss_turn(edit self, name: Str, can_keep: Bool) {
 
   if not @seats.has(name) { return }  // They were away, and left with the curtain.
   match earlier_miss {
-    :clear => if @show is not none { @warn(name) }
+    :clear => if @show is not none {
+      @seat(name).miss = :unsent
+      @warn(name)
+    }
     :unsent | :sent(_, _) => if @seat(name).presence is :connected(_) {
       @say_goodbye(name, notices.too_far_behind)
       @disconnect(name, can_keep)
@@ -537,7 +553,7 @@ fn Room.ring_alarm(edit self, can_keep: Bool) {
     :freeze => @miss_turn(show.holder(), can_keep)
     :understudy_moves => {
       var rng = random.new(fresh_seed())
-      @play(understudy.name, understudy.choose_move(show.stage, show.next_plate, edit rng))
+      _ = @play(understudy.name, understudy.choose_move(show.stage, show.next_plate, edit rng))
     }
   }
 }
