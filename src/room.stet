@@ -53,9 +53,27 @@ spec fn has_place(room: Room, member: MemberId) -> Bool {
   any _, seat in room.seats { seat.presence == :connected(member) }
 }
 
-// Whether a seat that has gone was an away player's, whose show is now over.
-spec fn left_with_curtain(seat: Seat, after: Room) -> Bool {
-  seat.presence is :away(_) and after.show is none
+spec fn is_in_cast(show: Show, name: Str) -> Bool { show.cast.map(player => player.name).has(name) }
+
+// Whether the member who had that seat still has one, unless they were away and their show is over.
+spec fn stays(name: Str, seat: Seat, after: Room) -> Bool {
+  after.seats.has(name) or (seat.presence is :away(_) and after.show is none)
+}
+
+// Everyone stays, connected or away as they were.
+spec fn everyone_stays(before: Room, after: Room) -> Bool {
+  every name, seat in before.seats {
+    stays(name, seat, after)
+      and if after.seats.get(name) is some(kept) { kept.presence == seat.presence }
+  }
+}
+
+// If the show goes on, nobody but that player has a different bill.
+spec fn charges_nobody_else(before: Room, after: Room, name: Str) -> Bool {
+  if after.show is some(later) {
+    before.show is some(earlier)
+      and every player in later.cast { player.name == name or earlier.cast.has(player) }
+  }
 }
 
 // Whether a player who has missed a turn already is connected, but hasn't had the warning.
@@ -68,12 +86,10 @@ spec fn is_on_its_way(seat: Seat, member: MemberId) -> Bool {
   seat.miss is :sent(on, _) and on == member and seat.presence == :connected(member)
 }
 
-// That member has gone, nobody else has unless they left with the curtain, and no bill has changed.
+// That member has gone, everyone else stays, and no bill has changed.
 spec fn leaves_alone(before: Room, after: Room, name: Str) -> Bool {
   not after.seats.has(name)
-    and (every other, seat in before.seats {
-      other == name or after.seats.has(other) or left_with_curtain(seat, after)
-    })
+    and (every other, seat in before.seats { other == name or stays(other, seat, after) })
     and if after.show is some(later) {
       before.show is some(earlier) and every player in later.cast { earlier.cast.has(player) }
     }
@@ -210,7 +226,7 @@ pub fn Room.cut_off(edit self, member: MemberId, can_keep: Bool) {
   claim if can_keep
       and old @show is some(show)
       and (every name, seat in old @seats {
-        if seat.presence == :connected(member) { show.cast.map(player => player.name).has(name) }
+        if seat.presence == :connected(member) { is_in_cast(show, name) }
       }) {
     gains_nothing(old self, self)
   }
@@ -266,11 +282,8 @@ pub fn Room.hear(edit self, member: MemberId) {
 pub fn Room.act(edit self, member: MemberId, action: Action) {
   // Nothing that anyone types puts a member out, or counts as a missed turn.
   claim every name, before in old @seats {
-    if @seats.get(name) is some(after) {
-      after.miss == before.miss or after.miss is :clear
-    } else {
-      left_with_curtain(before, self)
-    }
+    stays(name, before, self)
+      and if @seats.get(name) is some(after) { after.miss == before.miss or after.miss is :clear }
   }
 
   // Only a place's current connection can act for it.
@@ -309,7 +322,7 @@ fn Room.join_show(edit self, name: Str) {
   // The turn clock and everyone's place are left alone, and so is a show that refuses them.
   claim identical(self, Room { ..old self, show: @show, outboxes: @outboxes })
   claim if old @show is some(before)
-      and not before.cast.map(player => player.name).has(name)
+      and not is_in_cast(before, name)
       and before.latecomer_bill < 40
       and before.turn < before.veteran_count {
     @show is some(after) and joins_late(before, after, name)
@@ -334,21 +347,12 @@ fn Room.take_turn(edit self, name: Str, move: Move) {
 
 // Returns false if the move is refused.
 fn Room.play(edit self, name: Str, move: Move) -> Bool {
-  // Everyone stays as they were, connected or away, unless the curtain falls while they're away.
-  claim every other, seat in old @seats {
-    @seats.get(other)?.presence == seat.presence
-      or (not @seats.has(other) and left_with_curtain(seat, self))
-  }
-
+  claim everyone_stays(old self, self)
   claim if old @show is some(before) and @show is some(after) {
     after.cast.map(player => player.name) == before.cast.map(player => player.name)
   }
 
-  // A missed turn changes nobody else's bill.
-  claim if move is :freeze and @show is some(after) {
-    old @show is some(before)
-      and every player in after.cast { player.name == name or before.cast.has(player) }
-  }
+  claim if move is :freeze { charges_nobody_else(old self, self, name) }
 
   edit show = @show else {
     @tell(name, narration.no_show)
@@ -379,22 +383,14 @@ fn Room.miss_turn(edit self, name: Str, can_keep: Bool) {
     } else if other == name and is_out_of_reach(seat) {
       if can_keep and @show is not none { @seats.get(other)?.presence is some(:away(_)) }
     } else {
-      @seats.has(other) or left_with_curtain(seat, self)
+      stays(other, seat, self)
     }
   }
 
-  // Nobody else's bill changes.
-  claim if old @show is some(before) and @show is some(after) {
-    every player in after.cast { player.name == name or before.cast.has(player) }
-  }
+  claim charges_nobody_else(old self, self, name)
 
   earlier_miss = @seat(name).miss  // If this charge ends the show, the curtain clears it.
   _ = @play(name, :freeze)
-  prove every other, seat in old @seats {
-    @seats.get(other)?.presence == seat.presence
-      or (not @seats.has(other) and left_with_curtain(seat, self))
-  }
-
   if not @seats.has(name) { return }  // They were away, and left with the curtain.
   match earlier_miss {
     :clear => if @show is not none {
@@ -420,10 +416,7 @@ fn Room.next_scene(edit self) {
     (old @seats).has(name) and (@show is not none or seat.miss is :clear)
   }
 
-  claim every name, seat in old @seats {
-    @seats.get(name)?.presence == seat.presence
-      or (not @seats.has(name) and left_with_curtain(seat, self))
-  }
+  claim everyone_stays(old self, self)
 
   show = @show else panic("only a show has scenes")
   if show.is_over() { return @end_show(narration.curtain(show)) }
@@ -507,9 +500,7 @@ fn Room.first_overdue(self, now: MonotonicTime) -> Text? {
 
 fn Room.check_silence(edit self, name: Str, now: MonotonicTime) {
   // Silence never touches a player, the show or its clock.
-  claim if old @show is some(show) and show.cast.map(player => player.name).has(name) {
-    identical(self, old self)
-  }
+  claim if old @show is some(show) and is_in_cast(show, name) { identical(self, old self) }
 
   claim identical(@show, old @show) and @alarm == old @alarm
 
@@ -536,8 +527,7 @@ fn Room.ring_alarm(edit self, can_keep: Bool) {
   // The turn clock only puts out a holder whose time is up, and who has been warned. One whom it
   // cuts off only leaves if there's no show left, or no room to keep their place.
   claim every name, seat in old @seats {
-    @seats.has(name)
-      or left_with_curtain(seat, self)
+    stays(name, seat, self)
       or (old @show?.holder() == name
         and old @alarm?.cue == :freeze
         and (seat.miss is :warned or (is_out_of_reach(seat) and (@show is none or not can_keep))))
