@@ -1,4 +1,7 @@
 // A room: who is in it, the show that they're playing, and what each of them has yet to be sent.
+// Commands and ticks of the clock come in here, and each part has the rules for one subject.
+part room/turn_clock, room/missed_turns
+
 import random
 import ./command { Action }
 import ./delivery { Delivery, Flushed }
@@ -10,10 +13,8 @@ import ./show { Move, Show, turn_time }
 import ./silence { Silence }
 import ./understudy
 
-const warning_time = 20s
-const understudy_pause = 2s  // Time to read one turn before the next scrolls in.
-const away_time = 3m         // Players read this in words, with their key and in the help.
 const max_members = 8
+const away_time = 3m  // Players read this in words, with their key and in the help.
 
 // Stands for one connection's stay in a room. Unlike a name, it's never given to a later one, even
 // if the room has closed and opened again.
@@ -41,14 +42,6 @@ type Presence = connected(MemberId) | away(until: MonotonicTime)
 
 fn Seat.is_overdue(self, now: MonotonicTime) -> Bool { @presence is :away(until) and until <= now }
 
-// Whether a player missed their last turn, and if so how far the warning has got. It's `sent` once
-// a connection has taken it, and they're `warned` once it has reached their machine.
-type Miss = clear | unsent | sent(on: MemberId, delivery: Delivery) | warned
-
-// What happens next in a show if nobody moves.
-data Alarm { at: MonotonicTime, cue: Cue }
-type Cue = hurry | freeze | understudy_moves
-
 spec fn has_place(room: Room, member: MemberId) -> Bool {
   any _, seat in room.seats { seat.presence == :connected(member) }
 }
@@ -74,16 +67,6 @@ spec fn charges_nobody_else(before: Room, after: Room, name: Str) -> Bool {
     before.show is some(earlier)
       and every player in later.cast { player.name == name or earlier.cast.has(player) }
   }
-}
-
-// Whether a player who has missed a turn already is connected, but hasn't had the warning.
-spec fn is_out_of_reach(seat: Seat) -> Bool {
-  seat.presence is :connected(_) and seat.miss is :unsent | :sent(_, _)
-}
-
-// Whether that connection has taken the player's warning, and is still theirs.
-spec fn is_on_its_way(seat: Seat, member: MemberId) -> Bool {
-  seat.miss is :sent(on, _) and on == member and seat.presence == :connected(member)
 }
 
 // That member has gone, everyone else stays, and no bill has changed.
@@ -173,13 +156,6 @@ pub fn Room.come_back(edit self, name: Str, key: Key) -> MemberId fails NoPlace 
   }
 
   member
-}
-
-// A turn that has run out goes on until the clock's next tick, with no time left.
-fn Room.turn_time_left(self) -> Duration {
-  alarm = @alarm else panic("every turn has an alarm")
-  end = if alarm.cue is :hurry { alarm.at + warning_time } else { alarm.at }
-  max(end - Clock.monotonic(), 0s)
 }
 
 fn Room.connect(edit self) -> MemberId {
@@ -340,11 +316,6 @@ fn Room.join_show(edit self, name: Str) {
 
 fn fresh_seed() -> Int { Random.below(Int.max_value()) }
 
-// Only a move of their own that's played makes up for a player's missed turn.
-fn Room.take_turn(edit self, name: Str, move: Move) {
-  if @play(name, move) { @seat(name).miss = :clear }
-}
-
 // Returns false if the move is refused.
 fn Room.play(edit self, name: Str, move: Move) -> Bool {
   claim everyone_stays(old self, self)
@@ -372,43 +343,6 @@ fn Room.play(edit self, name: Str, move: Move) -> Bool {
   true
 }
 
-fn Room.miss_turn(edit self, name: Str, can_keep: Bool) {
-  proved require @show?.holder() == name
-
-  // Only this player can be put out, and they are just if they've been warned. If the warning
-  // hasn't reached them, they're cut off, and their place is kept whenever anyone's would be.
-  claim every other, seat in old @seats {
-    if other == name and seat.miss is :warned {
-      not @seats.has(other)
-    } else if other == name and is_out_of_reach(seat) {
-      if can_keep and @show is not none { @seats.get(other)?.presence is some(:away(_)) }
-    } else {
-      stays(other, seat, self)
-    }
-  }
-
-  claim charges_nobody_else(old self, self, name)
-
-  earlier_miss = @seat(name).miss  // If this charge ends the show, the curtain clears it.
-  _ = @play(name, :freeze)
-  if not @seats.has(name) { return }  // They were away, and left with the curtain.
-  match earlier_miss {
-    :clear => if @show is not none {
-      @seat(name).miss = :unsent
-      @warn(name)
-    }
-    :unsent | :sent(_, _) => if @seat(name).presence is :connected(_) {
-      @say_goodbye(name, notices.too_far_behind)
-      @disconnect(name, can_keep)
-    }
-    :warned => @put_out(name, notices.missed_two_turns)
-  }
-}
-
-fn Room.warn(edit self, name: Str) {
-  if @seat(name).presence is :connected(member) { @outbox(member).add_warning() }
-}
-
 // Begins the next turn, or ends the show.
 fn Room.next_scene(edit self) {
   claim @show is none or (identical(@show, old @show) and identical(@seats, old @seats))
@@ -421,9 +355,9 @@ fn Room.next_scene(edit self) {
   show = @show else panic("only a show has scenes")
   if show.is_over() { return @end_show(narration.curtain(show)) }
   @announce("\n{narration.scene(show)}")
-  if show.holder() == understudy.name { return @set_alarm(understudy_pause, :understudy_moves) }
-  @tell(show.holder(), narration.prompt(show.stage))
-  @set_alarm(turn_time - warning_time, :hurry)
+  holder = show.holder()
+  if holder != understudy.name { @tell(holder, narration.prompt(show.stage)) }
+  @start_clock(holder)
 }
 
 pub fn Room.end_show(edit self, message: Str) {
@@ -458,10 +392,6 @@ fn Room.dismiss_absent(edit self) {
   absent = @seats.keys().filter(name => @seat(name).presence is :away(_))
   @seats.retain((_, seat) => seat.presence is :connected(_))
   for name in absent { @announce(notices.leaves(name)) }
-}
-
-fn Room.set_alarm(edit self, delay: Duration, cue: Cue) {
-  @alarm = Alarm { at: Clock.monotonic() + delay, cue }
 }
 
 pub fn Room.is_due(self, now: MonotonicTime) -> Bool {
@@ -521,33 +451,6 @@ fn Room.check_silence(edit self, name: Str, now: MonotonicTime) {
   }
 }
 
-fn Room.is_alarm_due(self, now: MonotonicTime) -> Bool { @alarm is some(alarm) and alarm.at <= now }
-
-fn Room.ring_alarm(edit self, can_keep: Bool) {
-  // The turn clock only puts out a holder whose time is up, and who has been warned. One whom it
-  // cuts off only leaves if there's no show left, or no room to keep their place.
-  claim every name, seat in old @seats {
-    stays(name, seat, self)
-      or (old @show?.holder() == name
-        and old @alarm?.cue == :freeze
-        and (seat.miss is :warned or (is_out_of_reach(seat) and (@show is none or not can_keep))))
-  }
-
-  alarm = @alarm else panic("only an alarm that's set can ring")
-  show = @show else panic("an alarm ends with its show")
-  match alarm.cue {
-    :hurry => {
-      @tell(show.holder(), narration.hurry(warning_time))
-      @set_alarm(warning_time, :freeze)
-    }
-    :freeze => @miss_turn(show.holder(), can_keep)
-    :understudy_moves => {
-      var rng = random.new(fresh_seed())
-      _ = @play(understudy.name, understudy.choose_move(show.stage, show.next_plate, edit rng))
-    }
-  }
-}
-
 fn Room.seat(self, name: Str) -> edit Seat {
   @seats.get(name) else panic("that name is in the room")
 }
@@ -567,60 +470,4 @@ fn Room.announce(edit self, message: Str) {
 pub fn Room.has_output(self, member: MemberId) -> Bool {
   outbox = @outboxes.get(member) else return true
   not outbox.text.is_empty()
-}
-
-// Empties the outbox. Its text has to be the next that's written after that flush.
-pub fn Room.take_output(edit self, member: MemberId, flushed: Flushed) -> Outbox {
-  // Nobody counts as warned yet, and a warning is only on its way on the player's own connection.
-  claim every name, before in old @seats {
-    @seats.get(name)?.miss == before.miss
-      or (before.miss is :unsent | :sent(_, _)
-        and @seats.get(name) is some(after)
-        and is_on_its_way(after, member)
-        and before.presence == :connected(member)
-        and result.text.contains(narration.miss_warning))
-  }
-
-  edit outbox = @outboxes.get(member) else return replaced
-  if outbox.warning_end is some(end) {
-    for _, edit seat in @seats {
-      if seat.presence == :connected(member) and seat.miss is :unsent | :sent(_, _) {
-        seat.miss = :sent(member, Delivery(flushed, end))
-      }
-    }
-  }
-
-  replace(edit outbox, Outbox())
-}
-
-// A warning that was sent on an earlier connection of theirs no longer counts.
-fn Seat.warning_on_its_way(self) -> (MemberId, Delivery)? {
-  if @miss is :sent(on, delivery) and @presence == :connected(on) { (on, delivery) } else { none }
-}
-
-pub fn Room.warnings_on_their_way(self) -> List<(MemberId, Delivery)> {
-  @seats.filter_map((_, seat) => seat.warning_on_its_way())
-}
-
-pub fn Room.warning_on_its_way(self, member: MemberId) -> Delivery? {
-  @warnings_on_their_way().first_where(((on, _)) => on == member)?.1
-}
-
-pub fn Room.note_flush(edit self, member: MemberId, flushed: Flushed) {
-  for _, edit seat in @seats {
-    if seat.warning_on_its_way() is some((on, delivery)) and on == member {
-      seat.miss = :sent(on, delivery.after(flushed))
-    }
-  }
-}
-
-// Called when the last warning that this connection took has reached the player's machine.
-pub fn Room.confirm_warning(edit self, member: MemberId) {
-  claim every name, before in old @seats {
-    @seats.get(name)?.miss == if is_on_its_way(before, member) { :warned } else { before.miss }
-  }
-
-  for _, edit seat in @seats {
-    if seat.warning_on_its_way()?.0 == member { seat.miss = :warned }
-  }
 }
