@@ -1,6 +1,6 @@
 // A room: who is in it, the show that they're playing, and what each of them has yet to be sent.
 // Commands and ticks of the clock come in here, and each part has the rules for one subject.
-part room/turn_clock, room/missed_turns
+part room/shows, room/turn_clock, room/missed_turns
 
 import random
 import ./command { Action }
@@ -61,14 +61,6 @@ spec fn everyone_stays(before: Room, after: Room) -> Bool {
   }
 }
 
-// If the show goes on, nobody but that player has a different bill.
-spec fn charges_nobody_else(before: Room, after: Room, name: Str) -> Bool {
-  if after.show is some(later) {
-    before.show is some(earlier)
-      and every player in later.cast { player.name == name or earlier.cast.has(player) }
-  }
-}
-
 // That member has gone, everyone else stays, and no bill has changed.
 spec fn leaves_alone(before: Room, after: Room, name: Str) -> Bool {
   not after.seats.has(name)
@@ -85,18 +77,6 @@ spec fn gains_nothing(before: Room, after: Room) -> Bool {
     and every name, seat in before.seats {
       after.seats.get(name) is some(kept) and kept.key == seat.key and kept.miss == seat.miss
     }
-}
-
-// That player has been added in the last place, at a latecomer's bill, and the turn goes on.
-spec fn joins_late(before: Show, after: Show, name: Str) -> Bool {
-  after.cast.last() is some(latecomer)
-    and latecomer.name == name
-    and latecomer.bill == before.latecomer_bill
-    and after.cast == before.cast + [latecomer]
-    and after.turn == before.turn
-    and after.stage == before.stage
-    and after.next_plate == before.next_plate
-    and after.handed_on_by == before.handed_on_by
 }
 
 pub type JoinError = name_taken | room_full
@@ -184,10 +164,6 @@ pub fn Room.connection_of(self, name: Str) -> MemberId? {
   if @seats.get(name)?.presence is some(:connected(member)) { member } else { none }
 }
 
-fn Room.is_playing(self, name: Str) -> Bool {
-  @show is some(show) and show.cast.any(player => player.name == name)
-}
-
 // Gives up the connection's place, if it still has one.
 pub fn Room.leave(edit self, member: MemberId) {
   @outboxes.swap_remove(member)
@@ -241,13 +217,7 @@ fn Room.unseat(edit self, name: Str) {
 
   @seats.retain((seated, _) => seated != name)
   @announce(notices.leaves(name))
-  if not @is_playing(name) { return }
-  edit show = @show else panic("a player has a show")
-  had_turn = show.holder() == name
-  is_called_off = show.withdraw(name)
-  has_scene_changed = had_turn or is_called_off or show.is_over()
-  if is_called_off { @announce(narration.called_off) }
-  if has_scene_changed { @next_scene() }
+  if @is_playing(name) { @withdraw(name) }
 }
 
 // Called for every line that a member sends, whatever it says.
@@ -283,103 +253,6 @@ fn Room.view(self, viewer: Str) -> Text {
 
   show = @show else return "{members}\n{narration.how_to_start}"
   "{members}\n{narration.overview(show, is_watcher: not @is_playing(viewer))}"
-}
-
-fn Room.start(edit self, name: Str) {
-  if @show is not none { return @tell(name, narration.already_on) }
-  var cast = @seats.keys()
-  if cast.size == 1 { cast.push(understudy.name) }
-  @show = Show.new(cast, fresh_seed())
-  @announce(narration.opening(cast))
-  @next_scene()
-}
-
-fn Room.join_show(edit self, name: Str) {
-  // The turn clock and everyone's place are left alone, and so is a show that refuses them.
-  claim identical(self, Room { ..old self, show: @show, outboxes: @outboxes })
-  claim if old @show is some(before)
-      and not is_in_cast(before, name)
-      and before.latecomer_bill < 40
-      and before.turn < before.veteran_count {
-    @show is some(after) and joins_late(before, after, name)
-  } else {
-    identical(@show, old @show)
-  }
-
-  if @is_playing(name) { return @tell(name, narration.already_playing) }
-  edit show = @show else return @tell(name, narration.no_show)
-
-  // allow(slow-guard): checking that they can join looks at eight players at most.
-  bill = show.admit(name) catch reason { return @tell(name, narration.not_admitted(reason)) }
-  @announce(narration.latecomer(name, bill))
-}
-
-fn fresh_seed() -> Int { Random.below(Int.max_value()) }
-
-// Returns false if the move is refused.
-fn Room.play(edit self, name: Str, move: Move) -> Bool {
-  claim everyone_stays(old self, self)
-  claim if old @show is some(before) and @show is some(after) {
-    after.cast.map(player => player.name) == before.cast.map(player => player.name)
-  }
-
-  claim if move is :freeze { charges_nobody_else(old self, self, name) }
-
-  edit show = @show else {
-    @tell(name, narration.no_show)
-    return false
-  }
-
-  giver = show.handed_on_by
-
-  // allow(slow-guard): checking that the show isn't over looks at nine bills at most.
-  report = show.play(name, move) catch reason {
-    @tell(name, narration.refusal(reason))
-    return false
-  }
-
-  @announce(narration.story(name, giver, report, show))
-  @next_scene()
-  true
-}
-
-// Begins the next turn, or ends the show.
-fn Room.next_scene(edit self) {
-  claim @show is none or (identical(@show, old @show) and identical(@seats, old @seats))
-  claim every name, seat in @seats {
-    (old @seats).has(name) and (@show is not none or seat.miss is :clear)
-  }
-
-  claim everyone_stays(old self, self)
-
-  show = @show else panic("only a show has scenes")
-  if show.is_over() { return @end_show(narration.curtain(show)) }
-  @announce("\n{narration.scene(show)}")
-  holder = show.holder()
-  if holder != understudy.name { @tell(holder, narration.prompt(show.stage)) }
-  @start_clock(holder)
-}
-
-pub fn Room.end_show(edit self, message: Str) {
-  // Everyone stays but those who are away, and no miss outlasts the show.
-  claim @show is none and every name, _ in @seats { (old @seats).has(name) }
-  claim every name, before in old @seats {
-    if before.presence is :away(_) {
-      not @seats.has(name)
-    } else {
-      @seats.get(name) is some(after) and after.presence == before.presence and after.miss is :clear
-    }
-  }
-
-  @announce("\n{message}")
-  for name in @seats.keys() {
-    if @is_playing(name) { @seat(name).silence = new_silence() }
-  }
-
-  for _, edit seat in @seats { seat.miss = :clear }
-  @show = none
-  @alarm = none
-  @dismiss_absent()
 }
 
 fn Room.dismiss_absent(edit self) {
