@@ -1,7 +1,7 @@
 // Everything that players read about a show. It's plain ASCII, for any client.
 import ./rescue { max_wobbling, wobble_beats }
 import ./route { Event, Mistake, max_respins }
-import ./show { Charge, NotAdmitted, Outcome, Refusal, Report, Show, final_bill, turn_time }
+import ./show { Charge, PlayRefusal, Outcome, MoveRefusal, Report, Show, final_bill, turn_time }
 import ./silence { silence_limit }
 import ./stage { Crockery, Pole, Stage, columns, rows }
 import ./understudy
@@ -200,7 +200,7 @@ pub fn curtain(show: Show) -> Text {
   "The curtain falls.{winners}\nType `start` for another show."
 }
 
-pub fn refusal(reason: Refusal) -> Text {
+pub fn move_refusal(reason: MoveRefusal) -> Text {
   match reason {
     :not_your_turn => "It isn't your turn."
     :nothing_wobbles => "Nothing is wobbling, so there's nothing to challenge."
@@ -208,7 +208,7 @@ pub fn refusal(reason: Refusal) -> Text {
   }
 }
 
-pub fn not_admitted(reason: NotAdmitted) -> Text {
+pub fn play_refusal(reason: PlayRefusal) -> Text {
   match reason {
     :too_late => "It's too late to join this show."
     :during_debut => "Type `play` again when this turn is over."

@@ -53,7 +53,7 @@ test "the prompt offers just the moves that the holder can make" {
   expect tried.has_all(Set.of([(false, false), (false, true), (true, true)]))
 }
 
-expect refusal(:bad_route(:too_many_respins)) == "You can respin at most 5 plates in a turn."
+expect move_refusal(:bad_route(:too_many_respins)) == "You can respin at most 5 plates in a turn."
 
 test "a rescue is shown beat by beat, and then charged for" {
   events: List<Event> = [

@@ -88,7 +88,7 @@ pub fn Room.act(edit self, member: MemberId, action: Action) {
     :look => @tell(name, @view(name))
     :key => @tell_key(name)
     :start => @start(name)
-    :play => @join_show(name)
+    :play => @play(name)
     :go(route) => @take_turn(name, :take_over(route))
     :challenge => @take_turn(name, :challenge)
   }

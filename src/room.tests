@@ -75,7 +75,7 @@ fn Room.sit_out_turn(edit self) {
 // Charges $6 a turn behind the room's back, so that it counts none of them as missed.
 fn Room.run_up_bills(edit self, turns: Int) {
   edit show = @current_show()
-  for _ in 0..turns { _ = show.play(show.holder(), :freeze) }
+  for _ in 0..turns { _ = show.make_move(show.holder(), :freeze) }
 }
 
 fn Room.expect_warning(edit self, member: MemberId) {

@@ -106,9 +106,9 @@ spec fn is_opening(stage: Stage) -> Bool {
 // A player whose time runs out makes the move `freeze`.
 pub type Move = take_over(List<Pole>) | challenge | freeze
 
-pub type Refusal = not_your_turn | nothing_wobbles | bad_route(Mistake)
+pub type MoveRefusal = not_your_turn | nothing_wobbles | bad_route(Mistake)
 
-pub type NotAdmitted = too_late | during_debut
+pub type PlayRefusal = too_late | during_debut
 
 pub type Outcome =
   | handed_on(List<Event>)
@@ -204,7 +204,7 @@ spec fn shows_fall(events: [Event], poles: [Pole]) -> Bool {
   any event in events { event.change is :fell and poles.has(event.pole) }
 }
 
-pub fn Show.play(edit self, name: Str, move: Move) -> Report fails Refusal {
+pub fn Show.make_move(edit self, name: Str, move: Move) -> Report fails MoveRefusal {
   require not @is_over()
   spec wobbling = rescue.wobbling(old @stage)
   claim if name != (old @cast)[old @turn].name { fails }
@@ -305,7 +305,7 @@ pub fn Show.play(edit self, name: Str, move: Move) -> Report fails Refusal {
   claim @latecomer_bill == old @latecomer_bill
     or any player in @cast { player.bill == @latecomer_bill }
 
-  if name != @holder() { fail Refusal.not_your_turn }
+  if name != @holder() { fail MoveRefusal.not_your_turn }
   match move {
     :take_over(route) => @take_over(route)
     :challenge => @challenge()
@@ -313,8 +313,8 @@ pub fn Show.play(edit self, name: Str, move: Move) -> Report fails Refusal {
   }
 }
 
-fn Show.take_over(edit self, route: [Pole]) -> Report fails Refusal {
-  if mistake(@stage, route) is some(reason) { fail Refusal.bad_route(reason) }
+fn Show.take_over(edit self, route: [Pole]) -> Report fails MoveRefusal {
+  if mistake(@stage, route) is some(reason) { fail MoveRefusal.bad_route(reason) }
   var stage = @stage
   events = walk(edit stage, route, @next_plate)
   if not poles_where(pole => stage.has_fallen(pole)).is_empty() {
@@ -342,9 +342,9 @@ fn until_first_fall(events: [Event]) -> List<Event> {
   events.filter(event => event.beat <= fall.beat)
 }
 
-fn Show.challenge(edit self) -> Report fails Refusal {
+fn Show.challenge(edit self) -> Report fails MoveRefusal {
   wobbling = rescue.wobbling(@stage)
-  if wobbling.is_empty() { fail Refusal.nothing_wobbles }
+  if wobbling.is_empty() { fail MoveRefusal.nothing_wobbles }
   var stage = copy @stage
   if rescue.find(@stage) is some(route) {
     events = walk(edit stage, route, @next_plate)
@@ -385,7 +385,7 @@ fn Show.lose_round(edit self, seat: Size, take outcome: Outcome) -> Report {
 pub fn Show.is_too_late_to_join(self) -> Bool { @latecomer_bill >= final_bill }
 
 // Gives a latecomer the last place in the order of turns, and returns what they owe.
-pub fn Show.admit(edit self, name: Str) -> Int fails NotAdmitted {
+pub fn Show.add_latecomer(edit self, name: Str) -> Int fails PlayRefusal {
   require not @is_over() and @cast.all(player => player.name != name)
   claim if old @latecomer_bill >= 40 {
     fails :too_late
@@ -408,8 +408,8 @@ pub fn Show.admit(edit self, name: Str) -> Int fails NotAdmitted {
 
   claim not @is_over()
 
-  if @is_too_late_to_join() { fail NotAdmitted.too_late }
-  if @is_debut() { fail NotAdmitted.during_debut }
+  if @is_too_late_to_join() { fail PlayRefusal.too_late }
+  if @is_debut() { fail PlayRefusal.during_debut }
   @cast.push(Player { name, bill: @latecomer_bill })
   @latecomer_bill
 }

@@ -23,13 +23,13 @@ const farewell = "Mind the crockery on your way out.\n"
 
 pub fn handle_connection(edit connection: listener.Connection) {
   connection.send("YOUR PLATES NOW\n{how_to_join}Type `help` for the rules.\n")
-  member = admit(edit connection) else return
+  member = wait_to_join(edit connection) else return
   connection.idle_timeout = forever  // From here on, the room decides who has been silent too long.
   relay(edit connection, member)
 }
 
 // Returns none if the connection should close without joining.
-fn admit(edit connection: listener.Connection) -> Member? {
+fn wait_to_join(edit connection: listener.Connection) -> Member? {
   loop {
     finish_reply(edit connection)
     line = connection.read_line(max_line_size)

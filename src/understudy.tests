@@ -30,7 +30,7 @@ test "whole shows end, in every kind of round, with bills that match the charges
   for seed in 0..60 {
     var show = Show.new(["ann", "bob", "cat"], seed), charged = Map<Text, Int>()
     while not show.is_over() {
-      report = show.play(show.holder(), choose_move(show.stage, show.next_plate, edit rng))
+      report = show.make_move(show.holder(), choose_move(show.stage, show.next_plate, edit rng))
       endings.increment(match report.outcome {
         :handed_on(_) => "handed on"
         :dropped(_) => "dropped"

@@ -37,7 +37,7 @@ fn Room.miss_turn(edit self, name: Str, can_keep: Bool) {
   claim charges_nobody_else(old self, self, name)
 
   earlier_miss = @seat(name).miss  // If this charge ends the show, the curtain clears it.
-  _ = @play(name, :freeze)
+  _ = @make_move(name, :freeze)
   if not @seats.has(name) { return }  // They were away, and left with the curtain.
   match earlier_miss {
     :clear => if @show is not none {
@@ -119,5 +119,5 @@ pub fn Room.confirm_warning(edit self, member: MemberId) {
 
 // Only a move of their own that's played makes up for a player's missed turn.
 fn Room.take_turn(edit self, name: Str, move: Move) {
-  if @play(name, move) { @seat(name).miss = :clear }
+  if @make_move(name, move) { @seat(name).miss = :clear }
 }

@@ -28,7 +28,7 @@ spec fn joins_late(before: Show, after: Show, name: Str) -> Bool {
     and after.handed_on_by == before.handed_on_by
 }
 
-fn Room.join_show(edit self, name: Str) {
+fn Room.play(edit self, name: Str) {
   // The turn clock and everyone's place are left alone, and so is a show that refuses them.
   claim identical(self, Room { ..old self, show: @show, outboxes: @outboxes })
   claim if old @show is some(before)
@@ -44,7 +44,10 @@ fn Room.join_show(edit self, name: Str) {
   edit show = @show else return @tell(name, narration.no_show)
 
   // allow(slow-guard): checking that they can join looks at eight players at most.
-  bill = show.admit(name) catch reason { return @tell(name, narration.not_admitted(reason)) }
+  bill = show.add_latecomer(name) catch reason {
+    return @tell(name, narration.play_refusal(reason))
+  }
+
   @announce(narration.latecomer(name, bill))
 }
 
@@ -57,7 +60,7 @@ spec fn charges_nobody_else(before: Room, after: Room, name: Str) -> Bool {
 }
 
 // Returns false if the move is refused.
-fn Room.play(edit self, name: Str, move: Move) -> Bool {
+fn Room.make_move(edit self, name: Str, move: Move) -> Bool {
   claim everyone_stays(old self, self)
   claim if old @show is some(before) and @show is some(after) {
     after.cast.map(player => player.name) == before.cast.map(player => player.name)
@@ -73,8 +76,8 @@ fn Room.play(edit self, name: Str, move: Move) -> Bool {
   giver = show.handed_on_by
 
   // allow(slow-guard): checking that the show isn't over looks at nine bills at most.
-  report = show.play(name, move) catch reason {
-    @tell(name, narration.refusal(reason))
+  report = show.make_move(name, move) catch reason {
+    @tell(name, narration.move_refusal(reason))
     return false
   }
 

@@ -49,7 +49,7 @@ fn Room.ring_alarm(edit self, can_keep: Bool) {
     :freeze => @miss_turn(show.holder(), can_keep)
     :understudy_moves => {
       var rng = random.new(fresh_seed())
-      _ = @play(understudy.name, understudy.choose_move(show.stage, show.next_plate, edit rng))
+      _ = @make_move(understudy.name, understudy.choose_move(show.stage, show.next_plate, edit rng))
     }
   }
 }
