@@ -486,9 +486,9 @@ fn play_refereed_show(edit rng: random.Rng, edit endings: Set<Ending>, churn: F6
         }
 
         join_show(name, latecomer_bill, (queue + ["eve"]).map(other => other[..]))
-        last_place = queue.find(bills.keys().last() else panic("a show has players"))
+        last_position = queue.find(bills.keys().last() else panic("a show has players"))
           else panic("every player has a turn")
-        queue.insert(last_place + 1, name)
+        queue.insert(last_position + 1, name)
         bills[name] = latecomer_bill
         yet_to_move.add(name)
       } else if queue.size > 2 {
@@ -1124,7 +1124,7 @@ test "a player who comes back on their turn has the same stage, and the same dea
   })
 }
 
-test "an away player keeps their name and their seat in a full room" with scenarios {
+test "an away player keeps their name and their place in a full room" with scenarios {
   with_server(() => {
     _ = start_show(["ann", "bob", "c", "d", "e", "f", "g", "h"])
     key = key_of("ann")
@@ -1299,7 +1299,7 @@ fn join_show(name: Str, bill: Int, others: [Str]) {
   for other in others { expect receive(other) == notice }
 }
 
-test "a latecomer joins the show, and has the last place in the order" with scenarios {
+test "a latecomer joins the show, and comes last in the order" with scenarios {
   with_server(() => {
     _ = start_show(["ann", "bob"])
     hand_on("ann")

@@ -19,65 +19,66 @@ pub type MemberId = distinct Int
 
 pub type Room {
   name: Text,
-  seats: Map<Text, Seat> = Map(),
+  places: Map<Text, Place> = Map(),
   outboxes: Map<MemberId, Outbox> = Map(),  // Someone who is put out keeps theirs, for the goodbye.
   pub readonly last_id: Int,
   show: Show? = none,
   alarm: Alarm? = none,
 }
   // Nobody counts as warned of a miss until the room is told that their warning has arrived.
-  claim every method except [confirm_warning, seat, outbox] {
-    every name, seat in @seats {
-      if seat.miss is :warned { (old @seats).get(name)?.miss == :warned }
+  claim every method except [confirm_warning, place, outbox] {
+    every name, place in @places {
+      if place.miss is :warned { (old @places).get(name)?.miss == :warned }
     }
   }
 
-data Seat { presence: Presence, key: Key, silence: Silence, miss: Miss = :clear }
+data Place { presence: Presence, key: Key, silence: Silence, miss: Miss = :clear }
 
 // Only someone who is playing can be away. They have no outbox, so what they're told is dropped.
 type Presence = connected(MemberId) | away(until: MonotonicTime)
 
 spec fn has_place(room: Room, member: MemberId) -> Bool {
-  any _, seat in room.seats { seat.presence == :connected(member) }
+  any _, place in room.places { place.presence == :connected(member) }
 }
 
 spec fn is_in_cast(show: Show, name: Str) -> Bool { show.cast.map(player => player.name).has(name) }
 
-// Whether the member who had that seat still has one, unless they were away and their show is over.
-spec fn stays(name: Str, seat: Seat, after: Room) -> Bool {
-  after.seats.has(name) or (seat.presence is :away(_) and after.show is none)
+// Whether the member who had that place still has one, unless they were away and their show is
+// over.
+spec fn stays(name: Str, place: Place, after: Room) -> Bool {
+  after.places.has(name) or (place.presence is :away(_) and after.show is none)
 }
 
 // Everyone stays, connected or away as they were.
 spec fn everyone_stays(before: Room, after: Room) -> Bool {
-  every name, seat in before.seats {
-    stays(name, seat, after)
-      and if after.seats.get(name) is some(kept) { kept.presence == seat.presence }
+  every name, place in before.places {
+    stays(name, place, after)
+      and if after.places.get(name) is some(kept) { kept.presence == place.presence }
   }
 }
 
 // The room's members get ids above `last_id`.
 pub fn Room.new(name: Str, last_id: Int = 0) -> Room { Room { name, last_id } }
 
-pub fn Room.is_empty(self) -> Bool { @seats.is_empty() and @outboxes.is_empty() }
+pub fn Room.is_empty(self) -> Bool { @places.is_empty() and @outboxes.is_empty() }
 
 fn Room.name_of(self, member: MemberId) -> Text? {
-  for name, seat in @seats {
-    if seat.presence == :connected(member) { return name }
+  for name, place in @places {
+    if place.presence == :connected(member) { return name }
   }
 
   none
 }
 
 pub fn Room.connection_of(self, name: Str) -> MemberId? {
-  if @seats.get(name)?.presence is some(:connected(member)) { member } else { none }
+  if @places.get(name)?.presence is some(:connected(member)) { member } else { none }
 }
 
 pub fn Room.act(edit self, member: MemberId, action: Action) {
   // Nothing that anyone types puts a member out, or counts as a missed turn.
-  claim every name, before in old @seats {
+  claim every name, before in old @places {
     stays(name, before, self)
-      and if @seats.get(name) is some(after) { after.miss == before.miss or after.miss is :clear }
+      and if @places.get(name) is some(after) { after.miss == before.miss or after.miss is :clear }
   }
 
   // Only a place's current connection can act for it.
@@ -95,8 +96,8 @@ pub fn Room.act(edit self, member: MemberId, action: Action) {
 }
 
 fn Room.view(self, viewer: Str) -> Text {
-  members = notices.members(@seats.map((name, seat) => {
-    if seat.presence is :away(_) { notices.marked_away(name) } else { name }
+  members = notices.members(@places.map((name, place) => {
+    if place.presence is :away(_) { notices.marked_away(name) } else { name }
   }))
 
   show = @show else return "{members}\n{narration.how_to_start}"
@@ -104,8 +105,8 @@ fn Room.view(self, viewer: Str) -> Text {
 }
 
 pub fn Room.is_due(self, now: MonotonicTime) -> Bool {
-  @is_alarm_due(now) or @seats.any((name, seat) => {
-    seat.is_overdue(now) or (seat.silence.due(now) is not none and not @is_playing(name))
+  @is_alarm_due(now) or @places.any((name, place) => {
+    place.is_overdue(now) or (place.silence.due(now) is not none and not @is_playing(name))
   })
 }
 
@@ -113,12 +114,12 @@ pub fn Room.is_due(self, now: MonotonicTime) -> Bool {
 pub fn Room.catch_up(edit self, can_keep: Bool) {
   now = Clock.monotonic()
   if @is_alarm_due(now) { @ring_alarm(can_keep) }
-  while @first_overdue(now) is some(name) { @unseat(name) }
-  for name in @seats.keys() { @check_silence(name, now) }
+  while @first_overdue(now) is some(name) { @free_place(name) }
+  for name in @places.keys() { @check_silence(name, now) }
 }
 
-fn Room.seat(self, name: Str) -> edit Seat {
-  @seats.get(name) else panic("that name is in the room")
+fn Room.place(self, name: Str) -> edit Place {
+  @places.get(name) else panic("that name is in the room")
 }
 
 fn Room.outbox(self, member: MemberId) -> edit Outbox {
@@ -126,16 +127,16 @@ fn Room.outbox(self, member: MemberId) -> edit Outbox {
 }
 
 fn Room.tell(edit self, name: Str, message: Str) {
-  if @seat(name).presence is :connected(member) { @outbox(member).add(message) }
+  if @place(name).presence is :connected(member) { @outbox(member).add(message) }
 }
 
 fn Room.announce(edit self, message: Str) {
-  for name in @seats.keys() { @tell(name, message) }
+  for name in @places.keys() { @tell(name, message) }
 }
 
 // Their connection ends once it has sent this.
 fn Room.say_goodbye(edit self, name: Str, goodbye: Str) {
-  if @seat(name).presence is :connected(member) { @outbox(member).end_with(goodbye) }
+  if @place(name).presence is :connected(member) { @outbox(member).end_with(goodbye) }
 }
 
 pub fn Room.has_output(self, member: MemberId) -> Bool {

@@ -139,7 +139,7 @@ test "someone who is put out has no hold on their name while the goodbye is stil
   expect not room.is_empty()
 
   later = room.join("ann")
-  key = room.seat("ann").key.text()
+  key = room.place("ann").key.text()
   room.act(earlier, :start)
   expect room.read(earlier).text.ends_with("You missed two turns in a row. Goodbye.\n")
   room.leave(earlier)
@@ -187,7 +187,7 @@ test "a warning that comes late still leaves a whole minute" {
   expect room.read(ann).is_last
 }
 
-fn Room.return_of(edit self, name: Str) -> MemberId { @come_back(name, @seat(name).key) }
+fn Room.return_of(edit self, name: Str) -> MemberId { @come_back(name, @place(name).key) }
 
 test "a connection that's been replaced can't act or leave, and the room keeps nothing for it" {
   var room = Room.new("main")
@@ -202,7 +202,7 @@ test "a connection that's been replaced can't act or leave, and the room keeps n
   room.act(earlier, each(:start, :look, :key))
   expect room.has_output(earlier) and room.read(earlier) == replaced
   room.leave(earlier)
-  expect room.seats == before.seats and room.outboxes == before.outboxes and room.show is none
+  expect room.places == before.places and room.outboxes == before.outboxes and room.show is none
 }
 
 test "the seconds that are left are rounded down, before and after the hurry" {
@@ -282,7 +282,7 @@ test "a connection that's cut off for a lost warning plays no more, and its end 
   room.confirm_warning(ann)
   room.act(ann, :look)
   room.cut_off(ann, can_keep: true)
-  expect room.seats == before.seats and room.away_count() == 1
+  expect room.places == before.places and room.away_count() == 1
 }
 
 test "a player whose warning is lost leaves after the curtain, like anyone who is cut off" {
@@ -319,7 +319,7 @@ test "an away player can win, and leaves just after the curtain" {
   expect room.read(bob).text.ends_with(
     "The curtain falls.\nTake a bow, cy: you win!\nType `start` for another show.\ncy leaves.\n"
   )
-  expect room.seats.keys() == ["ann", "bob"]
+  expect room.places.keys() == ["ann", "bob"]
 }
 
 test "an away player whose miss ends the show leaves once, warned or not" {
@@ -372,7 +372,7 @@ test "of two players who are cut off within a tick, the later outlasts the other
     """)
 }
 
-// Seats ann, bob and cy in that show.
+// A room whose members are playing that show.
 fn room_playing(show: Show) -> Room {
   var room = Room.new("main")
   members = show.cast.map(player => room.join(player.name))
@@ -387,7 +387,7 @@ fn Room.member(self, name: Str) -> MemberId {
 
 // Returns what each member is sent when one of them does that, in the order of joining.
 fn Room.hear_all(edit self, name: Str, action: Action) -> List<Text> {
-  members = @seats.keys().map(seated => @member(seated))
+  members = @places.keys().map(other => @member(other))
   for member in members { _ = @read(member) }
   @act(@member(name), action)
   members.map(member => @read(member).text)
@@ -440,7 +440,7 @@ test "it's too late to join a show once a latecomer would owe $40, but not the n
   expect room.hear_all("zed", :play) == ["", "", "It's too late to join this show.\n"]
   expect room.view("zed") == before.view("zed")
     and room.alarm == before.alarm
-    and room.seats == before.seats
+    and room.places == before.places
   expect room.hear_all("ann", :play) == ["You're already in the show.\n", "", ""]
   for view in [welcome, room.hear_all("zed", :look)[2]] {
     expect view.contains("\nA show is on.\nBills:\n   $6 ann\n   $0 bob\n+")
@@ -471,20 +471,20 @@ test "however the others join and leave, ann's turn comes round" (seed: u32) {
   flushed = any_flush()
   (eagerness, loyalty) = (rng.float(), rng.float())
   for step in 0..300 {
-    while room.seats.size < 2 or (room.seats.size < max_members and rng.chance(eagerness)) {
+    while room.places.size < 2 or (room.places.size < max_members and rng.chance(eagerness)) {
       _ = room.join(
-        ["a", "b", "c", "d", "e", "f", "g"].first_where(name => not room.seats.has(name))
+        ["a", "b", "c", "d", "e", "f", "g"].first_where(name => not room.places.has(name))
           else panic("a name is free")
       )
     }
 
     if room.show is none { room.act(ann, :start) }
-    for name in room.seats.keys() {
+    for name in room.places.keys() {
       if rng.chance(eagerness) { room.act(room.member(name), :play) }
     }
 
     holder = room.current_show().holder()
-    others = room.seats.keys().filter(name => name != "ann")
+    others = room.places.keys().filter(name => name != "ann")
     if holder == "ann" { turns_left = room.current_show().cast.size + max_members - 1 }
     if rng.chance(0.1) {
       room.leave(room.member(others[rng.below(others.size)]))
@@ -495,7 +495,7 @@ test "however the others join and leave, ann's turn comes round" (seed: u32) {
 
     if room.show is some(show) and show.holder() != holder { turns_left -= 1 }
     expect turns_left >= 0
-    for name in room.seats.keys() { _ = room.take_output(room.member(name), flushed) }
+    for name in room.places.keys() { _ = room.take_output(room.member(name), flushed) }
   }
 }
 
@@ -558,7 +558,7 @@ fn Model.check(edit self, edit room: Room, due: Map<Text, Text>, can_keep: Bool 
     }
   }
 
-  expect room.seats.keys() == @guests.keys()
+  expect room.places.keys() == @guests.keys()
   expect room.away_count() == @guests.count((_, guest) => guest.away_seconds is not none)
   expect room.is_empty() == @guests.is_empty()
   for _, edit guest in @guests {
@@ -689,7 +689,7 @@ test "members are warned, kept and put out just when a slow model says" (seed: u
       }
     } else if not model.guests.has(name) {
       id = room.join(name)
-      model.guests[name] = Guest { id, key: room.seat(name).key.text() }
+      model.guests[name] = Guest { id, key: room.place(name).key.text() }
       model.check(edit room, Map())
     } else if model.guests[name].away_seconds is not none {
       if rng.chance(0.2) { model.come_back(edit room, name) }

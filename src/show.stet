@@ -59,26 +59,26 @@ pub type Show {
   // only during a veteran's turn.
   claim every method {
     every was, before in old @cast {
-      every seat, after in @cast {
+      every position, after in @cast {
         if before.name == after.name and was != old @turn {
-          veterans_ahead(self, seat) <= veterans_ahead(old self, was)
-            and (players_ahead(self, seat) <= players_ahead(old self, was)
+          veterans_ahead(self, position) <= veterans_ahead(old self, was)
+            and (players_ahead(self, position) <= players_ahead(old self, was)
               or old @turn < old @veteran_count)
         }
       }
     }
   }
 
-// How many take their turn before that seat's next, counting the holder.
-spec fn players_ahead(show: Show, seat: Int) -> Int {
-  if seat >= show.turn { seat - show.turn } else { show.cast.size - show.turn + seat }
+// How many take their turn before that position's next, counting the holder.
+spec fn players_ahead(show: Show, position: Int) -> Int {
+  if position >= show.turn { position - show.turn } else { show.cast.size - show.turn + position }
 }
 
-spec fn veterans_ahead(show: Show, seat: Int) -> Int {
-  if seat >= show.turn {
-    min(seat, show.veteran_count) - show.turn
+spec fn veterans_ahead(show: Show, position: Int) -> Int {
+  if position >= show.turn {
+    min(position, show.veteran_count) - show.turn
   } else {
-    show.veteran_count - show.turn + seat
+    show.veteran_count - show.turn + position
   }
 }
 
@@ -150,7 +150,7 @@ fn draw_plate(edit rng: random.Rng) -> Crockery { Crockery.all[rng.below(Crocker
 // The player whose turn it is.
 pub fn Show.holder(self) -> Text { @cast[@turn].name }
 
-fn Show.next_seat(self) -> Size { (@turn + 1) % @cast.size }
+fn Show.next_position(self) -> Size { (@turn + 1) % @cast.size }
 
 // Whether this is a latecomer's first turn.
 fn Show.is_debut(self) -> Bool { @turn >= @veteran_count }
@@ -183,10 +183,10 @@ spec fn only_charges(before: Show, after: Show, report: Report, loser: Int) -> B
     and charge.dollars == before.stage.worth()
     and charge.plates == before.stage.plates.count(plate => plate is not none)
     and after.cast.size == before.cast.size
-    and every seat, player in before.cast {
-      after.cast[seat].name == player.name
-        and after.cast[seat].bill
-          == player.bill + if seat == loser { before.stage.worth() } else { 0 }
+    and every position, player in before.cast {
+      after.cast[position].name == player.name
+        and after.cast[position].bill
+          == player.bill + if position == loser { before.stage.worth() } else { 0 }
     }
 }
 
@@ -230,8 +230,8 @@ pub fn Show.make_move(edit self, name: Str, move: Move) -> Report fails MoveRefu
     if any route: [Pole] { rescue.saves(old @stage, route, wobbling) } {
       only_charges(old self, self, result, old @turn) and result.outcome is :rescued(_)
     } else {
-      result.outcome is :unsavable(_) and any seat, giver in old @cast {
-        old @handed_on_by == giver.name and only_charges(old self, self, result, seat)
+      result.outcome is :unsavable(_) and any position, giver in old @cast {
+        old @handed_on_by == giver.name and only_charges(old self, self, result, position)
       }
     }
   }
@@ -292,13 +292,13 @@ pub fn Show.make_move(edit self, name: Str, move: Move) -> Report fails MoveRefu
   claim if move is :challenge and not wobbles(old @stage) { fails }
 
   // No bill goes down, and none goes up except by the charge that's announced.
-  claim every seat, player in old @cast {
-    @cast[seat].bill == player.bill
+  claim every position, player in old @cast {
+    @cast[position].bill == player.bill
       or (succeeds
         and result.charge is some(charge)
         and charge.loser == player.name
         and charge.dollars > 0
-        and @cast[seat].bill == player.bill + charge.dollars)
+        and @cast[position].bill == player.bill + charge.dollars)
   }
 
   // A move only raises a latecomer's bill to one that somebody really owes.
@@ -323,7 +323,7 @@ fn Show.take_over(edit self, route: [Pole]) -> Report fails MoveRefusal {
 
   walker = @holder()
   if @is_debut() { @veteran_count += 1 }
-  @turn = @next_seat()
+  @turn = @next_position()
   @stage = stage
   @handed_on_by = walker
   @next_plate = draw_plate(edit @rng)
@@ -360,31 +360,31 @@ fn Show.challenge(edit self) -> Report fails MoveRefusal {
   @lose_round(giver, :unsavable(until_first_fall(events)))
 }
 
-fn Show.lose_round(edit self, seat: Size, take outcome: Outcome) -> Report {
-  require seat < @cast.size
-  claim only_charges(old self, self, result, seat)
+fn Show.lose_round(edit self, position: Size, take outcome: Outcome) -> Report {
+  require position < @cast.size
+  claim only_charges(old self, self, result, position)
     and @turn == (old @turn + 1) % @cast.size
     and is_opening(@stage)
     and not wobbles(@stage)
     and result.outcome == outcome
-  claim @latecomer_bill == max(old @latecomer_bill, @cast[seat].bill)
+  claim @latecomer_bill == max(old @latecomer_bill, @cast[position].bill)
   claim @veteran_count == max(old @veteran_count, old @turn + 1)
 
   plates = @stage.plates.count(plate => plate is not none)
-  charge = Charge { loser: @cast[seat].name, plates, dollars: @stage.worth() }
-  @cast[seat].bill += charge.dollars
-  @latecomer_bill = max(@latecomer_bill, @cast[seat].bill)
+  charge = Charge { loser: @cast[position].name, plates, dollars: @stage.worth() }
+  @cast[position].bill += charge.dollars
+  @latecomer_bill = max(@latecomer_bill, @cast[position].bill)
   @stage = opening_stage(edit @rng)
   @handed_on_by = none
   if @is_debut() { @veteran_count += 1 }
-  @turn = @next_seat()
+  @turn = @next_position()
   Report { outcome, charge }
 }
 
 // A latecomer's bill would end the show as they joined it.
 pub fn Show.is_too_late_to_join(self) -> Bool { @latecomer_bill >= final_bill }
 
-// Gives a latecomer the last place in the order of turns, and returns what they owe.
+// Puts a latecomer last in the order of turns, and returns what they owe.
 pub fn Show.add_latecomer(edit self, name: Str) -> Int fails PlayRefusal {
   require not @is_over() and @cast.all(player => player.name != name)
   claim if old @latecomer_bill >= 40 {
@@ -441,8 +441,8 @@ pub fn Show.withdraw(edit self, name: Str) -> Bool {
 
   // A latecomer who inherits a turn has still to finish their first.
   claim every was, before in old @cast {
-    every seat, after in @cast {
-      if before.name == after.name { (seat < @veteran_count) == (was < old @veteran_count) }
+    every position, after in @cast {
+      if before.name == after.name { (position < @veteran_count) == (was < old @veteran_count) }
     }
   }
 
@@ -453,20 +453,21 @@ pub fn Show.withdraw(edit self, name: Str) -> Bool {
       and @latecomer_bill == leaver.bill + (old @stage).worth()
   }
 
-  seat = @cast.find_where(player => player.name == name) else return false
-  returns_to_giver = seat == @turn and @cast.size > 2 and @handed_on_by == @cast[@next_seat()].name
+  position = @cast.find_where(player => player.name == name) else return false
+  returns_to_giver =
+    position == @turn and @cast.size > 2 and @handed_on_by == @cast[@next_position()].name
   has_no_target = @handed_on_by == name or returns_to_giver
   is_wobbling = not rescue.wobbling(@stage).is_empty()
   is_called_off = has_no_target and is_wobbling
 
   // Any latecomer may be this player under a new name, so they owe what the round could have cost.
-  if is_wobbling and (seat == @turn or @handed_on_by == name) {
-    @latecomer_bill = max(@latecomer_bill, @cast[seat].bill + @stage.worth())
+  if is_wobbling and (position == @turn or @handed_on_by == name) {
+    @latecomer_bill = max(@latecomer_bill, @cast[position].bill + @stage.worth())
   }
 
-  _ = @cast.remove(seat)
-  if seat < @veteran_count { @veteran_count -= 1 }
-  @turn = if seat < @turn { @turn - 1 } else { @turn % @cast.size }
+  _ = @cast.remove(position)
+  if position < @veteran_count { @veteran_count -= 1 }
+  @turn = if position < @turn { @turn - 1 } else { @turn % @cast.size }
   if is_called_off {
     @stage = opening_stage(edit @rng)
     @handed_on_by = none

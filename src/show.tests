@@ -113,7 +113,7 @@ test "nobody answers for a stage that a leaver handed on" {
   }
 }
 
-test "the holder keeps the turn when an earlier seat empties" {
+test "the holder keeps the turn when an earlier player leaves" {
   var show = Show { ..show_on(bowls(0, [(11, 5)])), turn: 2, handed_on_by: "bob" }
   expect not show.withdraw("ann")
   expect show.holder() == "cat" and show.handed_on_by == "bob"
@@ -157,14 +157,14 @@ test "a latecomer doesn't end a show that's a dollar from its end, and can win i
   expect show.is_over() and show.leaders() == ["dee"]
 }
 
-test "a latecomer who sits just before the holder doesn't answer for the stage" {
+test "a latecomer who comes just before the holder doesn't answer for the stage" {
   var show = show_on(bowls(0, [(11, 5)]))
   _ = show.add_latecomer("dee")
   if each(false, true) { expect not show.withdraw("dee") }
   expect show.make_move("ann", :challenge).charge?.loser == "cat"
 }
 
-test "a round is called off if its stage's giver leaves, though a latecomer sits after them" {
+test "a round is called off if its stage's giver leaves, though a latecomer comes after them" {
   var show = show_on(bowls(0, [(11, 5)]))
   _ = show.add_latecomer("dee")
   expect show.withdraw("cat") and show.holder() == "ann"
@@ -189,13 +189,13 @@ test "no round is called off for a giver who is the last player left" {
   expect show.leaders() == ["cat"]
 }
 
-type Seat = Int where 0 <= it < 8
+type Position = Int where 0 <= it < 8
 
 test "whoever leaves a full cast, only the player who handed the stage on answers for it" (
-  giver: Seat,
-  leavers: List<Seat>,
+  giver: Position,
+  leavers: List<Position>,
 ) {
-  names = List.filled_by(8, seat => "p{seat}")
+  names = List.filled_by(8, position => "p{position}")
   var show = Show {
     ..Show.new(names, 1),
     turn: giver,
@@ -207,10 +207,10 @@ test "whoever leaves a full cast, only the player who handed the stage on answer
 
   // The model is the players in the order that their turns will come.
   var queue = names[giver + 1..] + names[..giver + 1]
-  for seat in leavers {
+  for position in leavers {
     if queue.size == 2 { break }
-    expect show.withdraw(names[seat]) == (seat == giver and queue.has(names[seat]))
-    queue.retain(name => name != names[seat])
+    expect show.withdraw(names[position]) == (position == giver and queue.has(names[position]))
+    queue.retain(name => name != names[position])
     expect show.holder() == queue[0]
     expect show.cast.map(player => player.name) == queue.sorted()
   }

@@ -62,7 +62,7 @@ fn with_server<E>(memory: Setting, scenario: fn(net.Port) fails E) {
 }
 
 fn play_full_room(port: net.Port, room: Int) {
-  players = List.filled_by(8, seat => join(port, "longestpossible{seat}", "room{room}"))
+  players = List.filled_by(8, number => join(port, "longestpossible{number}", "room{room}"))
   players[0].add("start\n".bytes)
   play_to_the_end(players)
 }
@@ -72,11 +72,11 @@ fn play_cast_of_nine(port: net.Port) {
   var players: List<net.Conn> = [join(port, "longestpossible0", "main")]
   players[0].add("start\n".bytes)
   _ = read_until(players[0], ["> Type `go`"])
-  for seat in 1..8 {
-    players.push(join(port, "longestpossible{seat}", "main"))
-    players[seat].add("play\n".bytes)
+  for number in 1..8 {
+    players.push(join(port, "longestpossible{number}", "main"))
+    players[number].add("play\n".bytes)
     for player in players {
-      _ = read_until(player, ["{seat} joins the show, owing $0.\n"])
+      _ = read_until(player, ["{number} joins the show, owing $0.\n"])
     }
   }
 
@@ -121,8 +121,8 @@ fn play_to_deaf_audiences(port: net.Port) {
     players[0].add("start\n".bytes)
     for player in players { _ = read_until(player, ["Your plates now"]) }
     casts.push(players)
-    for seat in 0..6 {
-      watcher = enter(port, "join watcher{seat} {room}") else break
+    for number in 0..6 {
+      watcher = enter(port, "join watcher{number} {room}") else break
       flood(watcher, "look")
       audience.push(watcher)
     }

@@ -7,7 +7,7 @@ fn Room.is_playing(self, name: Str) -> Bool {
 
 fn Room.start(edit self, name: Str) {
   if @show is not none { return @tell(name, narration.already_on) }
-  var cast = @seats.keys()
+  var cast = @places.keys()
   if cast.size == 1 { cast.push(understudy.name) }
   @show = Show.new(cast, fresh_seed())
   @announce(narration.opening(cast))
@@ -16,7 +16,7 @@ fn Room.start(edit self, name: Str) {
 
 fn fresh_seed() -> Int { Random.below(Int.max_value()) }
 
-// That player has been added in the last place, at a latecomer's bill, and the turn goes on.
+// That player has been added last in the order, at a latecomer's bill, and the turn goes on.
 spec fn joins_late(before: Show, after: Show, name: Str) -> Bool {
   after.cast.last() is some(latecomer)
     and latecomer.name == name
@@ -97,9 +97,9 @@ fn Room.withdraw(edit self, name: Str) {
 
 // Begins the next turn, or ends the show.
 fn Room.next_scene(edit self) {
-  claim @show is none or (identical(@show, old @show) and identical(@seats, old @seats))
-  claim every name, seat in @seats {
-    (old @seats).has(name) and (@show is not none or seat.miss is :clear)
+  claim @show is none or (identical(@show, old @show) and identical(@places, old @places))
+  claim every name, place in @places {
+    (old @places).has(name) and (@show is not none or place.miss is :clear)
   }
 
   claim everyone_stays(old self, self)
@@ -114,21 +114,23 @@ fn Room.next_scene(edit self) {
 
 pub fn Room.end_show(edit self, message: Str) {
   // Everyone stays but those who are away, and no miss outlasts the show.
-  claim @show is none and every name, _ in @seats { (old @seats).has(name) }
-  claim every name, before in old @seats {
+  claim @show is none and every name, _ in @places { (old @places).has(name) }
+  claim every name, before in old @places {
     if before.presence is :away(_) {
-      not @seats.has(name)
+      not @places.has(name)
     } else {
-      @seats.get(name) is some(after) and after.presence == before.presence and after.miss is :clear
+      @places.get(name) is some(after)
+        and after.presence == before.presence
+        and after.miss is :clear
     }
   }
 
   @announce("\n{message}")
-  for name in @seats.keys() {
-    if @is_playing(name) { @seat(name).silence = new_silence() }
+  for name in @places.keys() {
+    if @is_playing(name) { @place(name).silence = new_silence() }
   }
 
-  for _, edit seat in @seats { seat.miss = :clear }
+  for _, edit place in @places { place.miss = :clear }
   @show = none
   @alarm = none
   @dismiss_absent()

@@ -32,11 +32,11 @@ fn Room.is_alarm_due(self, now: MonotonicTime) -> Bool { @alarm is some(alarm) a
 fn Room.ring_alarm(edit self, can_keep: Bool) {
   // The turn clock only puts out a holder whose time is up, and who has been warned. One whom it
   // cuts off only leaves if there's no show left, or no room to keep their place.
-  claim every name, seat in old @seats {
-    stays(name, seat, self)
+  claim every name, place in old @places {
+    stays(name, place, self)
       or (old @show?.holder() == name
         and old @alarm?.cue == :freeze
-        and (seat.miss is :warned or (is_out_of_reach(seat) and (@show is none or not can_keep))))
+        and (place.miss is :warned or (is_out_of_reach(place) and (@show is none or not can_keep))))
   }
 
   alarm = @alarm else panic("only an alarm that's set can ring")
