@@ -5,8 +5,8 @@ pub const max_name_size = 16
 const default_room = "main"
 
 pub type Command =
-  | join(name: Text, room: Text)
-  | back(name: Text, room: Text, key: Text)
+  | join(name: Text, room_name: Text)
+  | back(name: Text, room_name: Text, key: Text)
   | act(Action)
   | help
   | quit
@@ -23,9 +23,9 @@ pub fn parse(line: [u8]) -> Command fails Typo {
   match words {
     [] => :blank
     ["join", name] => :join(parse_name(name), default_room)
-    ["join", name, room] => :join(parse_name(name), parse_name(room))
+    ["join", name, room_name] => :join(parse_name(name), parse_name(room_name))
     ["join", ..] => fail Typo.bad_name
-    ["back", name, room, key] => :back(name, room, key)
+    ["back", name, room_name, key] => :back(name, room_name, key)
     ["back", ..] => fail Typo.bad_back
     ["look"] => :act(:look)
     ["key"] => :act(:key)

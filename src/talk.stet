@@ -45,7 +45,7 @@ fn wait_to_join(edit connection: listener.Connection) -> Member? {
     }
 
     match request {
-      :join(name, room) => return theater.join(room, name) catch reason {
+      :join(name, room_name) => return theater.join(room_name, name) catch reason {
         connection.send(match reason {
           :name_taken => "That name is taken in this room. Try another.\n"
           :room_full => "That room is full. Try another, with `join NAME ROOM`.\n"
@@ -53,7 +53,7 @@ fn wait_to_join(edit connection: listener.Connection) -> Member? {
 
         continue
       }
-      :back(name, room, key) => return theater.come_back(room, name, key) catch _ {
+      :back(name, room_name, key) => return theater.come_back(room_name, name, key) catch _ {
         connection.send("No place is kept under that key.\n")
         continue
       }

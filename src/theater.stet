@@ -30,31 +30,31 @@ pub fn new() -> SharedState<State> { shared_state.new(State {}, State.visit_tabl
 
 // A connection's hold on a place, which is the only way to act under that name. It's given up
 // however the connection ends. Once the place has been taken over, its room may close before then.
-pub unique type Member { room: Text, id: MemberId } cleanup cut_off(room, id)
+pub unique type Member { room_name: Text, id: MemberId } cleanup cut_off(room_name, id)
 
-pub fn join(room: Str, name: Str) -> Member fails JoinError {
-  Member { room, id: change_room(room, state => state.join(name)) }
+pub fn join(room_name: Str, name: Str) -> Member fails JoinError {
+  Member { room_name, id: change_room(room_name, room => room.join(name)) }
 }
 
-pub fn come_back(room: Str, name: Str, typed_key: Str) -> Member fails NoPlace {
+pub fn come_back(room_name: Str, name: Str, typed_key: Str) -> Member fails NoPlace {
   key = Key.parse(typed_key) else fail NoPlace {}
-  earlier = shared_state.read(Theater, state => state.rooms.get(room)?.connection_of(name))
-  if earlier is some(id) { check_warning(room, id) }
-  Member { room, id: change_room(room, state => state.come_back(name, key)) }
+  earlier = shared_state.read(Theater, state => state.rooms.get(room_name)?.connection_of(name))
+  if earlier is some(id) { check_warning(room_name, id) }
+  Member { room_name, id: change_room(room_name, room => room.come_back(name, key)) }
 }
 
-fn cut_off(name: Str, id: MemberId) {
-  check_warning(name, id)
+fn cut_off(room_name: Str, id: MemberId) {
+  check_warning(room_name, id)
   shared_state.change(Theater, (state, tx) => {
     can_keep = state.can_keep_place()
-    state.change_room(edit tx, name, room => room.cut_off(id, can_keep))
+    state.change_room(edit tx, room_name, room => room.cut_off(id, can_keep))
   })
 }
 
-pub fn Member.quit(self) { change_room(@room, room => room.leave(@id)) }
+pub fn Member.quit(self) { change_room(@room_name, room => room.leave(@id)) }
 
-fn change_room<R: Owned, E>(name: Str, change: fn(edit Room) -> R fails E) -> R fails E {
-  shared_state.change(Theater, (state, tx) => state.change_room(edit tx, name, change))
+fn change_room<R: Owned, E>(room_name: Str, change: fn(edit Room) -> R fails E) -> R fails E {
+  shared_state.change(Theater, (state, tx) => state.change_room(edit tx, room_name, change))
 }
 
 // Changes a room, and wakes its members to send what they were told. A room that isn't there is
@@ -62,38 +62,38 @@ fn change_room<R: Owned, E>(name: Str, change: fn(edit Room) -> R fails E) -> R 
 fn State.change_room<R: Owned, E>(
   edit self,
   edit tx: Tx,
-  name: Str,
+  room_name: Str,
   change: fn(edit Room) -> R fails E,
 ) -> R fails E {
-  if not @rooms.has(name) { @rooms.put(name, Room.new(name, @last_id)) }
-  edit room = @rooms.at_to_edit(name)
+  if not @rooms.has(room_name) { @rooms.put(room_name, Room.new(room_name, @last_id)) }
+  edit room = @rooms.at_to_edit(room_name)
   away_elsewhere = @away_count - room.away_count()
   answer = change(edit room)
   @away_count = away_elsewhere + room.away_count()
   if room.is_empty() {
     @last_id = max(@last_id, room.last_id)
-    @rooms.remove(name)
+    @rooms.remove(room_name)
   }
 
-  tx.wake_all(output_added.derive_from_text(name))
+  tx.wake_all(output_added.derive_from_text(room_name))
   answer
 }
 
 // For a change that tells nobody anything, so that nobody has to be woken.
-fn change_room_quietly(name: Str, change: fn(edit Room)) {
+fn change_room_quietly(room_name: Str, change: fn(edit Room)) {
   shared_state.change(Theater, (state, _) => {
-    if edit state.rooms.get_to_edit(name) is some(room) { change(edit room) }
+    if edit state.rooms.get_to_edit(room_name) is some(room) { change(edit room) }
   })
 }
 
-pub fn Member.note_line(self) { change_room_quietly(@room, room => room.hear(@id)) }
+pub fn Member.note_line(self) { change_room_quietly(@room_name, room => room.hear(@id)) }
 
-pub fn Member.act(self, action: Action) { change_room(@room, room => room.act(@id, action)) }
+pub fn Member.act(self, action: Action) { change_room(@room_name, room => room.act(@id, action)) }
 
-pub fn Member.output_notify(self) -> tasks.Notify { output_added.derive_from_text(@room) }
+pub fn Member.output_notify(self) -> tasks.Notify { output_added.derive_from_text(@room_name) }
 
 pub fn Member.has_output(self) -> Bool {
-  shared_state.read(Theater, state => state.rooms.get(@room)?.has_output(@id) else true)
+  shared_state.read(Theater, state => state.rooms.get(@room_name)?.has_output(@id) else true)
 }
 
 // Writes any reply that the connection is holding back, and then all that the room has for the
@@ -107,7 +107,7 @@ pub fn Member.send_output(self, edit connection: listener.Connection) -> Bool {
 
 fn Member.take_output(self, flushed: Flushed) -> Outbox {
   shared_state.change(Theater, (state, _) => {
-    edit room = state.rooms.get_to_edit(@room) else return replaced
+    edit room = state.rooms.get_to_edit(@room_name) else return replaced
     room.take_output(@id, flushed)
   })
 }
@@ -116,25 +116,27 @@ fn Member.take_output(self, flushed: Flushed) -> Outbox {
 fn Member.flush(self, edit connection: listener.Connection) -> Flushed {
   connection.flush()
   flushed = Flushed(connection.socket)
-  if warning_on_its_way(@room, @id) is not none {
-    change_room_quietly(@room, room => room.note_flush(@id, flushed))
-    check_warning(@room, @id)
+  if warning_on_its_way(@room_name, @id) is not none {
+    change_room_quietly(@room_name, room => room.note_flush(@id, flushed))
+    check_warning(@room_name, @id)
   }
 
   flushed
 }
 
-fn warning_on_its_way(name: Str, id: MemberId) -> Delivery? {
-  shared_state.read(Theater, state => state.rooms.get(name)?.warning_on_its_way(id))
+fn warning_on_its_way(room_name: Str, id: MemberId) -> Delivery? {
+  shared_state.read(Theater, state => state.rooms.get(room_name)?.warning_on_its_way(id))
 }
 
 // Nothing says when a warning arrives, so this asks: after each write, before each tick of the turn
 // clock, and as the connection ends or is replaced.
-fn check_warning(name: Str, id: MemberId) {
+fn check_warning(room_name: Str, id: MemberId) {
   claim before Room.confirm_warning(_, _) { last Delivery.has_arrived returned true }
 
-  delivery = warning_on_its_way(name, id) else return
-  if delivery.has_arrived() { change_room_quietly(name, room => room.confirm_warning(id)) }
+  delivery = warning_on_its_way(room_name, id) else return
+  if delivery.has_arrived() {
+    change_room_quietly(room_name, room => room.confirm_warning(id))
+  }
 }
 
 // Runs each room's turn clock and limits on silence, until the server stops.
@@ -142,11 +144,11 @@ pub fn keep_time() {
   while tasks.sleep(clock_tick) is :woke {
     now = Clock.monotonic()
     (warnings, due) = shared_state.read(Theater, state => state.agenda(now))
-    for (name, id) in warnings { check_warning(name, id) }
-    for name in due {
-      tasks.isolated(() => catch_up(name)) catch why {
+    for (room_name, id) in warnings { check_warning(room_name, id) }
+    for room_name in due {
+      tasks.isolated(() => catch_up(room_name)) catch why {
         Log.line("a show was stopped: {why}")
-        change_room(name, room => room.end_show(narration.breakdown))
+        change_room(room_name, room => room.end_show(narration.breakdown))
       }
     }
   }
@@ -155,17 +157,17 @@ pub fn keep_time() {
 // The connections that have a warning on its way and the rooms that are due, in one pass.
 fn State.agenda(self, now: MonotonicTime) -> (List<(Text, MemberId)>, List<Text>) {
   var warnings = List<(Text, MemberId)>(), due = List<Text>()
-  @rooms.each((name, room) => {
-    for (id, _) in room.warnings_on_their_way() { warnings.push((name, id)) }
-    if room.is_due(now) { due.push(name) }
+  @rooms.each((room_name, room) => {
+    for (id, _) in room.warnings_on_their_way() { warnings.push((room_name, id)) }
+    if room.is_due(now) { due.push(room_name) }
   })
 
   (warnings, due)
 }
 
-fn catch_up(name: Str) {
+fn catch_up(room_name: Str) {
   shared_state.change(Theater, (state, tx) => {
     can_keep = state.can_keep_place()
-    state.change_room(edit tx, name, room => room.catch_up(can_keep))
+    state.change_room(edit tx, room_name, room => room.catch_up(can_keep))
   })
 }

@@ -8,8 +8,8 @@ fn Member.read(self) -> Outbox { @take_output(Flushed(net.listen("127.0.0.1", 0)
 
 fn room_count() -> Int { shared_state.read(Theater, state => state.rooms.size()) }
 
-fn visit(room: Str, rooms_while_there: Int) {
-  member = join(room, "bob")
+fn visit(room_name: Str, rooms_while_there: Int) {
+  member = join(room_name, "bob")
   member.act(:start)
   expect room_count() == rooms_while_there
   member.quit()
@@ -30,15 +30,15 @@ test "a room that opens again gives out none of its old ids" with Theater = new(
 fn away_count() -> Int { shared_state.read(Theater, state => state.away_count) }
 
 // ann starts a show in that room and hangs up. Returns her key.
-fn start_and_hang_up(room: Str) -> Text {
-  member = join(room, "ann")
+fn start_and_hang_up(room_name: Str) -> Text {
+  member = join(room_name, "ann")
   member.act(:start)
   member.read().text.lines()[1].last_bytes(12)
 }
 
-fn is_kept(room: Str) -> Bool {
-  _ = start_and_hang_up(room)
-  shared_state.read(Theater, state => state.rooms.has(room))
+fn is_kept(room_name: Str) -> Bool {
+  _ = start_and_hang_up(room_name)
+  shared_state.read(Theater, state => state.rooms.has(room_name))
 }
 
 test "1,000 places are kept, and one more for each player who comes back" with Theater = new() {
