@@ -473,13 +473,13 @@ fn play_refereed_show(edit rng: random.Rng, edit endings: Set<Ending>, churn: F6
   var queue = copy names[..rng.between(2, 4)]
   var bills = Map.of(queue, name => (Text(name), 0)), latecomer_bill = 0
   var scene = read_scene(start_watched_show(queue), "ann"), giver = ""
-  var yet_to_move = Set<Text>()
+  var first_turns_due = Set<Text>()
   loop {
     while rng.chance(churn) {
       name = names[rng.below(4)]
       if not queue.has(name) {
         expect send(name, "join {name}\n").contains(invitation) == (latecomer_bill < 40)
-        if latecomer_bill >= 40 or yet_to_move.has(queue[0]) {
+        if latecomer_bill >= 40 or first_turns_due.has(queue[0]) {
           refusal = if latecomer_bill >= 40 { too_late } else { first_turn_refusal }
           expect_turned_away(name, refusal, queue + ["eve"])
           continue
@@ -490,7 +490,7 @@ fn play_refereed_show(edit rng: random.Rng, edit endings: Set<Ending>, churn: F6
           else panic("every player has a turn")
         queue.insert(last_position + 1, name)
         bills[name] = latecomer_bill
-        yet_to_move.add(name)
+        first_turns_due.add(name)
       } else if queue.size > 2 {
         if not scene.wobbling.is_empty() and (name == queue[0] or name == giver) {
           latecomer_bill = max(latecomer_bill, bills[name] + worth(scene.stage))
@@ -509,7 +509,7 @@ fn play_refereed_show(edit rng: random.Rng, edit endings: Set<Ending>, churn: F6
     }
 
     player = copy queue[0]
-    yet_to_move.swap_remove(player)
+    first_turns_due.swap_remove(player)
     is_challenge = not scene.wobbling.is_empty() and rng.chance(0.4)
     route = careless_route(scene, edit rng)
     screen =

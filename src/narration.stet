@@ -211,7 +211,7 @@ pub fn move_refusal(reason: MoveRefusal) -> Text {
 pub fn play_refusal(reason: PlayRefusal) -> Text {
   match reason {
     :too_late => "It's too late to join this show."
-    :during_debut => "Type `play` again when this turn is over."
+    :during_first_turn => "Type `play` again when this turn is over."
   }
 }
 

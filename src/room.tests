@@ -514,7 +514,7 @@ data Guest {
   id: MemberId,
   key: Text,
   is_playing: Bool = false,
-  is_yet_to_move: Bool = false,  // Only for a latecomer.
+  has_first_turn_due: Bool = false,  // Only for a latecomer.
   has_miss: Bool = false,
   is_warned: Bool = false,
   has_dead_link: Bool = false,
@@ -593,7 +593,7 @@ fn Model.pass_ten_seconds(edit self, edit room: Room, can_keep: Bool) {
       if guest.silent_seconds == 540 { due[name] = "Still there?" }
       if guest.silent_seconds == 600 { due[name] = "You were silent" }
     } else if before is some(show) and show.holder() == name and @turn_seconds == 120 {
-      guest.is_yet_to_move = false
+      guest.has_first_turn_due = false
       had_miss = replace(edit guest.has_miss, true)
       if guest.is_warned {
         due[name] = "You missed two"
@@ -645,7 +645,7 @@ fn Model.come_back(edit self, edit room: Room, name: Str) {
 
 // The guest sends a line, which is a blank one if there's no action.
 fn Model.send(edit self, edit room: Room, name: Str, action: Action?) {
-  is_first_turn = room.show is some(on) and @guests.get(on.holder())?.is_yet_to_move == true
+  is_first_turn = room.show is some(on) and @guests.get(on.holder())?.has_first_turn_due == true
   edit guest = @guests[name]
   guest.silent_seconds = 0
   room.hear(guest.id)
@@ -655,7 +655,7 @@ fn Model.send(edit self, edit room: Room, name: Str, action: Action?) {
   if reply.contains("{name} takes over") or reply.contains("{name} challenges") {
     guest.has_miss = false
     guest.is_warned = false
-    guest.is_yet_to_move = false
+    guest.has_first_turn_due = false
   }
 
   is_open = room.show is some(show) and show.latecomer_bill < 40
@@ -666,7 +666,7 @@ fn Model.send(edit self, edit room: Room, name: Str, action: Action?) {
   expect reply.contains("{name} joins the show") == is_latecomer
   if is_latecomer {
     guest.is_playing = true
-    guest.is_yet_to_move = true
+    guest.has_first_turn_due = true
     @seen.add("joined late")
   }
 

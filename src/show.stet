@@ -23,11 +23,11 @@ pub type Show {
   pub readonly handed_on_by: Text? = none,  // Whoever walked last in this round.
   pub readonly latecomer_bill: Int = 0,     // What anyone who joined now would owe.
 
-  // The players after this many are latecomers who have yet to finish their first turn.
-  pub readonly veteran_count: Size,
+  // From this position on, the cast are latecomers who have yet to finish their first turn.
+  pub readonly first_turns_from: Size,
   rng: random.Rng,
 }
-  claim @turn < @cast.size and @turn <= @veteran_count <= @cast.size
+  claim @turn < @cast.size and @turn <= @first_turns_from <= @cast.size
   claim every a, one in @cast {
     every b, other in @cast { a == b or one.name != other.name }
   }
@@ -55,30 +55,31 @@ pub type Show {
     }
   }
 
-  // A waiting player's turn comes round. No veteran is ever added ahead of them, and anyone else
-  // only during a veteran's turn.
+  // A waiting player's turn comes round. All that's ever added ahead of them is a latecomer's first
+  // turn, and never during another.
   claim every method {
     every was, before in old @cast {
       every position, after in @cast {
         if before.name == after.name and was != old @turn {
-          veterans_ahead(self, position) <= veterans_ahead(old self, was)
-            and (players_ahead(self, position) <= players_ahead(old self, was)
-              or old @turn < old @veteran_count)
+          ordinary_turns_ahead(self, position) <= ordinary_turns_ahead(old self, was)
+            and (turns_ahead(self, position) <= turns_ahead(old self, was)
+              or old @turn < old @first_turns_from)
         }
       }
     }
   }
 
-// How many take their turn before that position's next, counting the holder.
-spec fn players_ahead(show: Show, position: Int) -> Int {
+// How many turns come before that position's next, counting the holder's.
+spec fn turns_ahead(show: Show, position: Int) -> Int {
   if position >= show.turn { position - show.turn } else { show.cast.size - show.turn + position }
 }
 
-spec fn veterans_ahead(show: Show, position: Int) -> Int {
+// How many of those aren't a latecomer's first.
+spec fn ordinary_turns_ahead(show: Show, position: Int) -> Int {
   if position >= show.turn {
-    min(position, show.veteran_count) - show.turn
+    min(position, show.first_turns_from) - show.turn
   } else {
-    show.veteran_count - show.turn + position
+    show.first_turns_from - show.turn + position
   }
 }
 
@@ -108,7 +109,7 @@ pub type Move = take_over(List<Pole>) | challenge | freeze
 
 pub type MoveRefusal = not_your_turn | nothing_wobbles | bad_route(Mistake)
 
-pub type PlayRefusal = too_late | during_debut
+pub type PlayRefusal = too_late | during_first_turn
 
 pub type Outcome =
   | handed_on(List<Event>)
@@ -125,13 +126,13 @@ pub fn Show.new(names: [Text], seed: Int) -> Show {
   require every at, name in names { not names[..at].has(name) }
   claim result.turn == 0 and is_opening(result.stage) and not wobbles(result.stage)
   claim result.cast == names.map(name => Player { name, bill: 0 }) and result.latecomer_bill == 0
-  claim result.veteran_count == names.size
+  claim result.first_turns_from == names.size
 
   var rng = random.new(seed)
   stage = opening_stage(edit rng)
   next_plate = draw_plate(edit rng)
   cast = names.map(name => Player { name })
-  Show { cast, turn: 0, stage, next_plate, veteran_count: names.size, rng }
+  Show { cast, turn: 0, stage, next_plate, first_turns_from: names.size, rng }
 }
 
 fn opening_stage(edit rng: random.Rng) -> Stage {
@@ -153,7 +154,7 @@ pub fn Show.holder(self) -> Text { @cast[@turn].name }
 fn Show.next_position(self) -> Size { (@turn + 1) % @cast.size }
 
 // Whether this is a latecomer's first turn.
-fn Show.is_debut(self) -> Bool { @turn >= @veteran_count }
+fn Show.is_first_turn(self) -> Bool { @turn >= @first_turns_from }
 
 pub fn Show.is_over(self) -> Bool {
   claim result == (@cast.size == 1 or any player in @cast { player.bill >= 40 })
@@ -213,7 +214,8 @@ pub fn Show.make_move(edit self, name: Str, move: Move) -> Report fails MoveRefu
 
   // Any move ends the first turn of the latecomer who makes it, and nobody else's.
   claim if succeeds {
-    @veteran_count == old @veteran_count + if old @turn == old @veteran_count { 1 } else { 0 }
+    @first_turns_from
+      == old @first_turns_from + if old @turn == old @first_turns_from { 1 } else { 0 }
   }
 
   // A panic would get a player out of a verdict. What's left unproved is that the stack has room
@@ -322,7 +324,7 @@ fn Show.take_over(edit self, route: [Pole]) -> Report fails MoveRefusal {
   }
 
   walker = @holder()
-  if @is_debut() { @veteran_count += 1 }
+  if @is_first_turn() { @first_turns_from += 1 }
   @turn = @next_position()
   @stage = stage
   @handed_on_by = walker
@@ -368,7 +370,7 @@ fn Show.lose_round(edit self, position: Size, take outcome: Outcome) -> Report {
     and not wobbles(@stage)
     and result.outcome == outcome
   claim @latecomer_bill == max(old @latecomer_bill, @cast[position].bill)
-  claim @veteran_count == max(old @veteran_count, old @turn + 1)
+  claim @first_turns_from == max(old @first_turns_from, old @turn + 1)
 
   plates = @stage.plates.count(plate => plate is not none)
   charge = Charge { loser: @cast[position].name, plates, dollars: @stage.worth() }
@@ -376,7 +378,7 @@ fn Show.lose_round(edit self, position: Size, take outcome: Outcome) -> Report {
   @latecomer_bill = max(@latecomer_bill, @cast[position].bill)
   @stage = opening_stage(edit @rng)
   @handed_on_by = none
-  if @is_debut() { @veteran_count += 1 }
+  if @is_first_turn() { @first_turns_from += 1 }
   @turn = @next_position()
   Report { outcome, charge }
 }
@@ -389,8 +391,8 @@ pub fn Show.add_latecomer(edit self, name: Str) -> Int fails PlayRefusal {
   require not @is_over() and @cast.all(player => player.name != name)
   claim if old @latecomer_bill >= 40 {
     fails :too_late
-  } else if old @turn == old @veteran_count {
-    fails :during_debut
+  } else if old @turn == old @first_turns_from {
+    fails :during_first_turn
   } else {
     succeeds
   }
@@ -409,7 +411,7 @@ pub fn Show.add_latecomer(edit self, name: Str) -> Int fails PlayRefusal {
   claim not @is_over()
 
   if @is_too_late_to_join() { fail PlayRefusal.too_late }
-  if @is_debut() { fail PlayRefusal.during_debut }
+  if @is_first_turn() { fail PlayRefusal.during_first_turn }
   @cast.push(Player { name, bill: @latecomer_bill })
   @latecomer_bill
 }
@@ -442,7 +444,9 @@ pub fn Show.withdraw(edit self, name: Str) -> Bool {
   // A latecomer who inherits a turn has still to finish their first.
   claim every was, before in old @cast {
     every position, after in @cast {
-      if before.name == after.name { (position < @veteran_count) == (was < old @veteran_count) }
+      if before.name == after.name {
+        (position < @first_turns_from) == (was < old @first_turns_from)
+      }
     }
   }
 
@@ -466,7 +470,7 @@ pub fn Show.withdraw(edit self, name: Str) -> Bool {
   }
 
   _ = @cast.remove(position)
-  if position < @veteran_count { @veteran_count -= 1 }
+  if position < @first_turns_from { @first_turns_from -= 1 }
   @turn = if position < @turn { @turn - 1 } else { @turn % @cast.size }
   if is_called_off {
     @stage = opening_stage(edit @rng)

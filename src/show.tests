@@ -131,13 +131,13 @@ test "a latecomer comes last, owing the most that anyone has owed" {
   expect show.bills() == [2, 0, 6, 6] and show.holder() == "cat"
 
   for _ in 0..2 { _ = show.make_move(show.holder(), :freeze) }
-  expect show.add_latecomer("eve") fails :during_debut
+  expect show.add_latecomer("eve") fails :during_first_turn
   _ = show.make_move("bob", :freeze)
   expect show.add_latecomer("eve") == 12
 }
 
 test "a first turn outlasts a round that's called off, and being too late is said first" {
-  (cy_bill, refusal): (Int, PlayRefusal) = each((13, :during_debut), (31, :too_late))
+  (cy_bill, refusal): (Int, PlayRefusal) = each((13, :during_first_turn), (31, :too_late))
   var show = nine_dollar_show(cy_bill, 2, 14)
   _ = show.add_latecomer("dee")
   show.stage.plates[1] = none  // cy starts this bowl again, so the stage is still worth $9.

@@ -34,7 +34,7 @@ fn Room.play(edit self, name: Str) {
   claim if old @show is some(before)
       and not is_in_cast(before, name)
       and before.latecomer_bill < 40
-      and before.turn < before.veteran_count {
+      and before.turn < before.first_turns_from {
     @show is some(after) and joins_late(before, after, name)
   } else {
     identical(@show, old @show)
