@@ -323,11 +323,7 @@ fn Show.take_over(edit self, route: [Pole]) -> Report fails MoveRefusal {
     return @lose_round(@turn, :dropped(until_first_fall(events)))
   }
 
-  walker = @holder()
-  if @is_first_turn() { @first_turns_from += 1 }
-  @turn = @next_position()
-  @stage = stage
-  @handed_on_by = walker
+  @pass_turn(handed_on: stage)
   @next_plate = draw_plate(edit @rng)
   Report { outcome: :handed_on(events) }
 }
@@ -374,13 +370,37 @@ fn Show.lose_round(edit self, position: Size, take outcome: Outcome) -> Report {
 
   plates = @stage.plates.count(plate => plate is not none)
   charge = Charge { loser: @cast[position].name, plates, dollars: @stage.worth() }
+  @raise_latecomer_bill(position)
   @cast[position].bill += charge.dollars
-  @latecomer_bill = max(@latecomer_bill, @cast[position].bill)
-  @stage = opening_stage(edit @rng)
-  @handed_on_by = none
+  @pass_turn(handed_on: none)
+  Report { outcome, charge }
+}
+
+// Ends the holder's turn, which may be a latecomer's first. The next player gets the stage that was
+// handed on, or a swept one if the round is over.
+fn Show.pass_turn(edit self, handed_on: Stage?) {
+  proved require if handed_on is some(stage) {
+    every pole: Pole { not stage.has_fallen(pole) }
+  }
+
+  if handed_on is none { @sweep_stage() }
+  giver = @holder()
   if @is_first_turn() { @first_turns_from += 1 }
   @turn = @next_position()
-  Report { outcome, charge }
+  if handed_on is some(stage) {
+    @stage = stage
+    @handed_on_by = giver
+  }
+}
+
+fn Show.sweep_stage(edit self) {
+  @stage = opening_stage(edit @rng)
+  @handed_on_by = none
+}
+
+// From now on, latecomers owe at least what that player would after losing this round.
+fn Show.raise_latecomer_bill(edit self, position: Size) {
+  @latecomer_bill = max(@latecomer_bill, @cast[position].bill + @stage.worth())
 }
 
 // A latecomer's bill would end the show as they joined it.
@@ -416,9 +436,8 @@ pub fn Show.add_latecomer(edit self, name: Str) -> Int fails PlayRefusal {
   @latecomer_bill
 }
 
-// Takes a player out of the cast, if they're in it. Returns true if that calls off the round,
-// because they'd handed on a wobbling stage and nobody else should answer for it, or because such a
-// stage would come back to its giver, who would pay for a challenge whether it was right or wrong.
+// Takes a player out of the cast, if they're in it. Leaving a wobbling stage may raise what
+// latecomers owe, and may call the round off. Returns true if it's called off.
 pub fn Show.withdraw(edit self, name: Str) -> Bool {
   require @cast.size >= 2
   spec holder = (old @cast)[old @turn].name
@@ -458,24 +477,29 @@ pub fn Show.withdraw(edit self, name: Str) -> Bool {
   }
 
   position = @cast.find_where(player => player.name == name) else return false
-  returns_to_giver =
-    position == @turn and @cast.size > 2 and @handed_on_by == @cast[@next_position()].name
-  has_no_target = @handed_on_by == name or returns_to_giver
   is_wobbling = not rescue.wobbling(@stage).is_empty()
-  is_called_off = has_no_target and is_wobbling
 
   // Any latecomer may be this player under a new name, so they owe what the round could have cost.
-  if is_wobbling and (position == @turn or @handed_on_by == name) {
-    @latecomer_bill = max(@latecomer_bill, @cast[position].bill + @stage.worth())
-  }
+  if is_wobbling and @could_lose_challenge(position) { @raise_latecomer_bill(position) }
 
+  is_called_off = is_wobbling and @leaves_nobody_to_challenge(position)
+  if is_called_off { @sweep_stage() }
+
+  // Those who came after them in the order move up.
   _ = @cast.remove(position)
   if position < @first_turns_from { @first_turns_from -= 1 }
   @turn = if position < @turn { @turn - 1 } else { @turn % @cast.size }
-  if is_called_off {
-    @stage = opening_stage(edit @rng)
-    @handed_on_by = none
-  }
-
   is_called_off
+}
+
+fn Show.is_giver(self, position: Size) -> Bool { @handed_on_by == @cast[position].name }
+
+fn Show.could_lose_challenge(self, position: Size) -> Bool {
+  position == @turn or @is_giver(position)
+}
+
+// Nobody else should answer for a stage that the leaver handed on. Nor should a stage come back to
+// its giver, who would pay for a challenge whether it was right or wrong.
+fn Show.leaves_nobody_to_challenge(self, leaver: Size) -> Bool {
+  @is_giver(leaver) or (leaver == @turn and @cast.size > 2 and @is_giver(@next_position()))
 }
