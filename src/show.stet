@@ -207,12 +207,14 @@ spec fn shows_fall(events: [Event], poles: [Pole]) -> Bool {
 
 pub fn Show.make_move(edit self, name: Str, move: Move) -> Report fails MoveRefusal {
   require not @is_over()
+  spec is_holder = name == (old @cast)[old @turn].name
   spec wobbling = rescue.wobbling(old @stage)
-  claim if name != (old @cast)[old @turn].name { fails }
+
+  // Any move: only the holder's is played. It passes the turn on, and ends the first turn of the
+  // latecomer who makes it, and nobody else's.
+  claim if not is_holder { fails }
   claim if fails { identical(self, old self) }
   claim if succeeds { @turn == (old @turn + 1) % @cast.size }
-
-  // Any move ends the first turn of the latecomer who makes it, and nobody else's.
   claim if succeeds {
     @first_turns_from
       == old @first_turns_from + if old @turn == old @first_turns_from { 1 } else { 0 }
@@ -222,12 +224,29 @@ pub fn Show.make_move(edit self, name: Str, move: Move) -> Report fails MoveRefu
   // for a search of five levels.
   claim never panics except ["deep recursion"]
 
-  // The holder may challenge any wobbling stage, and pays if any route would save it. If none
-  // would, the player who handed it on pays.
-  claim if move is :challenge and name == (old @cast)[old @turn].name and wobbling.size > 0 {
-    succeeds
+  // Taking over: the holder may take any legal route. A safe one is free, and makes them answer for
+  // the stage that it leaves. They pay for any other.
+  claim if move is :take_over(route) and is_holder { succeeds == is_legal(old @stage, route) }
+  claim if succeeds and move is :take_over(route) {
+    if is_safe(old @stage, route, old @next_plate) {
+      result.outcome is :handed_on(events)
+        and (every event in events { happens(event, old @stage, route, old @next_plate) })
+        and result.charge is none
+        and @cast == old @cast
+        and leaves(old @stage, route, old @next_plate, @stage)
+        and @handed_on_by == name
+    } else {
+      result.outcome is :dropped(events)
+        and (every event in events { happens(event, old @stage, route, old @next_plate) })
+        and (any event in events { event.change is :fell })
+        and only_charges(old self, self, result, old @turn)
+    }
   }
 
+  // Challenging: the holder may challenge just a wobbling stage, and pays if any route would save
+  // it. If none would, the player who handed it on pays, and that's never the challenger.
+  claim if move is :challenge and is_holder and wobbling.size > 0 { succeeds }
+  claim if move is :challenge and not wobbles(old @stage) { fails }
   claim if succeeds and move is :challenge {
     if any route: [Pole] { rescue.saves(old @stage, route, wobbling) } {
       only_charges(old self, self, result, old @turn) and result.outcome is :rescued(_)
@@ -238,62 +257,28 @@ pub fn Show.make_move(edit self, name: Str, move: Move) -> Report fails MoveRefu
     }
   }
 
-  claim if succeeds and result.outcome is :rescued(events) {
-    shows_rescue(events, old @stage, old @next_plate)
-  }
+  claim if succeeds and result.outcome is :unsavable(_) { result.charge?.loser != name }
 
   // Players never see a wobbling plate fall in a rescue, and always see one fall in a failed
   // attempt.
-  claim if succeeds and result.outcome is :rescued(events) { not shows_fall(events, wobbling) }
+  claim if succeeds and result.outcome is :rescued(events) {
+    shows_rescue(events, old @stage, old @next_plate) and not shows_fall(events, wobbling)
+  }
+
   claim if succeeds and result.outcome is :unsavable(attempt) {
     shows_fall(attempt, wobbling)
       and every event in attempt { happens(event, old @stage, wobbling, old @next_plate) }
   }
 
-  // The holder may take any legal route. A safe one is free, and hands on the stage that it leaves.
-  claim if move is :take_over(route) and name == (old @cast)[old @turn].name {
-    succeeds == is_legal(old @stage, route)
-  }
-
-  claim if succeeds and move is :take_over(route) {
-    if is_safe(old @stage, route, old @next_plate) {
-      result.outcome is :handed_on(events)
-        and (every event in events { happens(event, old @stage, route, old @next_plate) })
-        and result.charge is none
-        and leaves(old @stage, route, old @next_plate, @stage)
-    } else {
-      result.outcome is :dropped(events)
-        and (every event in events { happens(event, old @stage, route, old @next_plate) })
-        and any event in events { event.change is :fell }
-    }
-  }
-
-  // A player who takes over either hands on a stage with nothing broken, or pays.
-  claim if succeeds and move is :take_over(_) {
-    if result.outcome is :handed_on(_) {
-      @cast == old @cast and every pole: Pole { not @stage.has_fallen(pole) }
-    } else {
-      only_charges(old self, self, result, old @turn)
-    }
-  }
-
-  claim if move is :freeze and name == (old @cast)[old @turn].name { succeeds }
+  // Freezing: the holder always pays.
+  claim if move is :freeze and is_holder { succeeds }
   claim if succeeds and move is :freeze {
     only_charges(old self, self, result, old @turn) and result.outcome is :froze
   }
 
-  // Nobody answers for a stage that somebody else handed on, and no round is paid for twice.
-  claim if succeeds and result.outcome is :handed_on(_) { @handed_on_by == name }
-  claim if succeeds and result.outcome is :unsavable(_) {
-    old @handed_on_by == result.charge?.loser
-  }
-
-  claim if succeeds and result.outcome is :unsavable(_) { result.charge?.loser != name }
-
+  // Paying: no round is paid for twice. No bill goes down, and none goes up except by the charge
+  // that's announced. A latecomer's only rises to one that somebody really owes.
   claim if succeeds and result.charge is not none { is_opening(@stage) and not wobbles(@stage) }
-  claim if move is :challenge and not wobbles(old @stage) { fails }
-
-  // No bill goes down, and none goes up except by the charge that's announced.
   claim every position, player in old @cast {
     @cast[position].bill == player.bill
       or (succeeds
@@ -303,7 +288,6 @@ pub fn Show.make_move(edit self, name: Str, move: Move) -> Report fails MoveRefu
         and @cast[position].bill == player.bill + charge.dollars)
   }
 
-  // A move only raises a latecomer's bill to one that somebody really owes.
   claim @latecomer_bill == old @latecomer_bill
     or any player in @cast { player.bill == @latecomer_bill }
 
