@@ -6,6 +6,7 @@ import server/scenarios { checkpoint, close, send_sigterm, wait, write_bytes, wr
 import ./models { walk_slowly }
 import ./referee { Scene, letter, read_scene, worth }
 import ./rescue
+import ./samples { empty_poles }
 import ./stage { Pole, Stage, poles_where }
 
 fn with_server(scenario: fn()) {
@@ -355,7 +356,7 @@ fn careless_route(scene: Scene, edit rng: random.Rng) -> List<Pole> {
   stage = scene.stage
   var route = poles_where(pole => stage.plates[pole] is not none)
   route.sort_by(pole => stage.beats_left(pole))
-  empty = rng.choice(poles_where(pole => stage.plates[pole] is none))
+  empty = rng.choice(empty_poles(stage))
   route.truncate(rng.between(if empty is none { 1 } else { 0 }, 3))
   if empty is some(pole) { route.insert(rng.between(0, route.size), pole) }
   route
@@ -389,7 +390,7 @@ test "neither thinking nor a refused route changes the stage" with scenarios {
   with_server(() => {
     view = start_watched_show(["ann", "bob"])
     stage = read_scene(view, "ann").stage
-    empty = poles_where(pole => stage.plates[pole] is none).map(letter)
+    empty = empty_poles(stage).map(letter)
     taken = poles_where(pole => stage.plates[pole] is not none).map(letter)
     expect send("ann", "go {taken[0]}\n").starts_with("Put one empty pole in your route")
     expect send("ann", "go {empty[0]} {empty[1]}\n").starts_with("You have one plate to start")
@@ -568,7 +569,7 @@ fn reach_doomed_stage() -> (Scene, List<Text>) {
   var queue: List<Text> = ["ann", "bob", "cat", "dan"]
   var scene = read_scene(start_watched_show(queue), "ann")
   while rescue.find(scene.stage) is not none {
-    empty = poles_where(pole => scene.stage.plates[pole] is none)
+    empty = empty_poles(scene.stage)
     pole = empty.first_where(pole => would_doom(scene.stage, pole)) else empty[0]
     screen = make_move(queue, "go {letter(pole)}")
     queue.push(queue.remove(0))
@@ -931,7 +932,7 @@ test "a route that arrives just after its stage's giver quits is judged on the n
     (_, queue) = reach_doomed_stage()
     _ = send(queue[3], "quit\n")
     scene = read_scene(receive("eve"), queue[0])
-    route = poles_where(pole => scene.stage.plates[pole] is none).first_items(1)
+    route = empty_poles(scene.stage).first_items(1)
     _ = send(queue[0], "go {letter(route[0])}\n")
     screen = receive("eve")
     expect scene.judge_take_over(screen, queue[0], route) == read_scene(screen, queue[1]).stage

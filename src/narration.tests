@@ -1,6 +1,6 @@
 import random
 import ./route { mistake }
-import ./samples { bowls, random_stage }
+import ./samples { bowls, empty_poles, random_stage }
 import ./stage { Plate, poles_where }
 
 test "the drawing marks the performer and the wobbling plates" {
@@ -32,7 +32,7 @@ test "the prompt offers just the moves that the holder can make" {
   var rng = random.new(1), tried = Set<(Bool, Bool)>()
   for _ in 0..2000 {
     stage = random_stage(edit rng)
-    empty = poles_where(pole => stage.plates[pole] is none)
+    empty = empty_poles(stage)
     wobbles = stage.plates.any(plate => plate is some(up) and up.beats_left <= 14)
     tried.add((empty.is_empty(), wobbles))
 

@@ -3,8 +3,8 @@ import net
 import random
 import tasks
 import ./narration { miss_warning }
-import ./show { nine_dollar_show }
-import ./stage { Pole, Stage, poles_where }
+import ./samples { empty_poles, nine_dollar_show }
+import ./stage { Stage, poles_where }
 
 with fake_net
 
@@ -13,8 +13,6 @@ fn any_flush() -> Flushed { Flushed(net.listen("127.0.0.1", 0).id()) }
 
 // Takes what a member has been sent.
 fn Room.read(edit self, member: MemberId) -> Outbox { @take_output(member, any_flush()) }
-
-fn empty_poles(stage: Stage) -> List<Pole> { poles_where(pole => stage.plates[pole] is none) }
 
 test "a member who stops reading is cut off, and the others carry on" {
   var room = Room.new("main")

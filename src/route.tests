@@ -1,6 +1,6 @@
 import random
 import ./models { walk_slowly }
-import ./samples { bowls, random_stage }
+import ./samples { bowls, empty_poles, random_stage }
 
 test "a turn respins up to five plates and starts exactly one" {
   stage = bowls(0, [(0, 9), (1, 9), (2, 9), (3, 9), (4, 9), (5, 9)])
@@ -43,7 +43,7 @@ test "a rescue respins each wobbling plate once, and a player may walk it" {
     var stage = random_stage(edit rng)
     found = rescue.find(stage) else continue
     announced = rescue.wobbling(stage)
-    empty = poles_where(pole => stage.plates[pole] is none)
+    empty = empty_poles(stage)
     expect mistake(stage, found + empty.first_items(1)) is none
 
     respins = walk_slowly(edit stage, found, :bowl).filter(event => event.change is :respun(_))

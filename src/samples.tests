@@ -1,5 +1,6 @@
-// Stages that several tests share.
+// Stages and shows that several tests share.
 import random
+import ./show { Player, Show, show_in_progress }
 import ./stage { Beats, Crockery, Plate, Pole, Stage, poles_where }
 
 // A stage that has a bowl on each of these poles, with that many beats left.
@@ -21,4 +22,15 @@ pub fn random_stage(edit rng: random.Rng) -> Stage {
   }
 
   stage
+}
+
+pub fn empty_poles(stage: Stage) -> List<Pole> { poles_where(pole => stage.plates[pole] is none) }
+
+// ann, bob and cy owe $6, $0 and that much. The player before the holder has handed on a stage
+// that's worth $9, and whose most urgent plate has that many beats left.
+pub fn nine_dollar_show(cy_bill: Int, turn: Size, beats_left: Beats) -> Show {
+  var stage = bowls(0, [(11, beats_left), (1, 20), (2, 22)])
+  stage.plates[0] = Plate.fresh(:platter)
+  cast = [("ann", 6), ("bob", 0), ("cy", cy_bill)].map(((name, bill)) => Player { name, bill })
+  show_in_progress(cast, turn, stage)
 }

@@ -1,29 +1,22 @@
-import ./samples { bowls, random_stage }
-import ./stage { Beats }
+import ./samples { bowls, empty_poles, nine_dollar_show, random_stage }
+
+// A show in mid-round, in which the player before the holder has handed on that stage. Only this
+// module can set a show's fields.
+pub fn show_in_progress(cast: [Player], turn: Size, stage: Stage) -> Show {
+  names = cast.map(player => player.name)
+  Show {
+    ..Show.new(names, 1),
+    cast,
+    turn,
+    stage,
+    handed_on_by: names[(turn + names.size - 1) % names.size],
+    latecomer_bill: cast.map(player => player.bill).max() else panic("a show has players"),
+  }
+}
 
 // It's ann's turn, and cat handed on the stage.
 fn show_on(stage: Stage) -> Show {
-  Show { ..Show.new(["ann", "bob", "cat"], 1), stage, handed_on_by: "cat" }
-}
-
-// ann, bob and cy owe $6, $0 and that much. The player before the holder has handed on a stage
-// that's worth $9, and whose most urgent plate has that many beats left.
-pub fn nine_dollar_show(cy_bill: Int, turn: Size, beats_left: Beats) -> Show {
-  names: List<Text> = ["ann", "bob", "cy"]
-  var stage = bowls(0, [(11, beats_left), (1, 20), (2, 22)])
-  stage.plates[0] = Plate.fresh(:platter)
-  Show {
-    ..Show.new(names, 1),
-    cast: [
-      Player { name: "ann", bill: 6 },
-      Player { name: "bob" },
-      Player { name: "cy", bill: cy_bill },
-    ],
-    turn,
-    stage,
-    handed_on_by: names[(turn + 2) % 3],
-    latecomer_bill: max(cy_bill, 6),
-  }
+  show_in_progress(["ann", "bob", "cat"].map(name => Player { name }), 0, stage)
 }
 
 fn Show.bills(self) -> List<Int> { @cast.map(player => player.bill) }
@@ -44,7 +37,7 @@ test "any kind of plate can follow any other, and open a round on any pole" {
       if show.stage.plates[pole] is some(plate) { openings.add((plate.kind, pole)) }
     }
 
-    _ = show.make_move("ann", :take_over([poles_where(pole => show.stage.plates[pole] is none)[0]]))
+    _ = show.make_move("ann", :take_over([empty_poles(show.stage)[0]]))
     sequels.add((first, show.next_plate))
   }
 
