@@ -3,8 +3,8 @@ import net
 import random
 import tasks
 import server/scenarios { checkpoint, close, send_sigterm, wait, write_bytes, write_bytes_until }
-import ./models { walk_slowly }
-import ./referee { Scene, letter, read_scene, worth }
+import ./models { walk_slowly, worth }
+import ./referee { Scene, letter, read_scene }
 import ./rescue
 import ./samples { empty_poles }
 import ./stage { Pole, Stage, poles_where }

@@ -1,6 +1,6 @@
 // A referee who sees only what players are sent. It reads the stage off the screen, and works out
 // from the rules and the slow models what the server has to say next.
-import ./models { can_be_saved, walk_slowly }
+import ./models { can_be_saved, walk_slowly, worth }
 import ./route { Change, Event }
 import ./stage { Crockery, Plate, Pole, Stage }
 
@@ -14,15 +14,6 @@ fn read_kind(word: Str) -> Crockery { Crockery.from_name(word) else panic("{word
 
 fn read_number(word: Str) -> Int {
   word.trim_chars(ascii_set("~:")).to_int() else panic("{word} isn't a number")
-}
-
-pub fn worth(stage: Stage) -> Int {
-  stage.plates.sum(plate => match plate?.kind {
-    none => 0
-    some(:saucer) => 1
-    some(:bowl) => 2
-    some(:platter) => 3
-  })
 }
 
 // `wobbling` has the announced poles, most urgent first.

@@ -2,9 +2,9 @@ import fake_net
 import net
 import random
 import tasks
+import ./models { RoomModel }
 import ./narration { miss_warning }
 import ./samples { empty_poles, nine_dollar_show }
-import ./stage { Stage, poles_where }
 
 with fake_net
 
@@ -497,226 +497,21 @@ test "however the others join and leave, ann's turn comes round" (seed: u32) {
   }
 }
 
-// A slow model of who keeps their place, which counts seconds and missed turns. It only asks the
-// room what the show looks like, and whether one is on.
-type Model {
-  flushed: Flushed,
-  guests: Map<Text, Guest> = Map(),
-  turn: (Text, Stage)? = none,
-  turn_seconds: Int = 0,
-  seen: Set<Text> = Set(),
-}
+// What the slow model may see of a room, whose fields are private.
+pub fn show_in(room: Room) -> Show? { room.show }
 
-// `id` is their latest connection, which has ended if they're away.
-data Guest {
-  id: MemberId,
-  key: Text,
-  is_playing: Bool = false,
-  has_first_turn_due: Bool = false,  // Only for a latecomer.
-  has_miss: Bool = false,
-  is_warned: Bool = false,
-  has_dead_link: Bool = false,
-  silent_seconds: Int = 0,
-  away_seconds: Int? = none,
-}
+pub fn names_in(room: Room) -> List<Text> { room.places.keys() }
 
-const goodbyes: List<Text> = ["You missed two", "You fell too far", "You were silent"]
-const all_notices: List<Text> = goodbyes + ["Miss your next", "Still there?"]
-const absences: List<Text> = ["came back", "came back on their turn", "stayed away"]
-const arrivals: List<Text> = ["joined late", "was put off", "was warned late"]
-const things_to_see = all_notices.size + absences.size + arrivals.size
+pub fn key_in(room: Room, name: Str) -> Key { room.place(name).key }
 
-fn Model.forget(edit self, name: Str) { @guests.retain((other, _) => other != name) }
-
-// Expects each guest to have been sent just the notice that's due and nobody else's key, and lets
-// go of those put out.
-fn Model.check(edit self, edit room: Room, due: Map<Text, Text>, can_keep: Bool = true) {
-  for name in @guests.keys() {
-    guest = copy @guests[name]
-    notice = due.get(name) else ""
-    if guest.away_seconds is some(seconds) {
-      if seconds == 180 { @seen.add("stayed away") }
-      if seconds == 180 or notice == "You missed two" or room.show is none { @forget(name) }
-      continue
-    }
-
-    outbox = room.take_output(guest.id, @flushed)
-    for other in all_notices {
-      expect outbox.text.count(other) == if other == notice { 1 } else { 0 }
-    }
-
-    expect @guests.all((other, owner) => other == name or not outbox.text.contains(owner.key))
-    expect outbox.is_last == goodbyes.has(notice)
-    if notice != "" { @seen.add(notice) }
-    if notice == "Miss your next" and not guest.has_dead_link { @restore_link(edit room, name) }
-    if outbox.is_last {
-      is_kept = notice == "You fell too far" and can_keep and room.show is not none
-      if is_kept { @guests[name].away_seconds = 0 } else { @forget(name) }
-      room.cut_off(guest.id, can_keep: true)
-    }
-  }
-
-  expect room.places.keys() == @guests.keys()
-  expect room.away_count() == @guests.count((_, guest) => guest.away_seconds is not none)
-  expect room.is_empty() == @guests.is_empty()
-  for _, edit guest in @guests {
-    if guest.is_playing and room.show is none { guest = Guest { id: guest.id, key: guest.key } }
-  }
-
-  turn = room.show.map(show => (show.holder(), show.stage))
-  if turn != @turn { @turn_seconds = 0 }
-  @turn = turn
-}
-
-// All that the guest's connection has taken reaches their machine.
-fn Model.restore_link(edit self, edit room: Room, name: Str) {
-  edit guest = @guests[name]
-  room.confirm_warning(guest.id)
-  if guest.has_dead_link and guest.has_miss and not guest.is_warned { @seen.add("was warned late") }
-  guest.has_dead_link = false
-  guest.is_warned = guest.has_miss
-}
-
-fn Model.pass_ten_seconds(edit self, edit room: Room, can_keep: Bool) {
-  before = copy room.show
-  _ = tasks.sleep(10s)
-  if room.is_due(Clock.monotonic()) { room.catch_up(can_keep) }
-
-  @turn_seconds += 10
-  var due = Map<Text, Text>()
-  for name, edit guest in @guests {
-    guest.silent_seconds += 10
-    guest.away_seconds = guest.away_seconds.map(seconds => seconds + 10)
-    if not guest.is_playing {
-      if guest.silent_seconds == 540 { due[name] = "Still there?" }
-      if guest.silent_seconds == 600 { due[name] = "You were silent" }
-    } else if before is some(show) and show.holder() == name and @turn_seconds == 120 {
-      guest.has_first_turn_due = false
-      had_miss = replace(edit guest.has_miss, true)
-      if guest.is_warned {
-        due[name] = "You missed two"
-      } else if had_miss {
-        due[name] = "You fell too far"
-      } else if show.cast[show.turn].bill + show.stage.worth() < 40 {
-        due[name] = "Miss your next"
-      }
-    }
-  }
-
-  // Unless the understudy moves, only a holder whose time has run out can be charged.
-  if before is some(earlier) and earlier.holder() != "Wobbles" and room.show is some(later) {
-    for player in later.cast {
-      is_late = player.name == earlier.holder() and @turn_seconds == 120
-      expect earlier.cast.has(player) == not is_late
-    }
-  }
-
-  @check(edit room, due, can_keep)
-}
-
-fn Model.hang_up(edit self, edit room: Room, name: Str, can_keep: Bool) {
-  room.cut_off(@guests[name].id, can_keep)
-  if @guests[name].is_playing and can_keep { @guests[name].away_seconds = 0 } else { @forget(name) }
-  @check(edit room, Map())
-}
-
-// The guest comes back, whether or not they were away, and then their old connection ends.
-fn Model.come_back(edit self, edit room: Room, name: Str) {
-  edit guest = @guests[name]
-  earlier = guest.id
-  guest.id = room.come_back(name, Key.parse(guest.key) else panic("that isn't a key"))
-  room.cut_off(earlier, can_keep: true)
-
-  is_holder = room.show?.holder() == name
-  welcome = room.outbox(guest.id).text
-  expect welcome.ends_with("You have {120 - @turn_seconds} seconds left.\n") == is_holder
-  if guest.away_seconds is not none {
-    @seen.add(if is_holder { "came back on their turn" } else { "came back" })
-  }
-
-  guest.away_seconds = none
-  guest.silent_seconds = 0
-  var due = Map<Text, Text>()
-  if guest.has_miss { due[name] = "Miss your next" }
-  @check(edit room, due)
-}
-
-// The guest sends a line, which is a blank one if there's no action.
-fn Model.send(edit self, edit room: Room, name: Str, action: Action?) {
-  is_first_turn = room.show is some(on) and @guests.get(on.holder())?.has_first_turn_due == true
-  edit guest = @guests[name]
-  guest.silent_seconds = 0
-  room.hear(guest.id)
-  had_show = room.show is not none
-  if action is some(sent) { room.act(guest.id, sent) }
-  reply = room.outbox(guest.id).text
-  if reply.contains("{name} takes over") or reply.contains("{name} challenges") {
-    guest.has_miss = false
-    guest.is_warned = false
-    guest.has_first_turn_due = false
-  }
-
-  is_open = room.show is some(show) and show.latecomer_bill < 40
-  wants_in = action is some(:play) and is_open and not guest.is_playing
-  is_latecomer = wants_in and not is_first_turn
-  expect reply.contains("Type `play` again") == (wants_in and is_first_turn)
-  if wants_in and is_first_turn { @seen.add("was put off") }
-  expect reply.contains("{name} joins the show") == is_latecomer
-  if is_latecomer {
-    guest.is_playing = true
-    guest.has_first_turn_due = true
-    @seen.add("joined late")
-  }
-
-  if action is some(:start) and not had_show {
-    for _, edit player in @guests { player.is_playing = true }
-  }
-
-  @check(edit room, Map())
-}
+pub fn unsent_text(room: Room, member: MemberId) -> Text { room.outbox(member).text }
 
 test "members are warned, kept and put out just when a slow model says" (seed: u32) {
-  var rng = random.new(seed), room = Room.new("main"), model = Model { flushed: any_flush() }
+  var rng = random.new(seed), room = Room.new("main"), model = RoomModel(any_flush())
   for step in 0..20_000 {
-    if step >= 1500 and model.seen.size == things_to_see { break }
-    anyone = ["ann", "bob", "cy", "dee"][rng.below(4)]
-    name = if rng.chance(0.5) and room.show is some(show) { show.holder() } else { Text(anyone) }
-    if name == "Wobbles" or rng.chance(0.1) {
-      for _ in 0..rng.below(if rng.chance(0.2) { 70 } else { 14 }) {
-        model.pass_ten_seconds(edit room, can_keep: rng.chance(0.9))
-      }
-    } else if not model.guests.has(name) {
-      id = room.join(name)
-      model.guests[name] = Guest { id, key: room.place(name).key.text() }
-      model.check(edit room, Map())
-    } else if model.guests[name].away_seconds is not none {
-      if rng.chance(0.2) { model.come_back(edit room, name) }
-    } else if model.guests[name].has_dead_link and rng.chance(0.1) {
-      model.restore_link(edit room, name)
-    } else if rng.chance(0.05) {
-      model.guests[name].has_dead_link = true
-    } else if rng.chance(0.02) {
-      model.come_back(edit room, name)
-    } else if rng.chance(0.05) {
-      model.hang_up(edit room, name, can_keep: rng.chance(0.9))
-    } else if rng.chance(0.02) {
-      room.leave(model.guests[name].id)
-      model.forget(name)
-      model.check(edit room, Map())
-    } else if room.show is not none and not model.guests[name].is_playing and rng.chance(0.5) {
-      model.send(edit room, name, :play)
-    } else {
-      model.send(edit room, name, match rng.below(22) {
-        0 => :start
-        1 | 2 => none
-        3 | 4 => :look
-        5..=7 => :challenge
-        8 => :key
-        9 => :play
-        else => :go(rng.sample(poles_where(_ => true), rng.between(1, 2)))
-      })
-    }
+    if step >= 1500 and model.has_seen_everything() { break }
+    model.take_random_step(edit room, edit rng)
   }
 
-  expect model.seen.size == things_to_see
+  expect model.has_seen_everything()
 }
