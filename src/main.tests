@@ -31,6 +31,28 @@ fn quit(connection: Str) {
   close(connection)
 }
 
+// Each of those connections sends the same text at the same moment. Returns their replies.
+fn send_at_once(connections: [Str], text: Str) -> List<Text> {
+  simulate(only: [], () => tasks.map(connections, connection => send(connection, text)))
+}
+
+// Two connections each send some text at the same moment, and the test is run with each of them
+// starting first. Returns their replies, in the order of the arguments.
+fn race(one: (Str, Str), other: (Str, Str)) -> List<Text> {
+  is_swapped = each(false, true)
+  entrants = if is_swapped { [other, one] } else { [one, other] }
+  replies = simulate(only: [], () => tasks.map(entrants, ((name, text)) => send(name, text)))
+  if is_swapped { replies.reversed() } else { replies }
+}
+
+// Asks for `help` that many times, sends `then`, and reads none of the replies.
+fn pile_up_replies(connection: Str, helps: Int, then: Str = "") {
+  _ = write_bytes(connection, "help\n".repeat(helps) + then, 0s)
+}
+
+// There are so many replies that the server's write waits, and it doesn't get to `then`.
+fn fill_socket(connection: Str, then: Str = "") { pile_up_replies(connection, 60, then) }
+
 test "players hear who comes and goes in their own room alone" with scenarios {
   with_server(() => {
     expect receive("ann").starts_with("YOUR PLATES NOW\n")
@@ -231,7 +253,7 @@ test "players who start at once get one show" with scenarios {
   with_server(() => {
     names = ["ann", "bob", "cat"]
     gather(names)
-    replies = simulate(only: [], () => tasks.map(names, name => send(name, "start\n")))
+    replies = send_at_once(names, "start\n")
     expect replies.all(reply => reply.count("The curtain rises") == 1)
   })
 }
@@ -444,8 +466,7 @@ test "a watcher who stops reading is disconnected, and holds nobody up" with sce
     _ = send("zed", "join zed\n")
     for name in queue + ["eve"] { _ = receive(name) }
 
-    // These replies fill the socket, so that the show then piles up in zed's outbox.
-    _ = write_bytes("zed", "help\n".repeat(60), 0s)
+    fill_socket("zed")  // So the show piles up in zed's outbox.
     for _ in 0..30 {
       screen = make_move(queue, "go {empty_pole(screen)}")
       queue.push(queue.remove(0))
@@ -624,7 +645,7 @@ test "a round is called off if its stage's giver leaves, even to come straight b
 test "when everyone challenges twice at once, the round is settled once" with scenarios {
   with_server(() => {
     (scene, queue) = reach_doomed_stage()
-    _ = simulate(only: [], () => tasks.map(queue, name => send(name, "challenge\nchallenge\n")))
+    _ = send_at_once(queue.map(name => name[..]), "challenge\nchallenge\n")
     screen = receive("eve")
     expect scene.judge_challenge(screen, queue[0], queue[3])
     expect screen.count(" is charged ") == 1 and screen.contains("\n{queue[3]} is charged ")
@@ -637,9 +658,7 @@ test "a challenge that races its target's exit never charges anybody else" with 
     (scene, queue) = reach_doomed_stage()
     holder = queue[0]
     giver = queue[3]
-    var moves = [(holder, "challenge\n"), (giver, "quit\n")]
-    if each(false, true) { moves.reverse() }
-    _ = simulate(only: [], () => tasks.map(moves, ((name, line)) => send(name, line)))
+    _ = race((holder, "challenge\n"), (giver, "quit\n"))
     screen = receive("eve")
     if screen.starts_with("{giver} leaves.\n") {
       expect screen.contains("The round is called off.") and not screen.contains(" is charged ")
@@ -887,8 +906,7 @@ test "a move that races a second miss is either played or too late, and never bo
     pole = empty_pole(receive("bob"))
     _ = write_bytes_until("bob", "", 2m, reply => reply.bytes().contains("20 seconds"))
     wait(19.9s + 1ms * each(-100, -1, 0, 1, 100))  // That read ended 100 ms after the warning.
-    lines = [("bob", "go {pole}\n"), ("newcomer", "join bob\n")]
-    replies = simulate(only: [], () => tasks.map(lines, ((name, line)) => send(name, line)))
+    replies = race(("bob", "go {pole}\n"), ("newcomer", "join bob\n"))
 
     screen = receive("ann")
     is_played = screen.contains("bob takes over.")
@@ -913,7 +931,7 @@ test "a player who has stopped reading is put out on time, and their name is fre
     miss_first_turn()
     hand_on("ann")
     wait(100s)
-    _ = write_bytes("bob", "help\n".repeat(60) + "start\n", 0s)  // The replies fill his socket.
+    fill_socket("bob", then: "start\n")
     wait(21s)
     expect receive("ann").contains("bob leaves.\n")
     expect send("newcomer", "join bob\n").contains("In this room: ann, bob.\n")
@@ -1018,9 +1036,7 @@ test "a stalled connection is replaced at once, and can't touch a later room of 
   with_server(() => {
     gather(["ann"])
     line = back_line("ann")
-
-    // The replies fill her socket.
-    _ = write_bytes("ann", "help\n".repeat(60) + "start\nquit\n", 0s)
+    fill_socket("ann", then: "start\nquit\n")
     wait(1s)
     expect dial("second", line).starts_with("Welcome back, ann.\nIn this room: ann.\nType `start`")
     _ = send("second", "quit\n")
@@ -1234,10 +1250,8 @@ test "a `quit` with no line end isn't a line, so closing the sending side keeps 
 test "a move that races a takeover is played at most once, and never after it" with scenarios {
   with_server(() => {
     pole = empty_pole(start_show(["ann", "bob"]))
-    var lines = [("ann", "go {pole}\nquit\n"), ("second", back_line("ann"))]
     _ = receive("second")
-    if each(false, true) { lines.reverse() }
-    _ = simulate(only: [], () => tasks.map(lines, ((name, line)) => send(name, line)))
+    _ = race(("ann", "go {pole}\nquit\n"), ("second", back_line("ann")))
 
     (before, after) = receive("bob").cut_text("ann is back.\n")
     if after is some(rest) {
@@ -1257,8 +1271,7 @@ test "coming back as the three minutes run out either keeps the place or is refu
     _ = receive("second")
     close("cy")
     wait(3m + 1ms * each(-300, -1, 0, 1, 300))
-    lines = [("second", line), ("newcomer", "join cy\n")]
-    replies = simulate(only: [], () => tasks.map(lines, ((name, text)) => send(name, text)))
+    replies = race(("second", line), ("newcomer", "join cy\n"))
 
     wait(1s)
     screen = receive("bob")
@@ -1276,7 +1289,7 @@ test "a player who is dropped for not reading is away, and hasn't been warned" w
     line = back_line("bob")
     hand_on("ann")
     wait(110s)
-    _ = write_bytes("bob", "help\n".repeat(60), 0s)  // The replies fill his socket.
+    fill_socket("bob")
     wait(65s)
     screen = receive("ann")
     expect screen.contains("\nbob is charged ") and screen.ends_with("bob {cut_notice}")
@@ -1430,7 +1443,7 @@ test "watchers who type `play` twice at once each join once, in the order that's
     names = ["cy", "dee", "eve"]
     gather(names)
     _ = receive("ann")
-    replies = simulate(only: [], () => tasks.map(names, name => send(name, "play\nplay\n")))
+    replies = send_at_once(names, "play\nplay\n")
     expect replies.all(reply => reply.count(already_playing) == 1)
     order = receive("ann").lines().map(line => Text(line.trim_suffix(" joins the show, owing $0.")))
     expect order.sorted() == ["cy", "dee", "eve"]
@@ -1451,9 +1464,7 @@ test "a `play` that races a challenge isn't charged, and owes any bill that came
   with_server(() => {
     (scene, queue) = reach_doomed_stage()
     bills = read_bills(send("eve", "look\n"))
-    var lines = [(queue[0], "challenge\n"), ("eve", "play\n")]
-    if each(false, true) { lines.reverse() }
-    _ = simulate(only: [], () => tasks.map(lines, ((name, line)) => send(name, line)))
+    _ = race((queue[0], "challenge\n"), ("eve", "play\n"))
 
     screen = receive(queue[2])
     expect screen.count(" is charged ") == 1 and screen.contains("\n{queue[3]} is charged ")
@@ -1471,9 +1482,7 @@ test "quitting a doomed stage for a second connection's `play` saves nothing" wi
     leaver = queue[each(0, 3)]
     bills = read_bills(send("eve", "look\n"))
     largest = bills.values().max() else panic("there are four bills")
-    var lines = [(leaver, "quit\n"), ("eve", "play\n")]
-    if each(false, true) { lines.reverse() }
-    _ = simulate(only: [], () => tasks.map(lines, ((name, line)) => send(name, line)))
+    _ = race((leaver, "quit\n"), ("eve", "play\n"))
 
     // Whoever joins before the leaver has gone counts as another person.
     screen = receive(queue[2])
@@ -1487,9 +1496,7 @@ test "quitting a doomed stage for a second connection's `play` saves nothing" wi
 test "a `play` that races the curtain either keeps the show going or is refused" with scenarios {
   with_server(() => {
     _ = start_watched_show(["ann", "bob"])
-    var lines = [("eve", "play\n"), ("bob", "quit\n")]
-    if each(false, true) { lines.reverse() }
-    _ = simulate(only: [], () => tasks.map(lines, ((name, line)) => send(name, line)))
+    _ = race(("eve", "play\n"), ("bob", "quit\n"))
 
     screen = receive("ann")
     view = send("ann", "look\n")
@@ -1516,7 +1523,7 @@ fn let_bob_dawdle() -> (Text, Int) {
 
 // A scene can't lose packets, so these replies fill the player's machine instead. The server sees
 // the same thing: its writes succeed, and nothing more arrives. slow/dead_link.py loses real ones.
-fn block_link(name: Str) { _ = write_bytes(name, "help\n".repeat(25), 0s) }
+fn block_link(name: Str) { pile_up_replies(name, 25) }
 
 // ann's move is made that long after `start`. She listens for a second first.
 fn hand_on_at(start: Int, elapsed: Duration) {
@@ -1585,7 +1592,7 @@ test "a warning that arrives late counts, even if the link then dies" with scena
 test "a warning that's stuck behind replies doesn't count, however many they are" with scenarios {
   with_server(() => {
     (line, cut) = let_bob_dawdle()
-    _ = write_bytes("bob", "help\n".repeat(each(20, 30, 34, 35, 36, 37, 38, 40, 100, 200)), 0s)
+    pile_up_replies("bob", each(20, 30, 34, 35, 36, 37, 38, 40, 100, 200))
     see_first_miss(cut)
     wait_until(cut, 140s)
     expect receive("ann").count("bob {cut_notice}") == 1
@@ -1611,7 +1618,7 @@ test "a second miss costs a place just if the warning has reached the player's m
     helps = if rng.chance(0.5) { rng.below(45) } else { machine_buffer / help.size - 1 }
     typos = rng.below(50)
     backlog = helps * help.size + typos * send("bob", "dance\n").size
-    _ = write_bytes("bob", "help\n".repeat(helps) + "dance\n".repeat(typos), 0s)
+    pile_up_replies("bob", helps, then: "dance\n".repeat(typos))
     story = write_bytes_until("ann", "", 12s, so_far => so_far.contains("> Type `go`"))
       .bytes()
       .cut_bytes("> Type `go`").0.size
@@ -1627,7 +1634,7 @@ test "a second miss costs a place just if the warning has reached the player's m
     match sequel {
       :waits | :reads => {}
       :hangs_up | :reads_and_hangs_up => close("bob")
-      :reads_and_stalls => _ = write_bytes("bob", "help\n".repeat(rng.below(80)), 0s)
+      :reads_and_stalls => pile_up_replies("bob", rng.below(80))
       :returns_and_stalls => {
         _ = write_bytes("second", line + "help\n".repeat(rng.below(80)), 0s)
         has_arrived = true
@@ -1715,9 +1722,7 @@ test "a `play` that races the start of a latecomer's first turn gets in only bef
     hand_on("ann")
     gather(["x0", "x1"])
     join_show("x0", 0, ["ann", "bob", "x1"])
-    var lines = [("bob", "go {empty_pole(send("bob", "look\n"))}\n"), ("x1", "play\n")]
-    if each(false, true) { lines.reverse() }
-    replies = simulate(only: [], () => tasks.map(lines, ((name, line)) => send(name, line)))
+    replies = race(("bob", "go {empty_pole(send("bob", "look\n"))}\n"), ("x1", "play\n"))
 
     (before, after) = receive("ann").cut_text("Your plates now, x0!")
     expect after is some(rest) and not rest.contains("x1")
