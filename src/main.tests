@@ -354,7 +354,7 @@ test "nothing that's said, and nobody who only looks on, moves the holder's dead
     _ = send(name, "{line}\n")
 
     // The show began a few seconds before `start`, while everyone read the opening.
-    wait(Duration.from_ms(start + 110_000 - checkpoint().at))
+    wait_until(start, 110s)
     expect not receive("cat").contains("freezes")
     wait(8s)
     expect receive("cat").contains("ann freezes")
@@ -478,14 +478,6 @@ test "a watcher who stops reading is disconnected, and holds nobody up" with sce
   })
 }
 
-// The watcher's `play` is refused, and nobody else is told. Then they quit.
-fn expect_turned_away(name: Str, refusal: Str, others: [Text]) {
-  for other in others { _ = receive(other) }
-  expect send(name, "play\n") == refusal
-  quit(name)
-  for other in others { expect receive(other) == "{name} leaves.\n" }
-}
-
 type Ending = handed_on | dropped | rescued | unsavable
 
 // Plays a show to its end under the referee's eye, and notes how each move ended. Before each move,
@@ -503,11 +495,13 @@ fn play_refereed_show(edit rng: random.Rng, edit endings: Set<Ending>, churn: F6
         expect send(name, "join {name}\n").contains(invitation) == (latecomer_bill < 40)
         if latecomer_bill >= 40 or first_turns_due.has(queue[0]) {
           refusal = if latecomer_bill >= 40 { too_late } else { first_turn_refusal }
-          expect_turned_away(name, refusal, queue + ["eve"])
+          expect_play_refused(name, refusal, (queue + ["eve"]).map(other => other[..]))
+          quit(name)
+          for other in queue + ["eve"] { expect receive(other) == "{name} leaves.\n" }
           continue
         }
 
-        join_show(name, latecomer_bill, (queue + ["eve"]).map(other => other[..]))
+        expect_play(name, latecomer_bill, (queue + ["eve"]).map(other => other[..]))
         last_position = queue.find(bills.keys().last() else panic("a show has players"))
           else panic("every player has a turn")
         queue.insert(last_position + 1, name)
@@ -729,7 +723,7 @@ test "a show goes on without a player who is put out, at no cost to the others" 
     plates = read_scene(view, "cy").stage.plates.filter_map(plate => plate)
     expect plates.map(plate => plate.beats_left).sorted() == [16, 24, 32]
 
-    wait(Duration.from_ms(start + 118_500 - checkpoint().at))
+    wait_until(start, 118.5s)
     expect receive("ann") == ""
     expect receive("ann").contains("cy freezes")
   })
@@ -779,13 +773,19 @@ fn wait_until(start: Int, elapsed: Duration) {
   wait(Duration.from_ms(left_ms))
 }
 
-// Expects the text to reach the connection within a second of that long after `start`.
-fn expect_at(start: Int, elapsed: Duration, connection: Str, text: Str) {
+// The text has to reach the connection within a second of that long after `start`. Returns what
+// comes with it.
+fn receive_at(start: Int, elapsed: Duration, connection: Str, text: Str) -> Text {
   wait_until(start, elapsed - 2s)
   expect not receive(connection).contains(text)
   arrived = write_bytes_until(connection, "", 3s, so_far => so_far.bytes().contains(text))
   expect arrived.contains(text)
   expect (checkpoint().at - start - elapsed.ms()).abs() <= 1000
+  arrived.bytes().utf8_lossy()
+}
+
+fn expect_at(start: Int, elapsed: Duration, connection: Str, text: Str) {
+  _ = receive_at(start, elapsed, connection, text)
 }
 
 test "silent members are warned and then put out, which makes room for a newcomer" with scenarios {
@@ -1160,12 +1160,8 @@ test "an away player keeps their name and their place in a full room" with scena
 
 test "a player who misses turns while away stays until they've been warned" with scenarios {
   with_server(() => {
-    _ = start_show(["ann", "bob"])
-    line = back_line("bob")
-    hand_on("ann")
-    wait(110s)
+    (line, cut) = let_bob_dawdle()
     close("bob")
-    cut = checkpoint().at
     expect_at(cut, 10s, "ann", "bob is charged")
     wait_until(cut, 15s)
     hand_on("ann")
@@ -1285,10 +1281,7 @@ test "coming back as the three minutes run out either keeps the place or is refu
 
 test "a player who is dropped for not reading is away, and hasn't been warned" with scenarios {
   with_server(() => {
-    _ = start_show(["ann", "bob"])
-    line = back_line("bob")
-    hand_on("ann")
-    wait(110s)
+    (line, _) = let_bob_dawdle()
     fill_socket("bob")
     wait(65s)
     screen = receive("ann")
@@ -1306,7 +1299,7 @@ const too_late = "It's too late to join this show.\n"
 const already_playing = "You're already in the show.\n"
 
 // The watcher types `play`. They and the others in the room have to be told that, and nothing more.
-fn join_show(name: Str, bill: Int, others: [Str]) {
+fn expect_play(name: Str, bill: Int, others: [Str]) {
   for other in others { _ = receive(other) }
   notice = "{name} joins the show, owing ${bill}.\n"
   expect send(name, "play\n") == notice
@@ -1319,7 +1312,7 @@ test "a latecomer joins the show, and comes last in the order" with scenarios {
     hand_on("ann")
     before = send("cy", "join cy\n")
     expect before.contains(invitation) and send("cy", "look\n").contains(invitation)
-    join_show("cy", 0, ["ann", "bob"])
+    expect_play("cy", 0, ["ann", "bob"])
     after = send("cy", "look\n")
     expect after.contains("\nA show is on.\nBills:\n   $0 ann\n   $0 bob\n   $0 cy\n+")
     expect read_scene(after, "bob") == read_scene(before, "bob")
@@ -1337,13 +1330,13 @@ test "a latecomer owes the largest bill of this show, even one whose owner left"
     expect bill > 6 and view.contains("   $6 ann\n   $0 bob\n  {"${bill}".pad_start(3)} cy\n+")
     quit("cy")
     _ = send("cy", "join cy\n")
-    join_show("cy", bill, ["ann", "bob"])
+    expect_play("cy", bill, ["ann", "bob"])
 
     for name in ["ann", "bob"] { quit(name) }
     expect receive("cy").contains("Take a bow, cy: you win!")
     _ = send("cy", "start\n")
     _ = send("dee", "join dee\n")
-    join_show("dee", 0, ["cy"])
+    expect_play("dee", 0, ["cy"])
   })
 }
 
@@ -1354,8 +1347,8 @@ test "latecomers leave the clock alone, and only this show has them in their ord
     start = checkpoint().at
     gather(["cy", "dee"])
     wait_until(start, 50s)
-    join_show("dee", 0, ["ann", "bob", "cy"])
-    join_show("cy", 0, ["ann", "bob", "dee"])
+    expect_play("dee", 0, ["ann", "bob", "cy"])
+    expect_play("cy", 0, ["ann", "bob", "dee"])
     expect_at(start, 100s, "bob", "The audience is restless.")
     expect_at(start, 120s, "bob", "bob is charged")
 
@@ -1407,7 +1400,7 @@ test "`play` is refused outside a room, with no show on, and from a player" with
     expect send("ann", "play\n") == already_playing
 
     gather(["bob"])
-    join_show("bob", 0, ["ann"])
+    expect_play("bob", 0, ["ann"])
     view = send("ann", "look\n")
     expect send("bob", "play\n") == already_playing
     expect send("ann", "look\n") == view
@@ -1423,7 +1416,7 @@ test "a latecomer's place is kept if they're cut off, and a watcher's isn't" wit
     expect dial("second", back_line("dee")).contains(invitation)
     hand_on("ann")
     _ = receive("cy")
-    join_show("cy", 0, ["ann", "bob", "second"])
+    expect_play("cy", 0, ["ann", "bob", "second"])
     close("cy")
     expect receive("ann") == "cy {cut_notice}"
     close("second")
@@ -1537,12 +1530,11 @@ fn see_first_miss(start: Int) {
   hand_on_at(start, 15s)
 }
 
-// Returns what ann sees as bob's turn runs out, that long after `start`.
+// Returns what ann sees as bob's turn runs out, that long after `start`, and for two seconds more.
 fn see_miss_at(start: Int, elapsed: Duration) -> Text {
-  wait_until(start, elapsed - 2s)
-  expect not receive("ann").contains("bob is charged")
+  var screen = receive_at(start, elapsed, "ann", "bob is charged")
   wait_until(start, elapsed + 2s)
-  screen = receive("ann")
+  screen += receive("ann")
   expect screen.count("\nbob is charged ") == 1
   screen
 }
@@ -1657,14 +1649,14 @@ test "a second miss costs a place just if the warning has reached the player's m
 
 const first_turn_refusal = "Type `play` again when this turn is over.\n"
 
-// The watcher's `play` is refused for now, and the others are told nothing.
-fn expect_put_off(name: Str, others: [Str]) {
+// The watcher's `play` gets that refusal and changes nothing, and the others are told nothing.
+fn expect_play_refused(name: Str, refusal: Str, others: [Str]) {
   for other in others { _ = receive(other) }
   _ = receive(name)
   view = send(name, "look\n")
-  expect send(name, "play\n") == first_turn_refusal
+  expect send(name, "play\n") == refusal
   for other in others { expect receive(other) == "" }
-  expect send(name, "look\n") == view and view.contains(invitation)
+  expect send(name, "look\n") == view and view.contains(invitation) == (refusal != too_late)
 }
 
 // What a latecomer will owe once that holder has left, in a show where nobody owes anything yet.
@@ -1678,17 +1670,17 @@ test "nobody joins on a latecomer's first turn, whose clock runs on" with scenar
     _ = start_show(["ann", "bob"])
     hand_on("ann")
     gather(["x0", "x1"])
-    join_show("x0", 0, ["ann", "bob", "x1"])
+    expect_play("x0", 0, ["ann", "bob", "x1"])
     hand_on("bob")
     start = checkpoint().at
     wait_until(start, 50s)
-    expect_put_off("x1", ["ann", "bob", "x0"])
+    expect_play_refused("x1", first_turn_refusal, ["ann", "bob", "x0"])
     expect_at(start, 100s, "x0", "The audience is restless.")
 
     owed = bill_after_leaving("x0")
     quit("x0")
     expect receive("x1").contains("Your plates now, ann!")
-    join_show("x1", owed, ["ann", "bob"])
+    expect_play("x1", owed, ["ann", "bob"])
   })
 }
 
@@ -1698,18 +1690,18 @@ test "an inherited turn can be a latecomer's first, and their second is like any
     _ = start_show(["ann", "bob"])
     hand_on("ann")
     gather(["cy", "dee", "eve"])
-    join_show("cy", 0, ["ann", "bob", "dee", "eve"])
-    join_show("dee", 0, ["ann", "bob", "cy", "eve"])
+    expect_play("cy", 0, ["ann", "bob", "dee", "eve"])
+    expect_play("dee", 0, ["ann", "bob", "cy", "eve"])
     hand_on("bob")
     expect send("dee", "play\n").ends_with(".\n{already_playing}")
-    expect_put_off("eve", ["ann", "bob", "cy", "dee"])
+    expect_play_refused("eve", first_turn_refusal, ["ann", "bob", "cy", "dee"])
 
     owed = bill_after_leaving("cy")
     quit("cy")
-    expect_put_off("eve", ["ann", "bob", "dee"])
+    expect_play_refused("eve", first_turn_refusal, ["ann", "bob", "dee"])
     for name in ["dee", "ann", "bob"] { hand_on(name) }
     _ = receive("eve")
-    join_show("eve", owed, ["ann", "bob", "dee"])
+    expect_play("eve", owed, ["ann", "bob", "dee"])
     hand_on("dee")
     expect receive("eve").contains("Your plates now, eve!")
   })
@@ -1721,7 +1713,7 @@ test "a `play` that races the start of a latecomer's first turn gets in only bef
     _ = start_show(["ann", "bob"])
     hand_on("ann")
     gather(["x0", "x1"])
-    join_show("x0", 0, ["ann", "bob", "x1"])
+    expect_play("x0", 0, ["ann", "bob", "x1"])
     replies = race(("bob", "go {empty_pole(send("bob", "look\n"))}\n"), ("x1", "play\n"))
 
     (before, after) = receive("ann").cut_text("Your plates now, x0!")
