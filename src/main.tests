@@ -3,55 +3,22 @@ import net
 import random
 import tasks
 import server/scenarios { checkpoint, close, send_sigterm, wait, write_bytes, write_bytes_until }
-import ./models { walk_slowly, worth }
-import ./referee { Scene, letter, read_scene }
-import ./rescue
+import ./models { worth }
+import ./referee { letter, read_scene }
 import ./samples { empty_poles }
-import ./stage { Pole, Stage, poles_where }
+import ./scenes/client {
+  dial, expect_at, fill_socket, pile_up_replies, race, read_to_goodbye, receive, receive_at, send,
+  send_at_once, wait_until,
+}
+import ./scenes/players {
+  after_key, back_line, careless_route, cut_notice, empty_pole, gather, hand_on, key_advice, key_of,
+  make_move, no_place, quit, reach_doomed_stage, start_show, start_watched_show,
+}
+import ./stage { poles_where }
 
 fn with_server(scenario: fn()) {
   scenarios.run(main, settings: ["--listen", "127.0.0.1:8090"], scenario)
 }
-
-// Sends text on the named connection, which stays open, and returns what arrives within a second.
-fn send(connection: Str, text: Str) -> Text {
-  write_bytes(connection, text, 1s).bytes().utf8_lossy()
-}
-
-fn receive(connection: Str) -> Text { send(connection, "") }
-
-// Each of them joins the main room on a connection of that name, and reads all that they're sent.
-fn gather(names: [Str]) {
-  for name in names { expect send(name, "join {name}\n").contains("In this room") }
-  for name in names { _ = receive(name) }
-}
-
-fn quit(connection: Str) {
-  expect write_bytes(connection, "quit\n", 1s).is_closed()
-  close(connection)
-}
-
-// Each of those connections sends the same text at the same moment. Returns their replies.
-fn send_at_once(connections: [Str], text: Str) -> List<Text> {
-  simulate(only: [], () => tasks.map(connections, connection => send(connection, text)))
-}
-
-// Two connections each send some text at the same moment, and the test is run with each of them
-// starting first. Returns their replies, in the order of the arguments.
-fn race(one: (Str, Str), other: (Str, Str)) -> List<Text> {
-  is_swapped = each(false, true)
-  entrants = if is_swapped { [other, one] } else { [one, other] }
-  replies = simulate(only: [], () => tasks.map(entrants, ((name, text)) => send(name, text)))
-  if is_swapped { replies.reversed() } else { replies }
-}
-
-// Asks for `help` that many times, sends `then`, and reads none of the replies.
-fn pile_up_replies(connection: Str, helps: Int, then: Str = "") {
-  _ = write_bytes(connection, "help\n".repeat(helps) + then, 0s)
-}
-
-// There are so many replies that the server's write waits, and it doesn't get to `then`.
-fn fill_socket(connection: Str, then: Str = "") { pile_up_replies(connection, 60, then) }
 
 test "players hear who comes and goes in their own room alone" with scenarios {
   with_server(() => {
@@ -219,20 +186,6 @@ test "a second server on the same port says so and exits, and the first carries 
   })
 }
 
-// ann opens a show, and this returns what she sees.
-fn start_show(names: [Str]) -> Text {
-  gather(names)
-  opening = send("ann", "start\n")
-  for name in names { _ = receive(name) }
-  opening
-}
-
-// The letter of an empty pole in the last stage that was drawn.
-fn empty_pole(screen: Str) -> Text {
-  cells = screen.split('|').map(cell => Text(cell.trim()))
-  cells.last_where(cell => cell.size == 1) else panic("no empty pole is drawn")
-}
-
 test "a turn is shown to everyone, and only the holder may take it" with scenarios {
   with_server(() => {
     pole = empty_pole(start_show(["ann", "bob"]))
@@ -373,41 +326,6 @@ test "a player who starts alone plays the understudy" with scenarios {
   })
 }
 
-// A legal route, which respins a few of the most urgent plates and may well be too slow.
-fn careless_route(scene: Scene, edit rng: random.Rng) -> List<Pole> {
-  stage = scene.stage
-  var route = poles_where(pole => stage.plates[pole] is not none)
-  route.sort_by(pole => stage.beats_left(pole))
-  empty = rng.choice(empty_poles(stage))
-  route.truncate(rng.between(if empty is none { 1 } else { 0 }, 3))
-  if empty is some(pole) { route.insert(rng.between(0, route.size), pole) }
-  route
-}
-
-// The holder looks at the stage, and takes a route that leaves every plate with time to spare.
-fn hand_on(name: Str) {
-  _ = receive(name)
-  scene = read_scene(send(name, "look\n"), name)
-  var rng = random.new(1)
-  routes = List.filled_by(50, _ => careless_route(scene, edit rng))
-  route = routes.max_by(route => {
-    var stage = copy scene.stage
-    _ = walk_slowly(edit stage, route, scene.next_plate)
-    stage.plates.filter_map(plate => plate?.beats_left).min() else panic("the stage is bare")
-  }) else panic("there are no routes")
-
-  screen = send(name, "go {route.map(letter).join(" ")}\n")
-  expect screen.starts_with("\n{name} takes over.") and not screen.contains(" is charged ")
-}
-
-// The first of the players opens a show, and this returns what eve sees when she comes to watch.
-fn start_watched_show(players: [Text]) -> Text {
-  _ = start_show(players.map(name => name[..]))
-  view = send("eve", "join eve\n")
-  for name in players { _ = receive(name) }
-  view
-}
-
 test "neither thinking nor a refused route changes the stage" with scenarios {
   with_server(() => {
     view = start_watched_show(["ann", "bob"])
@@ -448,15 +366,6 @@ test "a watcher plays in the next show, which starts with no bills" with scenari
     expect send("eve", "start\n").starts_with("The curtain rises on ann, bob, eve.\n")
     expect send("eve", "look\n").contains("Bills:\n   $0 ann\n   $0 bob\n   $0 eve\n")
   })
-}
-
-// Sends a move, and returns what the watcher sees. Each of the players has to see that too.
-fn make_move(players: [Text], line: Str) -> Text {
-  reply = send(players[0], "{line}\n")
-  screen = receive("eve")
-  expect reply == screen
-  for player in players[1..] { expect receive(player).starts_with(screen) }
-  screen
 }
 
 test "a watcher who stops reading is disconnected, and holds nobody up" with scenarios {
@@ -578,28 +487,6 @@ test "the referee agrees with a show that players leave and join between its mov
   with_server(() => referee_every_ending(seed, churn: 0.5))
 }
 
-// Four players start plates and respin none, until a stage is handed on that nobody could save.
-// Returns it, and the players in the order of their turns, so the last of them handed it on.
-fn reach_doomed_stage() -> (Scene, List<Text>) {
-  var queue: List<Text> = ["ann", "bob", "cat", "dan"]
-  var scene = read_scene(start_watched_show(queue), "ann")
-  while rescue.find(scene.stage) is not none {
-    empty = empty_poles(scene.stage)
-    pole = empty.first_where(pole => would_doom(scene.stage, pole)) else empty[0]
-    screen = make_move(queue, "go {letter(pole)}")
-    queue.push(queue.remove(0))
-    scene = read_scene(screen, queue[0])
-  }
-
-  (scene, queue)
-}
-
-fn would_doom(inherited: Stage, pole: Pole) -> Bool {
-  var stage = copy inherited
-  stage.visit(pole)
-  poles_where(other => stage.has_fallen(other)).is_empty() and rescue.find(stage) is none
-}
-
 test "a stage outlasts other leavers, and the player who handed it on pays" with scenarios {
   with_server(() => {
     (scene, queue) = reach_doomed_stage()
@@ -672,15 +559,6 @@ fn miss_first_turn() {
   wait(121s)
   screen = receive("bob")
   expect screen.contains("\nbob is charged ") and screen.ends_with(miss_warning)
-}
-
-// Reads the rest of what a connection was sent, which has to end with that goodbye.
-fn read_to_goodbye(connection: Str, goodbye: Str) -> Text {
-  reply = write_bytes(connection, "", 1s)
-  screen = reply.bytes().utf8_lossy()
-  expect reply.is_closed() and screen.ends_with(goodbye)
-  close(connection)
-  screen
 }
 
 test "a player who misses two turns in a row is warned, then put out, and may come back"
@@ -765,28 +643,6 @@ test "a player who walks out on the understudy is put out, and the room goes too
 
 const silence_warning = "Still there? Press Enter within a minute to keep your place.\n"
 const silence_goodbye = "You were silent for too long. Goodbye.\n"
-
-// Waits until that long after `start`, which is a checkpoint's time.
-fn wait_until(start: Int, elapsed: Duration) {
-  left_ms = start + elapsed.ms() - checkpoint().at
-  expect left_ms >= 0
-  wait(Duration.from_ms(left_ms))
-}
-
-// The text has to reach the connection within a second of that long after `start`. Returns what
-// comes with it.
-fn receive_at(start: Int, elapsed: Duration, connection: Str, text: Str) -> Text {
-  wait_until(start, elapsed - 2s)
-  expect not receive(connection).contains(text)
-  arrived = write_bytes_until(connection, "", 3s, so_far => so_far.bytes().contains(text))
-  expect arrived.contains(text)
-  expect (checkpoint().at - start - elapsed.ms()).abs() <= 1000
-  arrived.bytes().utf8_lossy()
-}
-
-fn expect_at(start: Int, elapsed: Duration, connection: Str, text: Str) {
-  _ = receive_at(start, elapsed, connection, text)
-}
 
 test "silent members are warned and then put out, which makes room for a newcomer" with scenarios {
   with_server(() => {
@@ -957,19 +813,6 @@ test "a route that arrives just after its stage's giver quits is judged on the n
   })
 }
 
-const key_advice = "If you're cut off in a show, connect again within three minutes and type:\n"
-
-// The rest of a screen that has to begin with a member's key.
-fn after_key(screen: Str) -> Text {
-  expect screen.starts_with("{key_advice}back ")
-  screen.lines()[2..].map(line => "{line}\n").join("")
-}
-
-// Asks for the key of the member on that connection, and reads all that they're sent.
-fn key_of(connection: Str) -> Text {
-  send(connection, "key\n").words().list().last() else panic("there was no reply")
-}
-
 test "a member alone is told their key, first on joining and then whenever they ask"
     with scenarios {
   with_server(() => {
@@ -988,16 +831,7 @@ test "a member alone is told their key, first on joining and then whenever they 
   })
 }
 
-const no_place = "No place is kept under that key.\n"
 const replaced_goodbye = "You've come back on another connection. Goodbye.\n"
-
-// The line that brings back the member of the main room who is on a connection of that name.
-fn back_line(name: Str) -> Text { "back {name} main {key_of(name)}\n" }
-
-// Sends a new connection's first line, and returns what follows the greeting.
-fn dial(connection: Str, line: Str) -> Text {
-  send(connection, line).cut_text("for the rules.\n").1 else panic("there was no greeting")
-}
 
 test "a second connection takes over a place from one that's still open" with scenarios {
   with_server(() => {
@@ -1091,8 +925,6 @@ test "coming back restarts the ten minutes of silence" with scenarios {
     expect dial("third", line) == no_place
   })
 }
-
-const cut_notice = "is cut off. Their place is kept.\n"
 
 test "a player who is cut off still answers for their stage, and comes back to the bill"
     with scenarios {
