@@ -1,5 +1,4 @@
 // These tests run the real main on a simulated network and clock.
-import net
 import random
 import tasks
 import server/scenarios { checkpoint, close, send_sigterm, wait, write_bytes, write_bytes_until }
@@ -16,127 +15,8 @@ import ./scenes/players {
 }
 import ./stage { poles_where }
 
-fn with_server(scenario: fn()) {
+pub fn with_server(scenario: fn()) {
   scenarios.run(main, settings: ["--listen", "127.0.0.1:8090"], scenario)
-}
-
-test "players hear who comes and goes in their own room alone" with scenarios {
-  with_server(() => {
-    expect receive("ann").starts_with("YOUR PLATES NOW\n")
-    gather(["ann"])
-    expect send("bob", "join Bob\r\n").contains("In this room: ann, bob.\n")
-    expect send("cat", "join cat tent\n").contains("In this room: cat.\n")
-    expect write_bytes("bob", "quit\n", 1s).is_closed()
-    expect receive("ann") == "bob arrives.\nbob leaves.\n"
-    expect receive("cat") == ""
-  })
-}
-
-test "a name is held until its connection drops" with scenarios {
-  with_server(() => {
-    gather(["ann"])
-    expect send("other", "join ANN\n").contains("That name is taken")
-    close("ann")
-    expect receive("other") == ""
-    expect send("other", "join ann\n").contains("In this room: ann.\n")
-  })
-}
-
-test "of those who ask for a name at once, one gets it" with scenarios {
-  with_server(() => {
-    replies = simulate(only: [], () => tasks.map_index(3, i => send("client-{i}", "join ann\n")))
-    expect replies.count(reply => reply.contains("In this room: ann.\n")) == 1
-    expect replies.count(reply => reply.contains("That name is taken")) == 2
-  })
-}
-
-test "a room holds eight" with scenarios {
-  with_server(() => {
-    gather(["a", "b", "c", "d", "e", "f", "g", "h"])
-    expect send("i", "join i\n").contains("That room is full")
-  })
-}
-
-test "a member's typo is forgiven, but a stranger's or an overlong line isn't" with scenarios {
-  with_server(() => {
-    gather(["ann"])
-    expect send("ann", "dance\n") == "That isn't a command. Type `help` for the list.\n"
-    expect send("ann", "join bob\n") == "You've already joined.\n"
-    expect write_bytes("stranger", "EHLO\njoin bob\n", 1s).is_closed()
-    expect send("ann", "a".repeat(300)) == "That line is too long. Goodbye.\n"
-  })
-}
-
-const how_to_join = "Type `join NAME`, or `join NAME ROOM` for a room of your own.\n"
-const name_hint = "Type `join NAME` or `join NAME ROOM`, each of up to 16 letters or digits.\n"
-const farewell = "Mind the crockery on your way out.\n"
-
-// The line gets just that reply, and then the connection is closed.
-fn expect_last_reply(connection: Str, line: Str, goodbye: Str) {
-  reply = write_bytes(connection, line, 1s)
-  expect reply.is_closed() and reply.bytes().utf8_lossy() == goodbye
-}
-
-test "a stranger is told how to join, and may quit" with scenarios {
-  with_server(() => {
-    _ = receive("stranger")
-    for (line, reply) in [
-      ("", ""),
-      ("look", how_to_join),
-      ("go a", how_to_join),
-      ("go z", "The poles are A to L, as in `go A F G`.\n"),
-      ("join", name_hint),
-      ("join a b c", name_hint),
-    ] {
-      expect send("stranger", "{line}\n") == reply
-    }
-
-    expect_last_reply("stranger", "quit\n", farewell)
-  })
-}
-
-test "a command with a word too many closes a stranger's connection, but not a member's"
-    with scenarios {
-  with_server(() => {
-    gather(["ann", "bob"])
-    _ = receive("stranger")
-    advice = "That isn't a command. Connect again, and begin with `join NAME`.\n"
-    expect_last_reply("stranger", "help me\n", advice)
-
-    for line in ["look now", "start now", "quit now"] {
-      expect send("ann", "{line}\n") == "That isn't a command. Type `help` for the list.\n"
-    }
-
-    expect send("ann", "join a!\n") == name_hint
-    expect send("ann", "join cy\n") == "You've already joined.\n"
-    expect send("ann", "look\n").starts_with("In this room: ann, bob.\nType `start`")
-    expect receive("bob") == ""
-  })
-}
-
-test "a line may have 256 bytes, whichever way it ends" with scenarios {
-  with_server(() => {
-    gather(["ann", "bob"])
-    end = each("\n", "\r\n")
-    expect send("ann", "look".pad_end(256) + end).starts_with("In this room: ann, bob.\n")
-    expect_last_reply("ann", "look".pad_end(257) + end, "That line is too long. Goodbye.\n")
-    expect receive("bob") == "ann leaves.\n"
-  })
-}
-
-test "half a line outlasts a notice, and no line after `quit` is played" with scenarios {
-  with_server(() => {
-    gather(["ann", "bob"])
-    expect send("ann", "lo") == ""
-    gather(["cy"])
-    expect receive("ann") == "cy arrives.\n"
-    expect send("ann", "ok\n").starts_with("In this room: ann, bob, cy.\nType `start`")
-
-    _ = receive("bob")
-    expect_last_reply("ann", "quit\nstart\n", farewell)
-    for name in ["bob", "cy"] { expect receive(name) == "ann leaves.\n" }
-    expect send("bob", "look\n").starts_with("In this room: bob, cy.\nType `start`")
-  })
 }
 
 test "five minutes of silence closes a stranger's connection, but not a member's" with scenarios {
@@ -222,18 +102,6 @@ test "a player who quits forfeits, and a watcher who hangs up leaves at once" wi
     quit("cat")
     expect receive("bob").contains("Take a bow, bob")
     expect send("bob", "challenge\n").starts_with("No show is on.")
-  })
-}
-
-test "the rules can be read before joining, in 80 columns" with scenarios {
-  with_server(() => {
-    rules = send("ann", "help\n")
-    expect rules.contains("a saucer spins for 16 beats and costs $1")
-    expect rules.contains("miss two turns in a row") and rules.contains("silent for\n10 minutes")
-    expect ["  back NAME ROOM KEY ", "  key ", "  play ", "three minutes"].all(
-      text => rules.contains(text)
-    )
-    expect rules.lines().all(line => line.size < 80)
   })
 }
 
@@ -365,25 +233,6 @@ test "a watcher plays in the next show, which starts with no bills" with scenari
     expect screen.contains("   $0 bob\n\nThe curtain falls.\nTake a bow, bob:")
     expect send("eve", "start\n").starts_with("The curtain rises on ann, bob, eve.\n")
     expect send("eve", "look\n").contains("Bills:\n   $0 ann\n   $0 bob\n   $0 eve\n")
-  })
-}
-
-test "a watcher who stops reading is disconnected, and holds nobody up" with scenarios {
-  with_server(() => {
-    var queue: List<Text> = ["ann", "bob", "cat", "dan"]
-    var screen = start_watched_show(queue)
-    _ = send("zed", "join zed\n")
-    for name in queue + ["eve"] { _ = receive(name) }
-
-    fill_socket("zed")  // So the show piles up in zed's outbox.
-    for _ in 0..30 {
-      screen = make_move(queue, "go {empty_pole(screen)}")
-      queue.push(queue.remove(0))
-    }
-
-    rest = write_bytes_until("zed", "", 5s, reply => reply.is_closed())
-    expect rest.is_closed() and rest.contains("You fell too far behind. Goodbye.\n")
-    expect receive("eve") == "zed leaves.\n"
   })
 }
 
@@ -1057,21 +906,6 @@ test "each cut has its own three minutes, whatever ends the connection" with sce
     _ = send("dee", "a".repeat(300))
     expect receive("cy").ends_with("dee {cut_notice}dee is back.\ndee {cut_notice}")
     expect_at(cut, 3m, "cy", "dee leaves.\n")
-  })
-}
-
-test "a `quit` with no line end isn't a line, so closing the sending side keeps the place"
-    with scenarios {
-  with_server(() => {
-    ann = net.connect("127.0.0.1", 8090)  // A named connection can't close just one side.
-    ann.add("join ann\n")
-    wait(1s)
-    gather(["bob"])
-    expect send("bob", "start\n").starts_with("The curtain rises on ann, bob.\n")
-    ann.add("quit")
-    Net.shutdown(ann)
-    expect receive("bob") == "ann {cut_notice}"
-    expect receive("bob") == ""
   })
 }
 
