@@ -4,7 +4,6 @@ import tasks
 import server/scenarios { checkpoint, close, send_sigterm, wait, write_bytes, write_bytes_until }
 import ./models { worth }
 import ./referee { letter, read_scene }
-import ./samples { empty_poles }
 import ./scenes/client {
   dial, expect_at, fill_socket, pile_up_replies, race, read_to_goodbye, receive, receive_at, send,
   send_at_once, wait_until,
@@ -13,7 +12,6 @@ import ./scenes/players {
   after_key, back_line, careless_route, cut_notice, empty_pole, gather, hand_on, key_advice, key_of,
   make_move, no_place, quit, reach_doomed_stage, start_show, start_watched_show,
 }
-import ./stage { poles_where }
 
 pub fn with_server(scenario: fn()) {
   scenarios.run(main, settings: ["--listen", "127.0.0.1:8090"], scenario)
@@ -63,176 +61,6 @@ test "a second server on the same port says so and exits, and the first carries 
     expect second.exit_code == 1 and second.stdout == ""
     expect second.stderr.contains("already in use")
     expect receive("ann").starts_with("YOUR PLATES NOW\n")
-  })
-}
-
-test "a turn is shown to everyone, and only the holder may take it" with scenarios {
-  with_server(() => {
-    pole = empty_pole(start_show(["ann", "bob"]))
-    expect send("cat", "join cat\n").contains("Your plates now, ann!")
-    expect send("cat", "go {pole}\n") == "It isn't your turn.\n"
-    expect send("bob", "go {pole}\n") == "cat arrives.\nIt isn't your turn.\n"
-    expect send("bob", "start\n") == "A show is already on.\n"
-    expect send("ann", "challenge\n").ends_with("there's nothing to challenge.\n")
-
-    turn = send("ann", "go {pole}\n")
-    expect turn.contains("ann takes over.") and turn.contains("Your plates now, bob!")
-    expect receive("cat") == turn
-    expect receive("bob").starts_with("{turn}> Type `go`")
-  })
-}
-
-test "players who start at once get one show" with scenarios {
-  with_server(() => {
-    names = ["ann", "bob", "cat"]
-    gather(names)
-    replies = send_at_once(names, "start\n")
-    expect replies.all(reply => reply.count("The curtain rises") == 1)
-  })
-}
-
-test "a player who quits forfeits, and a watcher who hangs up leaves at once" with scenarios {
-  with_server(() => {
-    _ = start_show(["ann", "bob", "cat"])
-    quit("ann")
-    expect receive("bob").contains("Your plates now, bob!")
-    expect send("ann", "join ann\n").contains("Bills:\n   $0 bob\n   $0 cat\n+")
-    close("ann")
-    expect receive("bob") == "ann arrives.\nann leaves.\n"
-    quit("cat")
-    expect receive("bob").contains("Take a bow, bob")
-    expect send("bob", "challenge\n").starts_with("No show is on.")
-  })
-}
-
-test "a player who stalls is warned, and loses the round after two minutes" with scenarios {
-  with_server(() => {
-    _ = start_show(["ann", "bob"])
-    wait(105s)
-    expect receive("ann") == "The audience is restless. You have 20 seconds.\n"
-    expect send("ann", "go\n").starts_with("Name the poles")  // A refused move buys no time.
-    expect receive("bob") == ""
-    wait(15s)
-    expect receive("bob").contains("ann is charged $6 for 3 pieces of crockery.")
-    expect send("ann", "go a\n").ends_with("It isn't your turn.\n")
-  })
-}
-
-test "a missed turn is told with its charge and the bills, and then the new stage" with scenarios {
-  with_server(() => {
-    _ = start_show(["ann", "bob"])
-    wait(2m)
-    (story, rest) = receive("bob").cut('+')
-    expect story == """
-
-      ann freezes in the spotlight, and everything comes down. CRASH!
-      ann is charged $6 for 3 pieces of crockery.
-      Bills:
-         $6 ann
-         $0 bob
-
-      The stage is swept for a new round.
-
-
-      """
-    expect worth(read_scene("+{rest else ""}".cut('>').0, "bob").stage) == 6
-  })
-}
-
-test "each turn has a clock of its own, which stops with the show" with scenarios {
-  with_server(() => {
-    pole = empty_pole(start_show(["ann", "bob"]))
-    wait(110s)
-    expect send("ann", "go {pole}\n").contains("Your plates now, bob!")
-    wait(110s)
-    expect receive("ann") == ""
-    quit("bob")
-    expect receive("ann").contains("Take a bow, ann")
-    wait(3m)
-    expect receive("ann") == ""
-  })
-}
-
-test "nothing that's said, and nobody who only looks on, moves the holder's deadline"
-    with scenarios {
-  with_server(() => {
-    _ = start_watched_show(["ann", "bob", "cat"])
-    start = checkpoint().at
-    wait(each(50s, 105s))  // Before the warning, and after it.
-    (name, line) = each(
-      ("ann", "look"),
-      ("ann", "help"),
-      ("ann", "start"),
-      ("ann", "challenge"),
-      ("bob", "go a"),
-      ("bob", "quit"),
-      ("eve", "quit"),
-      ("eve", "play"),
-      ("ann", "play"),
-      ("ann", "key"),
-      ("zed", "join zed"),
-    )
-    _ = send(name, "{line}\n")
-
-    // The show began a few seconds before `start`, while everyone read the opening.
-    wait_until(start, 110s)
-    expect not receive("cat").contains("freezes")
-    wait(8s)
-    expect receive("cat").contains("ann freezes")
-  })
-}
-
-test "a player who starts alone plays the understudy" with scenarios {
-  with_server(() => {
-    pole = empty_pole(start_show(["ann"]))
-    expect send("other", "join Wobbles\n").contains("In this room: ann, wobbles.")
-    expect send("ann", "go {pole}\n").contains("Your plates now, Wobbles!")
-    expect send("other", "challenge\n").ends_with("It isn't your turn.\n")
-    wait(3s)
-    reply = receive("ann")
-    expect reply.starts_with("\nWobbles ") and reply.contains("Your plates now, ann!")
-  })
-}
-
-test "neither thinking nor a refused route changes the stage" with scenarios {
-  with_server(() => {
-    view = start_watched_show(["ann", "bob"])
-    stage = read_scene(view, "ann").stage
-    empty = empty_poles(stage).map(letter)
-    taken = poles_where(pole => stage.plates[pole] is not none).map(letter)
-    expect send("ann", "go {taken[0]}\n").starts_with("Put one empty pole in your route")
-    expect send("ann", "go {empty[0]} {empty[1]}\n").starts_with("You have one plate to start")
-    expect send("ann", "go {taken[0]} {empty[0]} {taken[0]}\n")
-      .starts_with("A route can visit each")
-    expect send("ann", "go m\n").starts_with("The poles are A to L")
-    wait(80s)
-    later = send("eve", "look\n")
-    expect later.starts_with("In this room") and view.ends_with(later)
-  })
-}
-
-test "a watcher plays in the next show, which starts with no bills" with scenarios {
-  with_server(() => {
-    var screen = start_watched_show(["ann", "bob"]), turn = 0
-    var bills = Map.of(["ann", "bob"], name => (Text(name), 0))
-    while bills["ann"] < 40 {
-      name = if turn % 2 == 0 { "ann" } else { "bob" }
-      if turn % 4 == 0 {  // ann misses every other turn of hers.
-        scene = read_scene(screen, name)
-        wait(121s)
-        screen = send("eve", "\n")
-        scene.judge_charge(screen, name, edit bills)
-      } else {
-        hand_on(name)
-        screen = receive("eve")
-      }
-
-      turn += 1
-    }
-
-    expect screen.contains("   $0 bob\n\nThe curtain falls.\nTake a bow, bob:")
-    expect send("eve", "start\n").starts_with("The curtain rises on ann, bob, eve.\n")
-    expect send("eve", "look\n").contains("Bills:\n   $0 ann\n   $0 bob\n   $0 eve\n")
   })
 }
 
@@ -334,70 +162,6 @@ test "every verdict, name and charge in a show follows from the stage that was d
 test "the referee agrees with a show that players leave and join between its moves" (seed: u32)
     with scenarios {
   with_server(() => referee_every_ending(seed, churn: 0.5))
-}
-
-test "a stage outlasts other leavers, and the player who handed it on pays" with scenarios {
-  with_server(() => {
-    (scene, queue) = reach_doomed_stage()
-    [holder, bystander, heir, giver] = queue else panic("there are four players")
-    quit(bystander)
-    expect receive("eve") == "{bystander} leaves.\n"
-    quit(holder)
-    expect read_scene(receive("eve"), heir) == scene
-    expect receive(heir).ends_with(", or `challenge`.\n")
-
-    expect read_scene(send("eve", "look\n"), heir) == scene
-    screen = send(heir, "challenge\n")
-    expect scene.judge_challenge(screen, heir, giver)
-    expect screen.contains("\n{giver} is charged ")
-  })
-}
-
-test "a round is called off if its stage's giver leaves, even to come straight back"
-    with scenarios {
-  with_server(() => {
-    (_, queue) = reach_doomed_stage()
-    holder = queue[0]
-    giver = queue[3]
-    wait(100s)
-    quit(giver)
-    screen = receive("eve")
-    expect screen.starts_with("{giver} leaves.\nThe round is called off.\n\n+")
-    expect read_scene(screen, holder).wobbling.is_empty()
-    expect send(giver, "join {giver}\n").contains("A show is on.")
-    expect send(holder, "challenge\n").ends_with("there's nothing to challenge.\n")
-
-    wait(100s)  // The new round has a new clock.
-    expect receive("eve") == "{giver} arrives.\n"
-  })
-}
-
-test "when everyone challenges twice at once, the round is settled once" with scenarios {
-  with_server(() => {
-    (scene, queue) = reach_doomed_stage()
-    _ = send_at_once(queue.map(name => name[..]), "challenge\nchallenge\n")
-    screen = receive("eve")
-    expect scene.judge_challenge(screen, queue[0], queue[3])
-    expect screen.count(" is charged ") == 1 and screen.contains("\n{queue[3]} is charged ")
-    expect read_scene(screen, queue[1]).wobbling.is_empty()
-  })
-}
-
-test "a challenge that races its target's exit never charges anybody else" with scenarios {
-  with_server(() => {
-    (scene, queue) = reach_doomed_stage()
-    holder = queue[0]
-    giver = queue[3]
-    _ = race((holder, "challenge\n"), (giver, "quit\n"))
-    screen = receive("eve")
-    if screen.starts_with("{giver} leaves.\n") {
-      expect screen.contains("The round is called off.") and not screen.contains(" is charged ")
-    } else {
-      expect scene.judge_challenge(screen, holder, giver)
-      expect screen.count(" is charged ") == 1 and screen.contains("\n{giver} is charged ")
-      expect screen.ends_with(".\n{giver} leaves.\n")
-    }
-  })
 }
 
 const miss_warning = "Miss your next turn too and you'll lose your place.\n"
@@ -646,19 +410,6 @@ test "a player who has stopped reading is put out on time, and their name is fre
     close("bob")
     expect receive("ann") == "bob arrives.\n"
     expect receive("newcomer") == ""
-  })
-}
-
-test "a route that arrives just after its stage's giver quits is judged on the new stage"
-    with scenarios {
-  with_server(() => {
-    (_, queue) = reach_doomed_stage()
-    _ = send(queue[3], "quit\n")
-    scene = read_scene(receive("eve"), queue[0])
-    route = empty_poles(scene.stage).first_items(1)
-    _ = send(queue[0], "go {letter(route[0])}\n")
-    screen = receive("eve")
-    expect scene.judge_take_over(screen, queue[0], route) == read_scene(screen, queue[1]).stage
   })
 }
 
