@@ -5,9 +5,9 @@ import server/scenarios { checkpoint, close, send_sigterm, wait, write_bytes, wr
 import ./models { worth }
 import ./referee { letter, read_scene }
 import ./scenes/client {
-  dial, expect_at, fill_socket, pile_up_replies, race, read_to_goodbye, receive, receive_at, send,
-  send_at_once, wait_until,
+  dial, expect_at, fill_socket, race, read_to_goodbye, receive, send, send_at_once, wait_until,
 }
+import ./scenes/missed_turns { miss_warning }
 import ./scenes/players {
   after_key, back_line, careless_route, cut_notice, empty_pole, gather, hand_on, key_advice, key_of,
   make_move, no_place, quit, reach_doomed_stage, start_show, start_watched_show,
@@ -164,96 +164,6 @@ test "the referee agrees with a show that players leave and join between its mov
   with_server(() => referee_every_ending(seed, churn: 0.5))
 }
 
-const miss_warning = "Miss your next turn too and you'll lose your place.\n"
-const miss_goodbye = "You missed two turns in a row. Goodbye.\n"
-
-// bob lets his turn run out, and is charged and warned.
-fn miss_first_turn() {
-  wait(121s)
-  screen = receive("bob")
-  expect screen.contains("\nbob is charged ") and screen.ends_with(miss_warning)
-}
-
-test "a player who misses two turns in a row is warned, then put out, and may come back"
-    with scenarios {
-  with_server(() => {
-    _ = start_show(["ann", "bob"])
-    hand_on("ann")
-    miss_first_turn()
-    first = receive("ann")
-    expect first.contains("\nbob is charged ") and not first.contains(miss_warning)
-
-    hand_on("ann")
-    wait(121s)
-    last = read_to_goodbye("bob", miss_goodbye)
-    expect last.contains("\nbob is charged ") and not last.contains(miss_warning)
-    (before, after) = receive("ann").cut_text("bob leaves.\n")
-    expect before.contains("\nbob is charged ") and not before.contains(miss_goodbye)
-    expect after
-      == "\nThe curtain falls.\nTake a bow, ann: you win!\nType `start` for another show.\n"
-    expect send("newcomer", "join bob\n").contains("In this room: ann, bob.\n")
-  })
-}
-
-test "a show goes on without a player who is put out, at no cost to the others" with scenarios {
-  with_server(() => {
-    _ = start_show(["ann", "bob", "cy"])
-    hand_on("ann")
-    miss_first_turn()
-    hand_on("cy")
-    hand_on("ann")
-    _ = write_bytes_until("ann", "", 121s, reply => reply.contains("bob leaves.\n"))
-    start = checkpoint().at
-    _ = read_to_goodbye("bob", miss_goodbye)
-    expect receive("cy")
-      .ends_with("> Type `go` and a route with one empty pole in it.\nbob leaves.\n")
-
-    view = send("ann", "look\n")
-    expect view.starts_with("In this room: ann, cy.\n")
-    expect view.contains("Bills:\n   $0 ann\n   $0 cy\n+")
-    plates = read_scene(view, "cy").stage.plates.filter_map(plate => plate)
-    expect plates.map(plate => plate.beats_left).sorted() == [16, 24, 32]
-
-    wait_until(start, 118.5s)
-    expect receive("ann") == ""
-    expect receive("ann").contains("cy freezes")
-  })
-}
-
-test "a player who plays between two missed turns is warned both times, and stays" with scenarios {
-  with_server(() => {
-    _ = start_show(["ann", "bob"])
-    for _ in 0..2 {
-      hand_on("ann")
-      miss_first_turn()
-      hand_on("ann")
-      hand_on("bob")
-    }
-  })
-}
-
-test "only a move that's played makes up for a missed turn" with scenarios {
-  with_server(() => {
-    _ = start_show(["ann", "bob"])
-    hand_on("ann")
-    miss_first_turn()
-    hand_on("ann")
-    expect send("bob", "look\n\nhelp\ngo a a\n")
-      .ends_with("A route can visit each pole only once.\n")
-    wait(121s)
-    _ = read_to_goodbye("bob", miss_goodbye)
-  })
-}
-
-test "a player who walks out on the understudy is put out, and the room goes too" with scenarios {
-  with_server(() => {
-    _ = start_show(["ann"])
-    wait(245s)
-    expect read_to_goodbye("ann", miss_goodbye).count(miss_warning) == 1
-    expect send("ann", "join ann\n").contains("In this room: ann.\nType `start`")
-  })
-}
-
 const silence_warning = "Still there? Press Enter within a minute to keep your place.\n"
 const silence_goodbye = "You were silent for too long. Goodbye.\n"
 
@@ -363,53 +273,6 @@ test "a member who is cast after their warning stays, and is warned afresh after
     expect receive("bob").contains("Take a bow, bob")
     expect_at(end, 9m, "bob", silence_warning)
     expect_at(end, 10m, "bob", silence_goodbye)
-  })
-}
-
-test "a move that races a second miss is either played or too late, and never both" with scenarios {
-  with_server(() => {
-    _ = start_show(["ann", "bob"])
-    hand_on("ann")
-    miss_first_turn()
-    hand_on("ann")
-    pole = empty_pole(receive("bob"))
-    _ = write_bytes_until("bob", "", 2m, reply => reply.bytes().contains("20 seconds"))
-    wait(19.9s + 1ms * each(-100, -1, 0, 1, 100))  // That read ended 100 ms after the warning.
-    replies = race(("bob", "go {pole}\n"), ("newcomer", "join bob\n"))
-
-    screen = receive("ann")
-    is_played = screen.contains("bob takes over.")
-    expect screen.contains("bob freezes") == not is_played
-    expect screen.count("bob leaves.\n") == if is_played { 0 } else { 1 }
-    expect replies[0].contains(miss_goodbye) == not is_played
-
-    // The old connection's end mustn't take the name from whoever has it now.
-    close(if is_played { "newcomer" } else { "bob" })
-    has_joined = replies[1].contains("In this room")
-    expect not (is_played and has_joined)
-    members = if is_played or has_joined { "ann, bob" } else { "ann" }
-    expect receive("ann") == ""
-    expect send("ann", "look\n").starts_with("In this room: {members}.\n")
-  })
-}
-
-test "a player who has stopped reading is put out on time, and their name is free" with scenarios {
-  with_server(() => {
-    _ = start_show(["ann", "bob"])
-    hand_on("ann")
-    miss_first_turn()
-    hand_on("ann")
-    wait(100s)
-    fill_socket("bob", then: "start\n")
-    wait(21s)
-    expect receive("ann").contains("bob leaves.\n")
-    expect send("newcomer", "join bob\n").contains("In this room: ann, bob.\n")
-
-    rest = write_bytes_until("bob", "", 5s, reply => reply.is_closed())
-    expect rest.is_closed() and rest.bytes().ends_with(miss_goodbye)
-    close("bob")
-    expect receive("ann") == "bob arrives.\n"
-    expect receive("newcomer") == ""
   })
 }
 
@@ -590,42 +453,6 @@ test "an away player keeps their name and their place in a full room" with scena
   })
 }
 
-test "a player who misses turns while away stays until they've been warned" with scenarios {
-  with_server(() => {
-    (line, cut) = let_bob_dawdle()
-    close("bob")
-    expect_at(cut, 10s, "ann", "bob is charged")
-    wait_until(cut, 15s)
-    hand_on("ann")
-    second_turn = checkpoint().at
-    expect_at(second_turn, 2m, "ann", "bob is charged")
-    wait_until(cut, 140s)
-    hand_on("ann")
-    third_turn = checkpoint().at
-
-    wait_until(cut, 150s)
-    expect dial("bob", line).contains(".\n{miss_warning}> Type `go`")
-    expect_at(third_turn, 2m, "ann", "bob is charged")
-    _ = read_to_goodbye("bob", miss_goodbye)
-    expect dial("bob", line) == no_place
-  })
-}
-
-test "a player who was warned is put out for their next miss, even while away" with scenarios {
-  with_server(() => {
-    _ = start_show(["ann", "bob"])
-    line = back_line("bob")
-    hand_on("ann")
-    miss_first_turn()
-    hand_on("ann")
-    close("bob")
-    wait(121s)
-    (before, after) = receive("ann").cut_text("bob leaves.\n")
-    expect before.contains("\nbob is charged ") and after?.contains("Take a bow, ann") == true
-    expect dial("bob", line) == no_place
-  })
-}
-
 test "a show goes on with nobody there, and a place is kept for three minutes" with scenarios {
   with_server(() => {
     _ = start_show(["ann"])
@@ -693,21 +520,6 @@ test "coming back as the three minutes run out either keeps the place or is refu
     expect screen.contains("cy is back.\n") == is_back
     expect screen.contains("cy leaves.\n") == not is_back
     expect not (is_back and replies[1].contains("In this room"))
-  })
-}
-
-test "a player who is dropped for not reading is away, and hasn't been warned" with scenarios {
-  with_server(() => {
-    (line, _) = let_bob_dawdle()
-    fill_socket("bob")
-    wait(65s)
-    screen = receive("ann")
-    expect screen.contains("\nbob is charged ") and screen.ends_with("bob {cut_notice}")
-
-    hand_on("ann")
-    wait(121s)
-    expect receive("ann").contains("\nbob is charged ")
-    expect dial("second", line).ends_with(miss_warning)
   })
 }
 
@@ -916,150 +728,6 @@ test "a `play` that races the curtain either keeps the show going or is refused"
     } else {
       expect screen.ends_with("ann: you win!\nType `start` for another show.\n")
       expect not view.contains("A show is on.")
-    }
-  })
-}
-
-// ann and bob play, and bob has ten seconds left of his first turn. Returns his `back` line, and
-// the time.
-fn let_bob_dawdle() -> (Text, Int) {
-  _ = start_show(["ann", "bob"])
-  line = back_line("bob")
-  hand_on("ann")
-  wait(110s)
-  _ = receive("bob")
-  (line, checkpoint().at)
-}
-
-// A scene can't lose packets, so these replies fill the player's machine instead. The server sees
-// the same thing: its writes succeed, and nothing more arrives. slow/dead_link.py loses real ones.
-fn block_link(name: Str) { pile_up_replies(name, 25) }
-
-// ann's move is made that long after `start`. She listens for a second first.
-fn hand_on_at(start: Int, elapsed: Duration) {
-  wait_until(start, elapsed - 1s)
-  hand_on("ann")
-}
-
-// bob is charged ten seconds after `start`, and ann hands on five seconds later.
-fn see_first_miss(start: Int) {
-  expect_at(start, 10s, "ann", "bob is charged")
-  hand_on_at(start, 15s)
-}
-
-// Returns what ann sees as bob's turn runs out, that long after `start`, and for two seconds more.
-fn see_miss_at(start: Int, elapsed: Duration) -> Text {
-  var screen = receive_at(start, elapsed, "ann", "bob is charged")
-  wait_until(start, elapsed + 2s)
-  screen += receive("ann")
-  expect screen.count("\nbob is charged ") == 1
-  screen
-}
-
-test "a player whose warning never arrives is cut off, and can come back to it" with scenarios {
-  with_server(() => {
-    (line, cut) = let_bob_dawdle()
-    block_link("bob")
-    see_first_miss(cut)
-    expect see_miss_at(cut, 135s).ends_with("\nbob {cut_notice}")
-    hand_on_at(cut, 140s)
-
-    wait_until(cut, 150s)
-    welcome = dial("second", line)
-    expect welcome.starts_with("Welcome back, bob.\n") and welcome.contains(miss_warning)
-    expect see_miss_at(cut, 260s).contains("\nbob leaves.\n")
-    _ = read_to_goodbye("second", miss_goodbye)
-  })
-}
-
-test "a player who is cut off for a lost warning has three minutes, and no more" with scenarios {
-  with_server(() => {
-    (_, cut) = let_bob_dawdle()
-    block_link("bob")
-    see_first_miss(cut)
-    _ = see_miss_at(cut, 135s)
-    hand_on_at(cut, 140s)
-    screen = see_miss_at(cut, 260s)
-    expect not screen.contains("bob leaves.") and not screen.contains(cut_notice)
-    expect_at(cut, 315s, "ann", "bob leaves.\n\nThe curtain falls.\nTake a bow, ann: you win!\n")
-  })
-}
-
-test "a warning that arrives late counts, even if the link then dies" with scenarios {
-  with_server(() => {
-    (line, cut) = let_bob_dawdle()
-    block_link("bob")
-    see_first_miss(cut)
-    wait_until(cut, each(30s, 132s))
-    expect receive("bob").contains(miss_warning)
-    if each(false, true) { block_link("bob") }
-    expect see_miss_at(cut, 135s).contains("\nbob leaves.\n")
-    expect dial("second", line) == no_place
-  })
-}
-
-test "a warning that's stuck behind replies doesn't count, however many they are" with scenarios {
-  with_server(() => {
-    (line, cut) = let_bob_dawdle()
-    pile_up_replies("bob", each(20, 30, 34, 35, 36, 37, 38, 40, 100, 200))
-    see_first_miss(cut)
-    wait_until(cut, 140s)
-    expect receive("ann").count("bob {cut_notice}") == 1
-    wait_until(cut, 150s)
-    welcome = dial("second", line)
-    expect welcome.starts_with("Welcome back, bob.\n") and welcome.ends_with(miss_warning)
-  })
-}
-
-const machine_buffer = 32 << 10  // How much a simulated machine takes in that hasn't been read.
-
-// What a player does between two missed turns.
-type Sequel = waits | hangs_up | reads | reads_and_hangs_up | reads_and_stalls | returns_and_stalls
-
-test "a second miss costs a place just if the warning has reached the player's machine" (seed: u32)
-    with scenarios {
-  with_server(() => {
-    var rng = random.new(seed)
-    help = dial("stranger", "help\n")
-    (line, start) = let_bob_dawdle()
-
-    // Often the backlog leaves just enough room for the warning, or not quite.
-    helps = if rng.chance(0.5) { rng.below(45) } else { machine_buffer / help.size - 1 }
-    typos = rng.below(50)
-    backlog = helps * help.size + typos * send("bob", "dance\n").size
-    pile_up_replies("bob", helps, then: "dance\n".repeat(typos))
-    story = write_bytes_until("ann", "", 12s, so_far => so_far.contains("> Type `go`"))
-      .bytes()
-      .cut_bytes("> Type `go`").0.size
-    var has_arrived = backlog + story + miss_warning.size <= machine_buffer
-
-    if rng.chance(0.5) { wait_until(start, 50s) }
-    sequel = Sequel.all[rng.below(Sequel.all.size)]
-    if sequel is :reads | :reads_and_hangs_up | :reads_and_stalls {
-      expect receive("bob").contains(miss_warning)
-      has_arrived = true
-    }
-
-    match sequel {
-      :waits | :reads => {}
-      :hangs_up | :reads_and_hangs_up => close("bob")
-      :reads_and_stalls => pile_up_replies("bob", rng.below(80))
-      :returns_and_stalls => {
-        _ = write_bytes("second", line + "help\n".repeat(rng.below(80)), 0s)
-        has_arrived = true
-      }
-    }
-
-    hand_on("ann")
-    wait(121s)
-    screen = receive("ann")
-    expect screen.count("\nbob is charged ") == 1
-    expect screen.contains("\nbob leaves.\n") == has_arrived
-    if has_arrived {
-      expect dial("third", line) == no_place
-    } else {
-      expect send("ann", "look\n").starts_with("In this room: ann, bob (away).\n")
-      expect dial("third", line).ends_with(miss_warning)
     }
   })
 }
