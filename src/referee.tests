@@ -1,7 +1,15 @@
 // A referee who sees only what players are sent. It reads the stage off the screen, and works out
 // from the rules and the slow models what the server has to say next.
+import random
+import server/scenarios { close }
+import ./main { with_server }
 import ./models { can_be_saved, walk_slowly, worth }
 import ./route { Change, Event }
+import ./scenes/client { receive, send }
+import ./scenes/latecomers {
+  expect_play, expect_play_refused, first_turn_refusal, invitation, too_late,
+}
+import ./scenes/players { careless_route, go_line, make_move, quit, start_watched_show }
 import ./stage { Crockery, Plate, Pole, Stage }
 
 const letters = "ABCDEFGHIJKL"
@@ -120,4 +128,139 @@ pub fn Scene.judge_charge(self, screen: Str, loser: Str, edit bills: Map<Text, I
   expect screen.contains(
     "\n{loser} is charged ${worth(@stage)} for {pieces} pieces of crockery.\nBills:\n{lines.join("")}\n"
   )
+}
+
+// What the referee knows of the show that eve is watching.
+type Referee {
+  queue: List<Text>,      // The players, in the order that their turns will come.
+  bills: Map<Text, Int>,  // In the order that they're listed.
+  scene: Scene,
+  giver: Text = "",
+  latecomer_bill: Int = 0,
+  first_turns_due: Set<Text> = Set(),
+}
+
+// Opens a show with those players.
+fn Referee.new(players: [Text]) -> Referee {
+  scene = read_scene(start_watched_show(players), players[0])
+  Referee { queue: players, bills: Map.of(players, name => (Text(name), 0)), scene }
+}
+
+// They join the room and type `play`, and quit if that's refused.
+fn Referee.see_latecomer(edit self, name: Str) {
+  members = @queue + ["eve"]
+  others = members.map(other => other[..])
+  is_too_late = @latecomer_bill >= 40
+  expect send(name, "join {name}\n").contains(invitation) == not is_too_late
+  if is_too_late or @first_turns_due.has(@queue[0]) {
+    expect_play_refused(name, if is_too_late { too_late } else { first_turn_refusal }, others)
+    quit(name)
+    for other in others { expect receive(other) == "{name} leaves.\n" }
+    return
+  }
+
+  expect_play(name, @latecomer_bill, others)
+  last_position = @queue.find(@bills.keys().last() else panic("a show has players"))
+    else panic("every player has a turn")
+  @queue.insert(last_position + 1, name)
+  @bills[name] = @latecomer_bill
+  @first_turns_due.add(name)
+}
+
+fn Referee.see_leaver(edit self, name: Str) {
+  is_wobbling = not @scene.wobbling.is_empty()
+  if is_wobbling and (name == @queue[0] or name == @giver) {
+    @latecomer_bill = max(@latecomer_bill, @bills[name] + worth(@scene.stage))
+  }
+
+  quit(name)
+  @queue.retain(other => other != name)
+  @bills.retain((other, _) => other != name)
+  is_called_off = is_wobbling and (@giver == name or @giver == @queue[0])
+  expect receive("eve").contains("The round is called off.") == is_called_off
+  later = read_scene(send("eve", "look\n"), @queue[0])
+  expect if is_called_off { later.wobbling.is_empty() } else { later == @scene }
+  @scene = later
+  for other in @queue { _ = receive(other) }
+}
+
+type Ending = handed_on | dropped | rescued | unsavable
+
+// The holder makes a random move. Returns what eve sees, and how it ended.
+fn Referee.see_move(edit self, edit rng: random.Rng) -> (Text, Ending) {
+  player = copy @queue[0]
+  @first_turns_due.swap_remove(player)
+  is_challenge = not @scene.wobbling.is_empty() and rng.chance(0.4)
+  route = careless_route(@scene, edit rng)
+  screen = make_move(@queue, if is_challenge { "challenge" } else { go_line(route) })
+  @queue.push(@queue.remove(0))
+  if is_challenge {
+    wins = @scene.judge_challenge(screen, player, @giver)
+    @scene.judge_charge(screen, if wins { @giver } else { player }, edit @bills)
+    (screen, if wins { :unsavable } else { :rescued })
+  } else if @scene.judge_take_over(screen, player, route) is some(stage_after) {
+    expect read_scene(screen, @queue[0]).stage == stage_after and not screen.contains("charged")
+    @giver = player
+    (screen, :handed_on)
+  } else {
+    @scene.judge_charge(screen, player, edit @bills)
+    (screen, :dropped)
+  }
+}
+
+// Reads what follows a move, and returns false if that's the curtain.
+fn Referee.see_next_scene(edit self, screen: Str) -> Bool {
+  for _, bill in @bills { @latecomer_bill = max(@latecomer_bill, bill) }
+  if @bills.all((_, bill) => bill < 40) {
+    @scene = read_scene(screen, @queue[0])
+    return true
+  }
+
+  for name, bill in @bills {
+    expect screen.contains("Take a bow, {name}:") == @bills.all((_, other) => bill <= other)
+  }
+
+  false
+}
+
+// Plays a show to its end under the referee's eye, and notes how each move ended. Before each move,
+// `churn` is the chance that one more player comes or goes.
+fn referee_show(edit rng: random.Rng, edit endings: Set<Ending>, churn: F64) {
+  names: List<Text> = ["ann", "bob", "cat", "dan"]
+  var referee = Referee(names[..rng.between(2, 4)])
+  loop {
+    while rng.chance(churn) {
+      name = names[rng.below(4)]
+      if not referee.queue.has(name) {
+        referee.see_latecomer(name)
+      } else if referee.queue.size > 2 {
+        referee.see_leaver(name)
+      }
+    }
+
+    (screen, ending) = referee.see_move(edit rng)
+    endings.add(ending)
+    if not referee.see_next_scene(screen) { break }
+  }
+
+  for name in referee.queue + ["eve"] { close(name) }
+}
+
+fn referee_every_ending(seed: u32, churn: F64) {
+  var rng = random.new(seed), endings = Set<Ending>()
+  for _ in 0..20 {
+    if endings.size < 4 { referee_show(edit rng, edit endings, churn) }
+  }
+
+  expect endings.size == 4
+}
+
+test "every verdict, name and charge in a show follows from the stage that was drawn" (seed: u32)
+    with scenarios {
+  with_server(() => referee_every_ending(seed, churn: 0.0))
+}
+
+test "the referee agrees with a show that players leave and join between its moves" (seed: u32)
+    with scenarios {
+  with_server(() => referee_every_ending(seed, churn: 0.5))
 }

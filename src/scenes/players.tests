@@ -52,6 +52,8 @@ pub fn careless_route(scene: Scene, edit rng: random.Rng) -> List<Pole> {
   route
 }
 
+pub fn go_line(route: [Pole]) -> Text { "go {route.map(letter).join(" ")}" }
+
 // The holder looks at the stage, and takes a route that leaves every plate with time to spare.
 pub fn hand_on(name: Str) {
   _ = receive(name)
@@ -64,7 +66,7 @@ pub fn hand_on(name: Str) {
     stage.plates.filter_map(plate => plate?.beats_left).min() else panic("the stage is bare")
   }) else panic("there are no routes")
 
-  screen = send(name, "go {route.map(letter).join(" ")}\n")
+  screen = send(name, "{go_line(route)}\n")
   expect screen.starts_with("\n{name} takes over.") and not screen.contains(" is charged ")
 }
 
