@@ -14,7 +14,7 @@ fn any_flush() -> Flushed { Flushed(net.listen("127.0.0.1", 0).id()) }
 // Takes what a member has been sent.
 fn Room.read(edit self, member: MemberId) -> Outbox { @take_output(member, any_flush()) }
 
-test "a member who stops reading is cut off, and the others carry on" {
+test "a member who falls 16 KB behind is told goodbye, and the others carry on" {
   var room = Room.new("main")
   ann = room.join("ann")
   bob = room.join("bob")
@@ -234,7 +234,7 @@ test "a miss isn't held against someone who comes back after the show" {
   expect room.read(after).text.ends_with("you'll play Wobbles.\n")
 }
 
-test "a warning that never left the outbox doesn't count, until it's sent on coming back" {
+test "a warning that never left the outbox doesn't count, until it arrives on coming back" {
   var room = Room.new("main")
   ann = room.join("ann")
   bob = room.join("bob")

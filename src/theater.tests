@@ -15,7 +15,7 @@ fn visit(room_name: Str, rooms_while_there: Int) {
   member.quit()
 }
 
-test "a room goes when its last member does, even in the middle of a show" with Theater = new() {
+test "a room goes when its last member quits, even in the middle of a show" with Theater = new() {
   _host = join("main", "ann")
   visit("tent", 2)
   visit("main", 1)

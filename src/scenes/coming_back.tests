@@ -110,7 +110,7 @@ test "a stalled connection is replaced at once, and can't touch a later room of 
   })
 }
 
-test "a move that races a takeover is played at most once, and never after it" with scenarios {
+test "a move that races a `back` is played at most once, and never after it" with scenarios {
   with_server(() => {
     pole = empty_pole(start_show(["ann", "bob"]))
     _ = receive("second")

@@ -45,7 +45,8 @@ test "a stranger is told how to join, and may quit" with scenarios {
   })
 }
 
-test "a member's typo is forgiven, but a stranger's or an overlong line isn't" with scenarios {
+test "a member's unknown command is forgiven, but a stranger's or an overlong line isn't"
+    with scenarios {
   with_server(() => {
     gather(["ann"])
     expect send("ann", "dance\n") == "That isn't a command. Type `help` for the list.\n"

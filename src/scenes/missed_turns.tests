@@ -16,7 +16,7 @@ fn miss_first_turn() {
   expect screen.contains("\nbob is charged ") and screen.ends_with(miss_warning)
 }
 
-test "a player who misses two turns in a row is warned, then put out, and may come back"
+test "a player who misses two turns in a row is warned, then put out, and may join again"
     with scenarios {
   with_server(() => {
     _ = start_show(["ann", "bob"])
@@ -123,7 +123,7 @@ test "a move that races a second miss is either played or too late, and never bo
   })
 }
 
-test "a player who has stopped reading is put out on time, and their name is free" with scenarios {
+test "a warned player who stops reading is put out on time, and their name is free" with scenarios {
   with_server(() => {
     _ = start_show(["ann", "bob"])
     hand_on("ann")

@@ -17,7 +17,7 @@ test "players hear who comes and goes in their own room alone" with scenarios {
   })
 }
 
-test "a name is held until its connection drops" with scenarios {
+test "with no show on, a name is free as soon as its connection drops" with scenarios {
   with_server(() => {
     gather(["ann"])
     expect send("other", "join ANN\n").contains("That name is taken")

@@ -130,7 +130,7 @@ test "a stage outlasts other leavers, and the player who handed it on pays" with
   })
 }
 
-test "a round is called off if its stage's giver leaves, even to come straight back"
+test "a round is called off if its stage's giver leaves, even to join again at once"
     with scenarios {
   with_server(() => {
     (_, queue) = reach_doomed_stage()

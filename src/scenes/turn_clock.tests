@@ -6,7 +6,7 @@ import ../referee { read_scene }
 import ./client { receive, send, wait_until }
 import ./players { empty_pole, quit, start_show, start_watched_show }
 
-test "a player who stalls is warned, and loses the round after two minutes" with scenarios {
+test "a player who stalls is hurried, and loses the round after two minutes" with scenarios {
   with_server(() => {
     _ = start_show(["ann", "bob"])
     wait(105s)
