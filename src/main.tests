@@ -2,7 +2,7 @@
 // the rest are in scenes/, by subject.
 import server/scenarios { checkpoint, send_sigterm }
 import ./scenes/client { dial, read_to_goodbye, receive }
-import ./scenes/players { back_line, cut_notice, gather, key_advice, no_place, start_watched_show }
+import ./scenes/players { back_line, gather, no_place, start_watched_show }
 
 pub fn with_server(scenario: fn()) {
   scenarios.run(main, settings: ["--listen", "127.0.0.1:8090"], scenario)
