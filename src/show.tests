@@ -233,7 +233,7 @@ test "what's shown for a challenge bears out its verdict" (seed: u32) {
   }
 }
 
-test "the stage in README.md can be taken over, and survives a challenge" {
+test "the later stage in README.md can be taken over, and survives a challenge" {
   var stage = bowls(3, [(8, 18)])
   stage.plates[1] = Plate { kind: :saucer, beats_left: 6 }
   stage.plates[2] = Plate { kind: :saucer, beats_left: 4 }

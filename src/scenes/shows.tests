@@ -6,7 +6,31 @@ import ../samples { empty_poles }
 import ../stage { poles_where }
 import ./client { race, receive, send, send_at_once }
 import ./players {
-  empty_pole, gather, hand_on, quit, reach_doomed_stage, start_show, start_watched_show,
+  after_key, empty_pole, gather, hand_on, quit, reach_doomed_stage, start_show, start_watched_show,
+}
+
+test "the session in README.md runs as shown, apart from what's random" with scenarios {
+  with_server(() => {
+    expect receive("ann") == """
+      YOUR PLATES NOW
+      Type `join NAME`, or `join NAME ROOM` for a room of your own.
+      Type `help` for the rules.
+
+      """
+    expect after_key(send("ann", "join ann\n")) == """
+      In this room: ann.
+      Type `start` when everyone is here. If you're alone, you'll play Wobbles.
+
+      """
+    (opening, prompt) = send("ann", "start\n").cut('>')
+    expect opening.starts_with("The curtain rises on ann, Wobbles.\n\n+")
+    expect prompt == " Type `go` and a route with one empty pole in it.\n"
+
+    scene = read_scene(opening, "ann")
+    pole = empty_poles(scene.stage)[each(0..9)]
+    turn = send("ann", "go {letter(pole)}\n")
+    expect scene.judge_take_over(turn, "ann", [pole]) == read_scene(turn, "Wobbles").stage
+  })
 }
 
 test "players who start at once get one show" with scenarios {
